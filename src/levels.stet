@@ -17,6 +17,13 @@ pub table Level | numerals: Numerals | is_capital: Bool {
   subitem       | :double_letters    | true
 }
 
+// Identifies a provision, whatever its designation becomes.
+pub type Id = Size
+
+// A provision's place: its number among the provisions of one parent. The parent is none for a
+// provision that's directly in the section.
+pub data Designation { level: Level, parent: Id?, number: Number }
+
 const alphabet = "abcdefghijklmnopqrstuvwxyz"
 
 const roman_parts: List<(Text, Int)> = [
@@ -48,6 +55,8 @@ pub fn Level.label(self, number: Number) -> Text {
 
   "({if @is_capital { written.upper_ascii() } else { written }})"
 }
+
+pub fn Designation.label(self) -> Text { @level.label(@number) }
 
 // Returns the number that this level writes as `label`, or none if there isn't one.
 pub fn Level.number_of(self, label: Str) -> Number? {

@@ -1,0 +1,123 @@
+// A section's outline as the law stands, and how it's read from text.
+import printf
+import unicode
+import ./levels { Designation, Id, Level, Number }
+
+pub data Provision {
+  heading: Text,
+  designation: Designation,
+  // The number of the provision before it in its list, or 0. Repeals can leave a gap after that.
+  follows: Size,
+} where follows < designation.number
+
+// The provisions are in reading order, and each one's position is its Id.
+pub type Outline {
+  pub readonly title: Text = "",
+  pub readonly provisions: List<Provision> = [],
+  last_numbers: Map<Id?, Number> = Map(),
+}
+  // No two provisions have the same designation.
+  claim every i in 0..@provisions.size {
+    every j in 0..i { @provisions[i].designation != @provisions[j].designation }
+  }
+  claim every provision in @provisions {
+    @last_numbers.get(provision.designation.parent) is some(last)
+      and provision.designation.number <= last
+  }
+
+pub table Problem | message: LogLine {
+  no_designation  | "expected a designation and a heading, as in (a) In general"
+  no_heading      | "this provision has no heading"
+  misaligned      | "this line doesn't line up with the provisions above it"
+  no_level        | "this isn't a designation of any level that can go here"
+  mixed_levels    | "this designation isn't of the same level as the one it lines up with"
+  out_of_order    | "this designation doesn't come after the one it lines up with"
+}
+
+pub data InvalidLine { line_number: Int, problem: Problem }
+pub data NoProvisions {}
+
+// A provision that later lines may be inside of, or follow.
+type Open { id: Id, indent: Int, level: Level }
+
+const tab_width = 8
+
+// Reads a line for each provision, indented below its parent. The first line may be a title.
+pub fn parse(text: Str) -> Outline {
+  var outline = Outline {}, open = List<Open>()
+  for index, line in text.trim_prefix("\u{feff}").lines() {
+    content = unicode.trim(line)
+    if content.is_empty() { continue }
+    if outline.title.is_empty() and outline.provisions.is_empty() and not content.starts_with("(") {
+      outline.title = clean_heading(content)
+      continue
+    }
+
+    outline.read_line(content, indent_of(line), edit open) catch problem {
+      fail InvalidLine { line_number: index + 1, problem }
+    }
+  }
+
+  if outline.provisions.is_empty() { fail NoProvisions {} }
+  outline
+}
+
+// Returns a heading as one trimmed line that's safe to print.
+pub fn clean_heading(text: Str) -> Text {
+  printf.replace_control_chars(unicode.trim(text).replace("\t", " "))
+}
+
+fn Outline.read_line(edit self, content: Str, indent: Int, edit open: List<Open>) {
+  (label, heading) = split_label(content)
+
+  var sibling: Open? = none
+  while open.last() is some(last) and last.indent >= indent { sibling = open.pop() }
+  if sibling is some(before) and before.indent != indent { fail Problem.misaligned }
+
+  parent = open.last()
+  level = sibling?.level else likeliest_level(label, parent?.level) else fail Problem.no_level
+  number = level.number_of(label) else fail Problem.mixed_levels
+  id = @add(heading, Designation { level, parent: parent?.id, number })
+  open.push(Open { id, indent, level })
+}
+
+fn Outline.add(edit self, take heading: Text, designation: Designation) -> Id {
+  follows: Size = @last_numbers.get(designation.parent) else 0
+  if designation.number <= follows { fail Problem.out_of_order }
+  @last_numbers[designation.parent] = designation.number
+  @provisions.push(Provision { heading, designation, follows })
+  @provisions.size - 1
+}
+
+fn split_label(content: Str) -> (Str, Text) {
+  if not content.starts_with("(") { fail Problem.no_designation }
+  close = content.find(')') else fail Problem.no_designation
+  heading = clean_heading(content[close + 1..])
+  if heading.is_empty() { fail Problem.no_heading }
+  (content[..close + 1], heading)
+}
+
+// A list's first label settles its level, as the one in whose sequence it comes earliest. So a list
+// that starts at (i) has clauses, and one that starts at (c) has subsections.
+fn likeliest_level(label: Str, parent: Level?) -> Level? {
+  allowed =
+    Level.all.filter(level => parent is none or (parent is some(above) and level.is_below(above)))
+  readings = allowed.filter_map(level => level.number_of(label).map(number => (level, number)))
+  readings.min_by(((_, number)) => number).map(((level, _)) => level)
+}
+
+fn indent_of(line: Str) -> Int {
+  var columns = 0
+  for char in line.chars {
+    if not char.is_space() { break }
+    columns += if char == '\t' { tab_width - columns % tab_width } else { 1 }
+  }
+
+  columns
+}
+
+// Returns the labels from the section down to this designation, such as "(b)(2)(A)".
+pub fn Outline.path(self, designation: Designation) -> Text {
+  above = if designation.parent is some(id) { @path(@provisions[id].designation) } else { "" }
+  above + designation.label()
+}

@@ -1,0 +1,65 @@
+// Returns each provision's level and path.
+fn read_as(text: Str) -> Text {
+  outline = parse(text)
+  outline.provisions
+    .map(each => "{each.designation.level.name} {outline.path(each.designation)}")
+    .join(", ")
+}
+
+test "indentation gives each provision its parent" {
+  expect read_as("(a) A\n  (1) B\n    (A) C\n  (2) D\n(b) E")
+    == "subsection (a), paragraph (a)(1), subparagraph (a)(1)(A), paragraph (a)(2), subsection (b)"
+}
+
+test "a level may be skipped" {
+  expect read_as("(1) A\n  (i) B") == "paragraph (1), clause (1)(i)"
+}
+
+test "(i) is a subsection after (h), and a clause at the start of a list" {
+  expect read_as("(h) A\n(i) B\n  (i) C") == "subsection (h), subsection (i), clause (i)(i)"
+  expect read_as("(c) A\n(d) B") == "subsection (c), subsection (d)"
+  expect read_as("(i) A\n(ii) B") == "clause (i), clause (ii)"
+}
+
+test "a gap in a list is kept" {
+  expect parse("(2) A\n(3) B\n(7) C").provisions.map(each => each.follows) == [0, 2, 3]
+}
+
+test "a file from a word processor is read" {
+  outline =
+    parse("\u{feff}SEC. 4. GRANTS.\r\n\r\n(a)\tIn\tgeneral \r\n\t(1) B\r\n        (2)\u{a0}C\r\n")
+  expect outline.title == "SEC. 4. GRANTS."
+  expect outline.provisions.map(each => each.heading).join("|") == "In general|B|C"
+}
+
+test "a heading can't send escapes to the terminal" {
+  expect parse("(a) A\x1b[2J").provisions[0].heading == "A\u{fffd}[2J"
+}
+
+test "a mistake is reported with its line" {
+  (text, problem) = each(
+    ("(a) A\n\nmore text", Problem.no_designation),
+    ("Title\n\nAnother title", Problem.no_designation),
+    ("(a) A\n\n(b", Problem.no_designation),
+    ("(a) A\n\n(b)", Problem.no_heading),
+    ("(a) A\n    (1) B\n  (2) C", Problem.misaligned),
+    ("(a) A\n  (1) B\n    (1) C", Problem.no_level),
+    ("(a) A\n\n(1) B", Problem.mixed_levels),
+    ("(1) A\n(2) B\n(2A) C", Problem.mixed_levels),
+    ("(a) A\n(b) B\n(b) C", Problem.out_of_order),
+    ("(a) A\n(c) B\n(b) C", Problem.out_of_order),
+  )
+  expect parse(text) fails InvalidLine { line_number: 3, problem }
+}
+
+test "an outline needs a provision" {
+  expect parse(each("", "SEC. 1. SHORT TITLE.\n")) fails NoProvisions {}
+}
+
+test "no text makes the reader panic" (lines: List<(Bool, Text, Text)>) {
+  text = lines.map(((is_indented, label, heading)) => {
+    "{if is_indented { " " } else { "" }}({label}){heading}"
+  })
+
+  _ = parse(text.join("\n")) catch _ { return }
+}
