@@ -58,6 +58,12 @@ pub fn Level.label(self, number: Number) -> Text {
 
 pub fn Designation.label(self) -> Text { @level.label(@number) }
 
+// Returns the designation that's `steps` places later in the same list, or none if there can't be
+// one.
+pub fn Designation.shifted(self, steps: Int) -> Designation? {
+  Designation { ..self, number: try Number.of(try @number.checked_add(steps)) }
+}
+
 // Returns the number that this level writes as `label`, or none if there isn't one.
 pub fn Level.number_of(self, label: Str) -> Number? {
   opened = try label.strip_prefix("(")
