@@ -1,11 +1,24 @@
 // Changes of designation, and how consecutive ones are merged into ranges.
-import ./levels { Designation }
+import ./levels { Designation, Level }
 
 // What happens to one provision. An inserted one has no `from`, and a struck one has no `to`.
-pub data Change { from: Designation?, to: Designation? }
+pub data Change { from: Designation?, to: Designation? } where keeps_level(from, to)
 
 // `first` and the changes that follow it, whose old and new numbers are each one higher.
 pub data Range { first: Change, count: Int } where count >= 1
+
+fn keeps_level(from: Designation?, to: Designation?) -> Bool {
+  match (from, to) {
+    (some(before), some(after)) => before.level == after.level
+    (none, none) => false
+    else => true
+  }
+}
+
+// Where the provision ends up, or where it was if it's struck.
+pub fn Change.place(self) -> Designation { @to else @from else panic("a change has a designation") }
+
+pub fn Range.level(self) -> Level { @first.place().level }
 
 // Whether `later` is `steps` places after `start` in the same list, or there's neither.
 pub spec fn is_after(start: Designation?, later: Designation?, steps: Int) -> Bool {
