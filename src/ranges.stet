@@ -78,9 +78,7 @@ pub fn merge(changes: [Change]) -> List<Range> {
     change.from == change.to or any range in result { covers(range, change) }
   }
 
-  claim every i in 0..result.size {
-    every j in 0..i { result[i] != result[j] }
-  }
+  claim every range: Range { result.count_of(range) <= 1 }
 
   claim terminates
 
@@ -89,9 +87,7 @@ pub fn merge(changes: [Change]) -> List<Range> {
   for change in all {
     invariant every range in ranges { is_within(range, changes) and is_longest(range, changes) }
     invariant every range in ranges { not _rest.has(range.first) }
-    invariant every i in 0..ranges.size {
-      every j in 0..i { ranges[i] != ranges[j] }
-    }
+    invariant every range: Range { ranges.count_of(range) <= 1 }
 
     invariant every first in changes {
       if not _rest.has(first) and starts_run(first, changes) {

@@ -1,0 +1,38 @@
+// Returns the changes that put a list of paragraphs in the order of these keys.
+fn reordering(keys: [u8]) -> List<Change> {
+  order_by_key = List.filled_by(keys.size, at => at).sorted_by(at => keys[at])
+  var changes = List<Change>()
+  for to, from in order_by_key {
+    changes.push(Change { from: paragraph(from), to: paragraph(to) })
+  }
+
+  changes
+}
+
+fn paragraph(at: Size) -> Designation {
+  Designation { level: :paragraph, parent: none, number: at + 1 }
+}
+
+fn number(designation: Designation?) -> Int { designation?.number else panic("nothing is struck") }
+
+test "any reordering is carried out without a clash" (keys: List<u8>) {
+  changes = reordering(keys)
+  var numbers = changes.map(change => number(change.from))
+  for instruction in compose(changes) {
+    for edit held in numbers {
+      named =
+        instruction.ranges.first_where(range => 0 <= held - number(range.first.from) < range.count)
+      if named is some(range) { held += number(range.first.to) - number(range.first.from) }
+    }
+
+    expect Set.of(numbers).size == numbers.size
+  }
+
+  expect numbers == changes.map(change => number(change.to))
+}
+
+test "moving the first of many paragraphs to the end takes two ranges" {
+  instructions = compose(reordering([9, 1, 2, 3, 4, 5]))
+  expect instructions.size == 1
+  expect instructions[0].ranges.map(range => range.count).sorted() == [1, 5]
+}
