@@ -1,13 +1,9 @@
-fn draft_of(text: Str) -> Draft { Draft.new(outline.parse(text)) }
-
-fn Draft.at(self, heading: Str) -> Size {
-  @rows.find_where(row => row.heading == heading) else panic("no such heading")
-}
+import ./helpers { draft_of, row }
 
 // Returns the new label and the heading of each provision that's left.
 fn Draft.amended(self) -> Text {
   numbering = @numbering()
-  @rows.filter_map(row => numbering.get(row.id).map(given => given.label() + row.heading)).join(" ")
+  @rows.filter_map(each => numbering.get(each.id).map(to => to.label() + each.heading)).join(" ")
 }
 
 const nested = "(a) A\n  (1) One\n  (2) Two\n    (i) Deep\n(b) B\n  (1) Three\n(c) C"
@@ -18,17 +14,17 @@ test "with no marks nothing changes, even where there are gaps" {
 
 test "an insertion goes after all that's in its neighbor" {
   var draft = draft_of(nested)
-  expect draft.insert("New", :after, draft.at("A")) == 4
-  expect draft.insert("First", :before, draft.at("One")) == 1
+  expect draft.insert("New", :after, row(draft, "A")) == 4
+  expect draft.insert("First", :before, row(draft, "One")) == 1
   expect draft.amended() == "(a)A (1)First (2)One (3)Two (i)Deep (b)New (c)B (1)Three (d)C"
 }
 
 test "a strike takes what's inside, and can be taken back" {
   var draft = draft_of(nested)
-  draft.toggle_struck(draft.at("A"))
+  draft.toggle_struck(row(draft, "A"))
   expect draft.amended() == "(a)B (1)Three (b)C"
   expect draft.changes().count(change => change.to is none) == 1
-  draft.toggle_struck(draft.at("A"))
+  draft.toggle_struck(row(draft, "A"))
   expect draft.amended() == draft_of(nested).amended()
 }
 
@@ -40,43 +36,43 @@ test "striking an inserted provision removes it" {
 
 test "a move takes what's inside, even to another parent" {
   var draft = draft_of(nested)
-  expect draft.move(draft.at("Two"), :before, draft.at("Three")) == 3
+  expect draft.move(row(draft, "Two"), :before, row(draft, "Three")) == 3
   expect draft.amended() == "(a)A (1)One (b)B (1)Two (i)Deep (2)Three (c)C"
-  _ = draft.move(draft.at("B"), :before, draft.at("A"))
+  _ = draft.move(row(draft, "B"), :before, row(draft, "A"))
   expect draft.amended() == "(a)B (1)Two (i)Deep (2)Three (b)A (1)One (c)C"
 }
 
 test "a provision can be moved out of one that's struck" {
   var draft = draft_of(nested)
-  draft.toggle_struck(draft.at("A"))
-  _ = draft.move(draft.at("One"), :after, draft.at("Three"))
+  draft.toggle_struck(row(draft, "A"))
+  _ = draft.move(row(draft, "One"), :after, row(draft, "Three"))
   expect draft.amended() == "(a)B (1)Three (2)One (b)C"
 }
 
 test "a provision whose new parent is struck is itself struck, where it was" {
   var draft = draft_of(nested)
-  _ = draft.move(draft.at("One"), :after, draft.at("Three"))
-  draft.toggle_struck(draft.at("B"))
+  _ = draft.move(row(draft, "One"), :after, row(draft, "Three"))
+  draft.toggle_struck(row(draft, "B"))
   struck = draft.changes().filter(change => change.to is none)
   expect struck.map(change => draft.outline.path(change.place())).join(" ") == "(a)(1) (b)"
 }
 
 test "a mark that makes no sense is refused, and changes nothing" {
   var draft = draft_of(nested)
-  draft.toggle_struck(draft.at("A"))
+  draft.toggle_struck(row(draft, "A"))
   before = draft.rows
-  expect draft.insert("New", :after, draft.at("Deep")) fails :in_struck
-  expect draft.toggle_struck(draft.at("One")) fails :in_struck
-  expect draft.move(draft.at("Three"), :after, draft.at("One")) fails :in_struck
-  expect draft.move(draft.at("Three"), :after, draft.at("C")) fails :other_level
-  expect draft.move(draft.at("C"), :after, draft.at("C")) fails :same_provision
+  expect draft.insert("New", :after, row(draft, "Deep")) fails :in_struck
+  expect draft.toggle_struck(row(draft, "One")) fails :in_struck
+  expect draft.move(row(draft, "Three"), :after, row(draft, "One")) fails :in_struck
+  expect draft.move(row(draft, "Three"), :after, row(draft, "C")) fails :other_level
+  expect draft.move(row(draft, "C"), :after, row(draft, "C")) fails :same_provision
   expect draft.rows == before
 }
 
 test "a gap is closed only if the number before it changes" {
   var draft = draft_of("(1) A\n(2) B\n(4) C\n(5) D")
-  _ = draft.insert("Last", :after, draft.at("D"))
+  _ = draft.insert("Last", :after, row(draft, "D"))
   expect draft.amended() == "(1)A (2)B (4)C (5)D (6)Last"
-  draft.toggle_struck(draft.at("A"))
+  draft.toggle_struck(row(draft, "A"))
   expect draft.amended() == "(1)B (2)C (3)D (4)Last"
 }

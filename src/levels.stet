@@ -58,6 +58,11 @@ pub fn Level.label(self, number: Number) -> Text {
 
 pub fn Designation.label(self) -> Text { @level.label(@number) }
 
+// Sorts designations by where their parents are in the outline.
+pub fn Designation.list_rank(self) -> Int {
+  if @parent is some(id) { id } else { -1 }
+}
+
 // Returns the designation that's `steps` places later in the same list, or none if there can't be
 // one.
 pub fn Designation.shifted(self, steps: Int) -> Designation? {

@@ -103,7 +103,7 @@ pub fn arrange(ranges: [Range]) -> List<Instruction> {
 fn priority(range: Range) -> (Int, Int, Int, Int) {
   place = range.first.place()
   kind = if range.first.to is none { 0 } else if range.first.from is none { 2 } else { 1 }
-  (-Int(place.level), place.parent.map(id => Int(id)) else -1, kind, place.number)
+  (-Int(place.level), place.list_rank(), kind, place.number)
 }
 
 // Returns the ranges to carry out next, on the way to carrying out `goal`.

@@ -1,0 +1,162 @@
+// Spells out a draft's instructions in the style of a federal bill.
+import ./draft { Draft, Row }
+import ./levels { Designation, Id }
+import ./order { Instruction }
+import ./outline { Outline }
+import ./plan
+import ./ranges { Range }
+
+// A provision of the amended section.
+type Member { heading: Text, from: Designation?, to: Designation }
+
+// The provisions that each parent ends up with, in order.
+type Lists = Map<Id?, List<Member>>
+
+// Returns the instructions, numbered and punctuated as one list.
+pub fn instructions(amended: Draft) -> List<Text> {
+  steps = plan.compose(amended.changes())
+  lists = lists_of(amended)
+  rearranged = last_steps_of_shuffled_lists(steps, lists)
+  var worded = List<Text>()
+  for at, step in steps {
+    sentence = word(step, amended.outline.value, lists, rearranged.get(at) else [])
+    left = steps.size - at - 1
+    worded.push("({at + 1}) {sentence}{match left { 0 => "."; 1 => "; and"; else => ";" }}")
+  }
+
+  worded
+}
+
+fn lists_of(amended: Draft) -> Lists {
+  numbering = amended.numbering()
+  var lists: Lists = Map()
+  for row in amended.rows {
+    to = numbering.get(row.id) else continue
+    member = Member { heading: row.heading, from: amended.existing(row.id)?.designation, to }
+    lists.get_or_insert(to.parent, []).push(member)
+  }
+
+  lists
+}
+
+// A new designation doesn't move any text. So if a list's order changes, the last step that
+// redesignates into it also has it rearranged. Returns the parents of those lists, by step.
+fn last_steps_of_shuffled_lists(steps: [Instruction], lists: Lists) -> Map<Size, List<Id?>> {
+  var last_steps = Map<Id?, Size>()
+  for at, step in steps {
+    for range in step.ranges {
+      if range.first.from is not none and range.first.to is some(to) { last_steps[to.parent] = at }
+    }
+  }
+
+  var parents = Map<Size, List<Id?>>()
+  for parent, at in last_steps {
+    before = members(lists, parent).filter_map(member => member.from)
+    keeps_order =
+      before.all(from => from.parent == parent) and before.map(from => from.number).is_sorted()
+    if not keeps_order { parents.get_or_insert(at, []).push(parent) }
+  }
+
+  parents
+}
+
+fn members(lists: Lists, parent: Id?) -> [Member] {
+  lists.get(parent) else panic("a provision ends up in this list")
+}
+
+fn word(step: Instruction, existing: Outline, lists: Lists, rearranged: [Id?]) -> Text {
+  range = step.ranges[0]
+  place = range.first.place()
+  is_local = step.ranges.all(each => stays_in(each, place.parent))
+  action = if range.first.to is none {
+    "striking {span(place, range.count)}"
+  } else if range.first.from is none {
+    insertion(place, range.count, members(lists, place.parent))
+  } else {
+    redesignation(step, existing, is_local, rearranged)
+  }
+
+  if is_local and place.parent is some(parent) {
+    "in {citation(existing, parent)}, by {action}"
+  } else {
+    "by {action}"
+  }
+}
+
+fn stays_in(range: Range, parent: Id?) -> Bool {
+  [range.first.from, range.first.to].all(end => end is none or end?.parent == parent)
+}
+
+fn redesignation(step: Instruction, existing: Outline, is_local: Bool, rearranged: [Id?]) -> Text {
+  sorted = step.ranges.map(ends_of).sorted_by(((from, _, _)) => (from.list_rank(), from.number))
+  pairs = sorted.map(((from, to, size)) => {
+    [from, to].map(end => span(end, size) + of_parent(existing, end.parent, is_local)).join(" as ")
+  })
+
+  count = step.ranges.sum(range => range.count)
+  var actions: List<Text> = ["redesignating {series(pairs)}"]
+  if pairs.size > 1 { actions[0].insert(0, "simultaneously ") }
+  if count > pairs.size { actions[0].add(", respectively") }
+  if not is_local {
+    actions.push("transferring {if count == 1 { "it" } else { "them" }} accordingly")
+  }
+
+  for parent in rearranged {
+    actions.push(
+      "arranging the {step.ranges[0].level().name}s{of_parent(existing, parent, is_local)} in order"
+    )
+  }
+
+  series(actions, ", and ")
+}
+
+fn ends_of(range: Range) -> (Designation, Designation, Int) {
+  (some(from), some(to)) = (range.first.from, range.first.to)
+    else panic("a strike or an insertion has an instruction to itself")
+  (from, to, range.count)
+}
+
+fn insertion(first: Designation, count: Int, list: [Member]) -> Text {
+  start = list.find_where(member => member.to == first) else panic("it's in its parent's list")
+  end = start + count
+  opening = if start > 0 {
+    "inserting after {neighbor(list[start - 1])}"
+  } else if end < list.size {
+    "inserting before {neighbor(list[end])}"
+  } else {
+    "adding at the end"
+  }
+
+  quoted = list[start..end].map(member => "\n    “{member.to.label()} {member.heading}")
+  "{opening} the following:{quoted.join("")}”"
+}
+
+fn neighbor(member: Member) -> Text {
+  span(member.to, 1) + if member.from == member.to { "" } else { " (as so redesignated)" }
+}
+
+// Returns "paragraph (3)", "paragraphs (3) and (4)" or "paragraphs (3) through (5)".
+fn span(first: Designation, count: Int) -> Text {
+  if count == 1 { return "{first.level.name} {first.label()}" }
+  last = first.level.label(first.number + count - 1)
+  "{first.level.name}s {first.label()} {if count == 2 { "and" } else { "through" }} {last}"
+}
+
+// A local instruction begins by naming its parent, and needn't repeat it.
+fn of_parent(existing: Outline, parent: Id?, is_local: Bool) -> Text {
+  if not is_local and parent is some(id) { " of {citation(existing, id)}" } else { "" }
+}
+
+// A provision is cited by the highest level in its path, as in "subsection (b)(2)".
+fn citation(existing: Outline, id: Id) -> Text {
+  designation = existing.provisions[id].designation
+  match designation.parent {
+    some(parent) => citation(existing, parent) + designation.label()
+    none => span(designation, 1)
+  }
+}
+
+fn series(items: [Text], between_two: Str = " and ") -> Text {
+  if items.size <= 2 { return items.join(between_two) }
+  "{items[..items.size - 1].join(", ")}, and {items[items.size - 1]}"
+}

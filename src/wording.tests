@@ -1,0 +1,105 @@
+import ./helpers { draft_of, row }
+
+const five = "(1) A\n(2) B\n(3) C\n(4) D\n(5) E"
+
+const nested = """
+  (a) A
+    (1) One
+    (2) Two
+      (i) Deep
+      (ii) Deeper
+  (b) B
+    (1) Three
+    (2) Four
+  (c) C
+  """
+
+fn text_of(amended: Draft) -> Text { instructions(amended).join("\n") }
+
+test "with no marks there are no instructions" { expect instructions(draft_of(nested)).is_empty() }
+
+test "an insertion makes room first" {
+  var amended = draft_of(five)
+  _ = amended.insert("New", :before, row(amended, "C"))
+  expect text_of(amended) == """
+    (1) by redesignating paragraphs (3) through (5) as paragraphs (4) through (6), respectively; and
+    (2) by inserting after paragraph (2) the following:
+        “(3) New”.
+    """
+}
+
+test "insertions at the start cite the provision after them" {
+  var amended = draft_of("(a) A")
+  for heading in ["Second", "First"] { _ = amended.insert(heading, :before, 0) }
+  expect text_of(amended) == """
+    (1) by redesignating subsection (a) as subsection (c); and
+    (2) by inserting before subsection (c) (as so redesignated) the following:
+        “(a) First
+        “(b) Second”.
+    """
+}
+
+test "an insertion into a list that was emptied has no neighbor to cite" {
+  var amended = draft_of("(a) A")
+  amended.toggle_struck(0)
+  _ = amended.insert("New", :after, 0)
+  expect text_of(amended) == """
+    (1) by striking subsection (a); and
+    (2) by adding at the end the following:
+        “(a) New”.
+    """
+}
+
+test "a strike comes before its gap is closed" {
+  var amended = draft_of(five)
+  for heading in ["B", "C"] { amended.toggle_struck(row(amended, heading)) }
+  expect text_of(amended) == """
+    (1) by striking paragraphs (2) and (3); and
+    (2) by redesignating paragraphs (4) and (5) as paragraphs (2) and (3), respectively.
+    """
+}
+
+test "a move within a list is one step" {
+  var amended = draft_of(five)
+  _ = amended.move(row(amended, "A"), :after, row(amended, "D"))
+  expect text_of(amended)
+    == "(1) by simultaneously redesignating paragraph (1) as paragraph (4)"
+      + " and paragraphs (2) through (4) as paragraphs (1) through (3), respectively,"
+      + " and arranging the paragraphs in order."
+}
+
+test "a list is rearranged even if the provision that was moved keeps its designation" {
+  var amended = draft_of("(1) A\n(2) B\n(3) C")
+  amended.toggle_struck(row(amended, "A"))
+  _ = amended.move(row(amended, "B"), :after, row(amended, "C"))
+  expect text_of(amended) == """
+    (1) by striking paragraph (1); and
+    (2) by redesignating paragraph (3) as paragraph (1), and arranging the paragraphs in order.
+    """
+}
+
+test "a move to another parent is a transfer" {
+  var amended = draft_of(nested)
+  _ = amended.move(row(amended, "One"), :before, row(amended, "Four"))
+  expect text_of(amended).lines() == [
+    "(1) in subsection (b), by redesignating paragraph (2) as paragraph (3);",
+    "(2) by redesignating paragraph (1) of subsection (a) as paragraph (2) of subsection (b),"
+      + " transferring it accordingly, and arranging the paragraphs of subsection (b) in order; and",
+    "(3) in subsection (a), by redesignating paragraph (2) as paragraph (1).",
+  ]
+}
+
+test "each level has its own instructions, and cites its parents as the law stands" {
+  var amended = draft_of(nested)
+  for heading in ["Deep", "One"] { amended.toggle_struck(row(amended, heading)) }
+  _ = amended.insert("New", :before, 0)
+  expect text_of(amended) == """
+    (1) in subsection (a)(2), by striking clause (i);
+    (2) in subsection (a)(2), by redesignating clause (ii) as clause (i);
+    (3) in subsection (a), by striking paragraph (1);
+    (4) in subsection (a), by redesignating paragraph (2) as paragraph (1);
+    (5) by redesignating subsections (a) through (c) as subsections (b) through (d), respectively; and
+    (6) by inserting before subsection (b) (as so redesignated) the following:
+        “(a) New”.
+    """
+}
