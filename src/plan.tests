@@ -15,7 +15,8 @@ fn paragraph(at: Size) -> Designation {
 
 fn number(designation: Designation?) -> Int { designation?.number else panic("nothing is struck") }
 
-test "any reordering is carried out without a clash" (keys: List<u8>) {
+// Follows the instructions on a plain list of numbers.
+fn expect_reordered(keys: [u8]) {
   changes = reordering(keys)
   var numbers = changes.map(change => number(change.from))
   for instruction in compose(changes) {
@@ -29,6 +30,14 @@ test "any reordering is carried out without a clash" (keys: List<u8>) {
   }
 
   expect numbers == changes.map(change => number(change.to))
+}
+
+type Keys = List<u8> where it.size <= 40
+
+test "any reordering is carried out without a clash" (keys: Keys) { expect_reordered(keys) }
+
+test "so is a shuffle of 250 paragraphs" {
+  expect_reordered(List.filled_by(250, at => u8(at * 37 % 251)))
 }
 
 test "moving the first of many paragraphs to the end takes two ranges" {

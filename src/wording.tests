@@ -1,3 +1,5 @@
+import random
+import ./clerk { Law, Node }
 import ./helpers { draft_of, row }
 
 const five = "(1) A\n(2) B\n(3) C\n(4) D\n(5) E"
@@ -102,4 +104,98 @@ test "each level has its own instructions, and cites its parents as the law stan
     (6) by inserting before subsection (b) (as so redesignated) the following:
         “(a) New”.
     """
+}
+
+// Returns three subsections, the first two with paragraphs, and some of those with clauses. The
+// numbers in each list go up by `stride`.
+fn sample_law(stride: Int) -> Law {
+  var law = Law {}
+  for s, paragraphs in [4, 3, 0] {
+    subsection =
+      law.add(0, s, Node { heading: "S{s}", level: "subsection", number: s * stride + 1 })
+    for p in 0..paragraphs {
+      paragraph = law.add(subsection, p, Node {
+        heading: "P{s}{p}",
+        level: "paragraph",
+        number: p * stride + 1,
+      })
+
+      for c in 0..if p == 1 { 3 } else { 0 } {
+        _ = law.add(paragraph, c, Node {
+          heading: "C{s}{p}{c}",
+          level: "clause",
+          number: c * stride + 1,
+        })
+      }
+    }
+  }
+
+  law
+}
+
+fn outline_text(law: Law) -> Text {
+  law.listing()
+    .map(((path, heading)) => {
+      "{" ".repeat(path.count("("))}({path.cut_last('(').1 else path} {heading}"
+    })
+    .join("\n")
+}
+
+// Makes a random mark on the draft, and the same edit to the intended law.
+fn mark_both(edit amended: Draft, edit intended: Law, edit rng: random.Rng) {
+  from = rng.below(amended.rows.size)
+  chosen = amended.rows[from]
+  (parent, position) = intended.locate(chosen.heading)
+  id = intended.nodes[parent].children[position]
+  is_after = rng.below(2) == 1
+  side: draft.Side = if is_after { :after } else { :before }
+  match rng.below(4) {
+    0 => {
+      heading = "N{intended.nodes.size}"
+      _ = amended.insert(heading, side, from) catch :in_struck { return }
+      _ = intended.add(parent, position + Int(is_after), Node {
+        heading,
+        level: chosen.level.name,
+        number: 0,
+      })
+    }
+    1 => {
+      amended.toggle_struck(from) catch :in_struck { return }
+      intended.nodes[id].is_struck = not intended.nodes[id].is_struck
+    }
+    else => {
+      peers = amended.rows.filter(each => each.level == chosen.level)
+      neighbor = peers[rng.below(peers.size)].heading
+      _ = amended.move(from, side, row(amended, neighbor)) catch _ { return }
+      _ = intended.nodes[parent].children.remove(position)
+      (new_parent, at) = intended.locate(neighbor)
+      intended.nodes[new_parent].children.insert(at + Int(is_after), id)
+      intended.nodes[id].is_struck = false
+    }
+  }
+}
+
+fn number_in_order(edit law: Law) {
+  for parent in 0..law.nodes.size {
+    kept = law.nodes[parent].children.filter(id => not law.nodes[id].is_struck)
+    for at, id in kept { law.nodes[id].number = at + 1 }
+  }
+}
+
+type MarkCount = Int where 1 <= it <= 16
+
+test "a clerk who follows the words ends with the intended section" (
+  seed: u64,
+  marks: MarkCount,
+  has_gaps: Bool,
+) {
+  var law = sample_law(if has_gaps { 2 } else { 1 }), rng = random.new(seed)
+  var intended = copy law, amended = draft_of(outline_text(law))
+  for _ in 0..marks { mark_both(edit amended, edit intended, edit rng) }
+  for instruction in instructions(amended) { law.carry_out(instruction) }
+
+  // The model doesn't know which gaps are kept, so with those it only checks the order.
+  if has_gaps { number_in_order(edit law) }
+  number_in_order(edit intended)
+  expect law.listing() == intended.listing()
 }

@@ -1,0 +1,203 @@
+// A clerk who reads the instructions as they're printed, and carries them out on a tree. It calls
+// nothing of the program's, so that it checks the wording as well as the plan.
+
+pub data Node {
+  heading: Text,
+  level: Text,
+  number: Int,
+  children: List<Size> = [],
+  is_struck: Bool = false,
+}
+
+// The first node is the section.
+pub data Law { nodes: List<Node> = [Node { heading: "", level: "section", number: 0 }] }
+
+// Provisions that an instruction names.
+type Span { parent: Size, level: Text, first: Int, last: Int }
+
+const roman =
+  "i ii iii iv v vi vii viii ix x xi xii xiii xiv xv xvi xvii xviii xix xx xxi xxii xxiii"
+
+const letters = "a b c d e f g h i j k l m n o p q r s t u v w x y z"
+
+fn label(level: Str, number: Int) -> Text {
+  if level == "paragraph" { return "({number})" }
+  sequence = if level == "clause" { roman } else { letters }
+  "({sequence.words().list()[number - 1]})"
+}
+
+fn number_of(level: Str, written: Str) -> Int {
+  var number = 1
+  while label(level, number) != written { number += 1 }
+  number
+}
+
+pub fn Law.add(edit self, parent: Size, at: Size, take node: Node) -> Size {
+  @nodes.push(node)
+  @nodes[parent].children.insert(at, @nodes.size - 1)
+  @nodes.size - 1
+}
+
+// Returns the parent of the provision with this heading, and its position there.
+pub fn Law.locate(self, heading: Str) -> (Size, Size) {
+  for parent, node in @nodes {
+    if node.children.find_where(id => @nodes[id].heading == heading) is some(at) {
+      return (parent, at)
+    }
+  }
+
+  panic("no provision has that heading")
+}
+
+// Returns the path and the heading of each provision that isn't struck, in reading order.
+pub fn Law.listing(self, parent: Size = 0, above: Str = "") -> List<(Text, Text)> {
+  var lines = List<(Text, Text)>()
+  for id in @nodes[parent].children {
+    node = @nodes[id]
+    if node.is_struck { continue }
+    path = above + label(node.level, node.number)
+    lines.push((path, node.heading))
+    lines.append(@listing(id, path))
+  }
+
+  lines
+}
+
+// Carries out one instruction, which fails the test if it names a provision that isn't there, mixes
+// levels or leaves two provisions with one designation.
+pub fn Law.carry_out(edit self, instruction: Str) {
+  lines = instruction.trim_suffix("; and").trim_chars(ascii_set(";.")).trim_suffix("”").lines()
+  var words =
+    lines[0].replace(",", "").replace(" (as so redesignated)", "").words().map(word => Text(word))
+  words.reverse()
+  _ = next(edit words)
+  parent = if skip(edit words, "in") { @read_citation(edit words) } else { 0 }
+  expect skip(edit words, "by")
+
+  if skip(edit words, "striking") {
+    @strike(@read_span(edit words, parent))
+  } else if lines.size > 1 {
+    @insert(edit words, parent, lines[1..])
+  } else {
+    @redesignate(edit words, parent)
+  }
+
+  expect words.is_empty()
+  paths = @listing().map(((path, _)) => path)
+  expect Set.of(paths).size == paths.size
+}
+
+fn next(edit words: List<Text>) -> Text { words.pop() else panic("the instruction ends early") }
+
+// Takes these words, if they come next.
+fn skip(edit words: List<Text>, phrase: Str) -> Bool {
+  count = phrase.words().count()
+  if words.last_items(count).reversed().join(" ") != phrase { return false }
+  words.truncate(words.size - count)
+  true
+}
+
+fn Law.read_citation(self, edit words: List<Text>) -> Size {
+  expect next(edit words) == @nodes[@nodes[0].children[0]].level
+  var id: Size = 0
+  for piece in next(edit words).trim_suffix(")").split(')') {
+    id = @nodes[id].children.first_where(
+      child => label(@nodes[child].level, @nodes[child].number) == "{piece})"
+    ) else panic("the parent isn't there")
+  }
+
+  id
+}
+
+fn Law.read_span(self, edit words: List<Text>, parent: Size) -> Span {
+  noun = next(edit words)
+  level = noun.trim_suffix("s")
+  first = number_of(level, next(edit words))
+  var last = first
+  if noun != level {
+    link = next(edit words)
+    last = number_of(level, next(edit words))
+    expect last > first and link == if last == first + 1 { "and" } else { "through" }
+  }
+
+  Span {
+    parent: if skip(edit words, "of") { @read_citation(edit words) } else { parent },
+    level,
+    first,
+    last,
+  }
+}
+
+fn Law.named(self, span: Span) -> List<Size> {
+  List.filled_by(span.last - span.first + 1, at => {
+    @nodes[span.parent].children.first_where(
+      id => @nodes[id].level == span.level and @nodes[id].number == span.first + at
+    ) else panic("the provision isn't there")
+  })
+}
+
+fn Law.strike(edit self, span: Span) {
+  ids = @named(span)
+  @nodes[span.parent].children.retain(id => not ids.has(id))
+}
+
+fn Law.insert(edit self, edit words: List<Text>, parent: Size, quoted: [Str]) {
+  var at = @nodes[parent].children.size
+  if not skip(edit words, "adding at the end") {
+    is_after = skip(edit words, "inserting after")
+    expect is_after or skip(edit words, "inserting before")
+    neighbor = @named(@read_span(edit words, parent))[0]
+    at = (@nodes[parent].children.find(neighbor) else panic("it was named")) + Int(is_after)
+  }
+
+  expect skip(edit words, "the following:")
+  for offset, line in quoted {
+    (written, some(heading)) = line.trim().trim_prefix("“").cut(' ') else panic("it has no heading")
+    level = match @nodes[parent].level {
+      "section" => "subsection"
+      "subsection" => "paragraph"
+      else => "clause"
+    }
+
+    _ = @add(parent, at + offset, Node { heading, level, number: number_of(level, written) })
+  }
+}
+
+fn Law.redesignate(edit self, edit words: List<Text>, parent: Size) {
+  is_joint = skip(edit words, "simultaneously")
+  expect skip(edit words, "redesignating")
+  var moves = List<(List<Size>, Span, Span)>()
+  while words.last() is some(word)
+      and word != "respectively"
+      and word != "transferring"
+      and word != "arranging" {
+    from = @read_span(edit words, parent)
+    expect skip(edit words, "as")
+    to = @read_span(edit words, parent)
+    moves.push((@named(from), from, to))
+    expect from.last - from.first == to.last - to.first
+    expect from.level == to.level and from.level == moves[0].1.level
+    _ = skip(edit words, "and")
+  }
+
+  expect is_joint == (moves.size > 1)
+  _ = skip(edit words, "respectively")
+  _ = skip(edit words, "and")
+  may_transfer = skip(edit words, "transferring it accordingly")
+    or skip(edit words, "transferring them accordingly")
+  for (ids, from, to) in moves {
+    for offset, id in ids { @nodes[id].number = to.first + offset }
+    if from.parent == to.parent { continue }
+    expect may_transfer
+    @nodes[from.parent].children.retain(id => not ids.has(id))
+    @nodes[to.parent].children.extend(ids)
+  }
+
+  while not words.is_empty() {
+    _ = skip(edit words, "and")
+    expect skip(edit words, "arranging the {moves[0].1.level}s")
+    list = if skip(edit words, "of") { @read_citation(edit words) } else { parent }
+    expect skip(edit words, "in order")
+    @nodes[list].children = @nodes[list].children.sorted_by(id => @nodes[id].number)
+  }
+}
