@@ -1,6 +1,7 @@
 import random
 import ./clerk { Law, Node }
 import ./helpers { draft_of, row }
+import ./review { Review }
 
 const five = "(1) A\n(2) B\n(3) C\n(4) D\n(5) E"
 
@@ -182,6 +183,17 @@ fn number_in_order(edit law: Law) {
   }
 }
 
+// The review has the same paths and headings as the law has, before and after, and lists all that
+// differ.
+fn expect_shown(shown: Review, before: [(Text, Text)], after: [(Text, Text)]) {
+  olds = shown.lines.filter_map(line => line.old_path.map(path => (path, line.heading)))
+  expect olds.sorted() == before.sorted()
+  expect shown.lines.filter_map(line => line.new_path.map(path => (path, line.heading))) == after
+  for at, line in shown.lines {
+    expect line.old_path == line.new_path or shown.affected.has(at)
+  }
+}
+
 type MarkCount = Int where 1 <= it <= 16
 
 test "a clerk who follows the words ends with the intended section" (
@@ -192,7 +204,9 @@ test "a clerk who follows the words ends with the intended section" (
   var law = sample_law(if has_gaps { 2 } else { 1 }), rng = random.new(seed)
   var intended = copy law, amended = draft_of(outline_text(law))
   for _ in 0..marks { mark_both(edit amended, edit intended, edit rng) }
+  before = law.listing()
   for instruction in instructions(amended) { law.carry_out(instruction) }
+  expect_shown(Review(amended), before, law.listing())
 
   // The model doesn't know which gaps are kept, so with those it only checks the order.
   if has_gaps { number_in_order(edit law) }

@@ -1,0 +1,54 @@
+// What the drafter checks before pasting: each provision's old and new designation, and the
+// instructions.
+import ./draft { Draft }
+import ./levels { Id }
+import ./wording
+
+// `carried` keeps its own designation, but is inside a provision that gets a new one.
+pub type Fate = unchanged | carried | redesignated | moved | inserted | struck
+
+// The paths are whole designations, such as "(b)(2)".
+pub data Line { heading: Text, old_path: Text?, new_path: Text?, fate: Fate }
+
+pub type Review {
+  pub readonly draft: Draft,
+  // One for each of the draft's rows.
+  pub readonly lines: List<Line>,
+  // The positions of the lines that the amendment affects.
+  pub readonly affected: List<Size>,
+  pub readonly instructions: List<Text>,
+}
+
+pub fn Review.new(take amended: Draft) -> Review {
+  numbering = amended.numbering()
+  var new_paths = Map<Id, Text>(), lines = List<Line>(), affected = List<Size>()
+  for at, row in amended.rows {
+    from = amended.existing(row.id)?.designation
+    to = numbering.get(row.id)
+    if to is some(given) {
+      above = if given.parent is some(id) {
+        new_paths.get(id) else panic("a parent comes first")
+      } else {
+        ""
+      }
+
+      new_paths[row.id] = above + given.label()
+    }
+
+    old_path = from.map(held => amended.outline.path(held))
+    new_path = new_paths.get(row.id)
+    fate: Fate = match (from, to) {
+      (_, none) => :struck
+      (none, _) => :inserted
+      _ if row.is_moved => :moved
+      _ if from != to => :redesignated
+      _ if old_path != new_path => :carried
+      else => :unchanged
+    }
+
+    if from != to or old_path != new_path { affected.push(at) }
+    lines.push(Line { heading: row.heading, old_path, new_path, fate })
+  }
+
+  Review { instructions: wording.instructions(amended), draft: amended, lines, affected }
+}
