@@ -1,8 +1,14 @@
 // The state of the interface, and what the drafter can do to it.
 import extra/fuzzy
-import ./draft { Draft }
+import ./draft { Draft, Refusal }
 import ./outline { Outline }
 import ./review { Review }
+
+// What the interface is waiting for. The numbers are rows of the draft.
+pub type Mode = finding | marking(Size)
+
+// A draft to go back to, and the row that was marked next.
+type Earlier { draft: Frozen<Draft>, row: Size }
 
 // The state is copied for each key, so whatever grows with the outline is frozen.
 pub type App {
@@ -12,6 +18,8 @@ pub type App {
   pub readonly matches: Frozen<List<Size>>,
   // A position in `matches`.
   pub selected: Size = 0,
+  pub readonly mode: Mode = :finding,
+  history: List<Earlier> = [],
 }
 
 pub fn App.new(take existing: Outline) -> App {
@@ -33,7 +41,39 @@ pub fn App.selected_row(self) -> Size? { @matches.value.get(@selected) }
 // Shows the whole outline again, with the same provision selected.
 pub fn App.clear_search(edit self) { @show_row(@selected_row() else 0) }
 
+// Opens the menu of marks for the selected provision.
+pub fn App.choose(edit self) { @mode = :marking(@selected_row() else return) }
+
+pub fn App.cancel(edit self) { @mode = :finding }
+
+pub fn App.toggle_struck(edit self, row: Size) {
+  @mark(row, (edit amended) => {
+    amended.toggle_struck(row)
+
+    // An inserted provision is removed, and may have been the last row.
+    min(row, amended.rows.size - 1)
+  })
+}
+
+pub fn App.can_undo(self) -> Bool { not @history.is_empty() }
+
+pub fn App.undo(edit self) {
+  earlier = @history.pop() else return
+  @review = Frozen.of(Review(earlier.draft.value))
+  @show_row(earlier.row)
+}
+
+// Makes a mark on this row. `change` returns the row to select afterward.
+fn App.mark(edit self, row: Size, change: fn(edit Draft) -> Size fails Refusal) {
+  var amended = copy @review.draft
+  next_row = change(edit amended) catch _ { panic("only the marks that are allowed are offered") }
+  @history.push(Earlier { draft: Frozen.of(@review.draft), row })
+  @review = Frozen.of(Review(amended))
+  @show_row(next_row)
+}
+
 fn App.show_row(edit self, row: Size) {
+  @mode = :finding
   @search("")
   if @matches.value.find(row) is some(at) { @selected = at }
 }

@@ -19,11 +19,8 @@ pub type Draft { pub readonly outline: Frozen<Outline>, pub readonly rows: List<
 
 pub type Side = before | after
 
-pub table Refusal | message: Str {
-  in_struck       | "That's inside a provision that is struck."
-  same_provision  | "A provision can't be moved next to itself."
-  other_level     | "A provision can only be moved next to one of the same level."
-}
+// `in_struck` is for a place that's inside a struck provision.
+pub type Refusal = in_struck | same_provision | other_level
 
 pub fn Draft.new(take existing: Outline) -> Draft {
   var rows = List<Row>()

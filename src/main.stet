@@ -1,6 +1,6 @@
 // redesignate OUTLINE
 //
-// Loads a section's outline, and shows it on the terminal.
+// Loads a section's outline, lets the drafter mark it on the terminal, and prints the instructions.
 import cli
 import io
 import screen_io { ScreenIo }
@@ -33,11 +33,14 @@ fn load(path: Path) -> Outline {
   }
 }
 
-// Takes over the terminal, runs the view until it ends, and then puts the terminal back.
+// Takes over the terminal, runs the view until it ends, and then puts the terminal back. Standard
+// output may be a file or a pipe, which gets nothing of the screen.
 fn run_on_screen(edit app: App) -> ui.Ending {
-  (ending, received) = terminal.full_screen(time_to_stop, screen => with ScreenIo = screen.io() {
-    ui.run(edit app, (edit draft, edit provider) => with ui.View = edit provider {
-      view.show(edit draft)
+  (ending, received) = terminal.take_over_output(() => {
+    terminal.full_screen(time_to_stop, screen => with ScreenIo = screen.io() {
+      ui.run(edit app, (edit draft, edit provider) => with ui.View = edit provider {
+        view.show(edit draft)
+      })
     })
   }) catch e {
     fail Failure { message: "can't use the terminal: {e}" }
@@ -50,10 +53,9 @@ fn run_on_screen(edit app: App) -> ui.Ending {
 
 fn run(path: Path) -> u8 {
   var app = App.new(load(path))
-  match run_on_screen(edit app) {
-    :quit => 0
-    :interrupted => 130  // as a shell reports Ctrl-C
-  }
+  if run_on_screen(edit app) is :interrupted { return 130 }  // as a shell reports Ctrl-C
+  for instruction in app.review.instructions { Console.print(instruction) }
+  0
 }
 
 fn main() -> u8 {

@@ -27,10 +27,19 @@ test "Ctrl-D quits, and the terminal is put back" {
   expect Stdout.out.contains("Definitions")
 }
 
-test "Ctrl-C isn't a success" {
+test "the instructions are printed at the end" {
   run_as_written()
-  Stdin.after(1s, "\x03")
-  expect main() == 130
+  Stdin.after(1s, "grants\rs\x04")
+  expect main() == 0
+  expect Stdout.out.ends_with(
+    "(1) by striking subsection (b); and\n(2) by redesignating subsection (c) as subsection (b).\n"
+  )
+}
+
+test "Ctrl-C isn't a success, and prints no instructions" {
+  run_as_written()
+  Stdin.after(1s, "grants\rs\x03")
+  expect main() == 130 and not Stdout.out.contains("as subsection (b).\n")
 }
 
 test "the terminal is put back after SIGTERM" {

@@ -10,18 +10,28 @@ pub type Fate = unchanged | carried | redesignated | moved | inserted | struck
 // The paths are whole designations, such as "(b)(2)".
 pub data Line { heading: Text, old_path: Text?, new_path: Text?, fate: Fate }
 
+// A provision goes by its old designation, as long as it has one.
+pub fn Line.path(self) -> Text {
+  @old_path else @new_path else panic("an inserted provision has a designation")
+}
+
+pub fn Line.title(self) -> Text { "{@path()} {@heading}" }
+
 pub type Review {
   pub readonly draft: Draft,
   // One for each of the draft's rows.
   pub readonly lines: List<Line>,
   // The positions of the lines that the amendment affects.
   pub readonly affected: List<Size>,
+  // The length of the longest path in those lines.
+  pub readonly path_width: Size,
   pub readonly instructions: List<Text>,
 }
 
 pub fn Review.new(take amended: Draft) -> Review {
   numbering = amended.numbering()
   var new_paths = Map<Id, Text>(), lines = List<Line>(), affected = List<Size>()
+  var path_width: Size = 0
   for at, row in amended.rows {
     from = amended.existing(row.id)?.designation
     to = numbering.get(row.id)
@@ -46,9 +56,19 @@ pub fn Review.new(take amended: Draft) -> Review {
       else => :unchanged
     }
 
-    if from != to or old_path != new_path { affected.push(at) }
+    if from != to or old_path != new_path {
+      affected.push(at)
+      path_width = max(path_width, max(old_path?.size else 0, new_path?.size else 0))
+    }
+
     lines.push(Line { heading: row.heading, old_path, new_path, fate })
   }
 
-  Review { instructions: wording.instructions(amended), draft: amended, lines, affected }
+  Review {
+    instructions: wording.instructions(amended),
+    draft: amended,
+    lines,
+    affected,
+    path_width,
+  }
 }

@@ -3,45 +3,144 @@ import extra/fuzzy
 import extra/term_ui as ui
 import extra/tui { Run, Style, StyledRange }
 import ./app { App }
-import ./review { Line }
+import ./review { Fate, Line, Review }
 
 const faint = Style { dim: true }
-const matched = Style { bold: true, underline: true }
+const bold = Style { bold: true }
+
+// The sign says what the color does, for a terminal that has none.
+table look(fate: Fate) -> (Str, Style) {
+  :unchanged    => (" ", Style {})
+  :carried      => (" ", Style {})
+  :redesignated => ("~", Style { color: :yellow })
+  :moved        => (">", Style { color: :cyan })
+  :inserted     => ("+", Style { color: :green })
+  :struck       => ("-", Style { color: :red })
+}
 
 pub fn show(edit app: App) {
-  picker(edit app)
+  ui.row(height: :fill, () => {
+    picker(edit app)
+    ui.column(width: :weighted(4), () => {
+      changes(app.review.value)
+      instructions(app.review.instructions)
+    })
+  })
+
   if not app.query.is_empty() and ui.is_pressed(:escape, help: "clear") { app.clear_search() }
-  if ui.is_pressed(:char('d'), mods: :ctrl, help: "done") { ui.quit() }
+
+  // This takes Ctrl-Z even with nothing to undo, so that one press too many doesn't suspend.
+  if ui.is_pressed(:char('z'), mods: :ctrl, help: if app.can_undo() { "undo" } else { "" }) {
+    app.undo()
+  }
+
+  if ui.is_pressed(:char('d'), mods: :ctrl, help: "print and quit") { ui.quit() }
   ui.key_help()
+
+  match app.mode {
+    :finding => {}
+    :marking(row) => mark_menu(edit app, row)
+  }
 }
 
 fn picker(edit app: App) {
   title = app.review.draft.outline.title
-  ui.panel(if title.is_empty() { "Outline" } else { title }, width: :fill, height: :fill, () => {
-    var typed = copy app.query
-    _ = ui.text_input("find", edit typed, placeholder: "Type letters from a heading")
-    if typed != app.query { app.search(typed) }
-    ui.separator()
+  ui.panel(
+    if title.is_empty() { "Outline" } else { title },
+    width: :weighted(3),
+    height: :fill,
+    () => {
+      var typed = copy app.query
+      is_entered = ui.text_input("find", edit typed, placeholder: "Type letters from a heading")
+      if typed != app.query { app.search(typed) }
+      ui.separator()
 
-    if app.matches.value.is_empty() { ui.text("No heading matches.", style: faint) }
-    app.selected = ui.list(
-      "outline",
-      app.matches.value.size,
-      app.selected,
-      takes_focus: false,
-      at => {
-        outline_line(app.review.lines[app.matches.value[at]], app.query)
-      },
-    )
-  })
+      if app.matches.value.is_empty() { ui.text("No heading matches.", style: faint) }
+      app.selected = ui.list(
+        "outline",
+        app.matches.value.size,
+        app.selected,
+        takes_focus: false,
+        at => {
+          outline_line(app.review.lines[app.matches.value[at]], app.query)
+        },
+      )
+
+      // The input takes Enter itself. Asking for it too puts it in the help.
+      if is_entered or ui.is_pressed(:enter, help: "choose") { app.choose() }
+    },
+  )
 }
 
 fn outline_line(line: Line, query: Str) {
-  path = line.old_path else line.new_path else ""
+  (sign, style) = look(line.fate)
   letters = fuzzy.query(query).match_offsets(line.heading)
+  matched = Style { ..style, bold: true, underline: true }
   highlights = letters.map(start => StyledRange { start, end: start + 1, style: matched })
-  ui.styled_text(
-    [Run { text: "{path} " }] + tui.styled_runs(line.heading, highlights),
-    wraps: false,
-  )
+  whole = StyledRange { start: 0, end: line.heading.size, style }
+  heading = tui.styled_runs(line.heading, [whole] + highlights)
+  ui.styled_text([Run { text: "{sign} {line.path()} ", style }] + heading, wraps: false)
+}
+
+fn changes(shown: Review) {
+  ui.panel("Changes ({shown.affected.size})", height: :fill, () => {
+    change_line("Old", "New", "Heading", shown.path_width, bold)
+    ui.scroll_list("changes", shown.affected.size, at => {
+      line = shown.lines[shown.affected[at]]
+      (_, style) = look(line.fate)
+      change_line(
+        line.old_path else "new",
+        line.new_path else "struck",
+        line.heading,
+        shown.path_width,
+        style,
+      )
+    })
+  })
+}
+
+fn change_line(before: Str, after: Str, heading: Str, path_width: Size, style: Style) {
+  width: ui.Length = :fixed(max(path_width, "struck".size))
+  ui.row(height: :fit, gap: 1, () => {
+    ui.label(before, style: style, width: width)
+    ui.label(after, style: style, width: width)
+    ui.text(heading, style: style, width: :fill)
+  })
+}
+
+fn instructions(worded: [Text]) {
+  ui.panel("Instructions ({worded.size})", height: :fill, () => {
+    if worded.is_empty() { ui.text("Choose a provision, and mark it.", style: faint) }
+    ui.scroll_list("instructions", worded.size, at => ui.text(worded[at]))
+  })
+}
+
+fn mark_menu(edit app: App, row: Size) {
+  line = app.review.lines[row]
+  ui.dialog("mark", line.title(), () => {
+    if app.review.draft.is_in_struck(row) {
+      ui.text("This goes with the struck provision that it's in.", style: faint)
+    } else {
+      strike = match line.fate {
+        :inserted => "Don't insert it"
+        :struck => "Don't strike it"
+        else => "Strike it"
+      }
+
+      if choice('s', strike) { app.toggle_struck(row) }
+    }
+
+    cancel_key(edit app)
+  })
+}
+
+// Shows a line of a menu, and returns true when its key is pressed.
+fn choice(key: Char, action: Str) -> Bool {
+  ui.styled_text([Run { text: "{key}    ", style: bold }, Run { text: action }])
+  ui.is_pressed(:char(key))
+}
+
+fn cancel_key(edit app: App) {
+  ui.label("Esc  Cancel", style: faint)
+  if ui.is_pressed(:escape) { app.cancel() }
 }

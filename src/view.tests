@@ -3,6 +3,7 @@ import ./outline
 
 const down = "\x1b[B"
 const escape = "\x1b"
+const undo = "\x1a"
 
 const section = """
   SEC. 2. GRANTS.
@@ -34,6 +35,7 @@ fn after(groups: [Str]) -> (App, tui.Frame) {
 
 fn screen(groups: [Str]) -> Text { after(groups).1.text() }
 fn selection(groups: [Str]) -> Text { ui.highlighted_text(after(groups).1) }
+fn instructions_after(groups: [Str]) -> List<Text> { after(groups).0.review.instructions }
 
 test "the outline is shown in order, under its title" {
   expect screen([]).contains("SEC. 2. GRANTS.") and screen([]).contains("(b)(1) Annual reports")
@@ -49,4 +51,25 @@ test "a few letters find a heading" {
 test "Escape shows the provision that was found among its neighbors" {
   expect selection(["rural", escape]).contains("Rural area")
   expect selection(["rural", escape, down]).contains("Secretary")
+}
+
+test "a strike shows the changes and the instructions" {
+  shown = screen(["elig\r", "s"])
+  expect shown.contains("(a)(1) struck Eligible entity")
+  expect shown.contains("(a)(2) (a)(1) Rural area") and shown.contains("(a)(3) (a)(2) Secretary")
+  expect shown.contains("(1) in subsection (a), by striking paragraph (1); and")
+  expect selection(["elig\r", "s"]).contains("- (a)(1) Eligible entity")
+}
+
+test "a mark can be canceled, taken back or undone" {
+  keys: List<Str> =
+    each(["elig\r", escape], ["elig\rs", "\rs"], ["elig\rs", "fund\rs", undo, undo, undo])
+  expect instructions_after(keys).is_empty() and selection(keys).contains("Eligible entity")
+}
+
+test "Enter does nothing if no heading matches" { expect after(["zzz\r"]).0.mode is :finding }
+
+test "what's inside a struck provision can't be struck again" {
+  expect screen(["over\rs", "audits\r"]).contains("This goes with the struck provision")
+  expect instructions_after(["over\rs", "audits\rs"]) == instructions_after(["over\rs"])
 }
