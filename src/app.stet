@@ -1,11 +1,14 @@
 // The state of the interface, and what the drafter can do to it.
 import extra/fuzzy
-import ./draft { Draft, Refusal }
+import ./draft { Draft, Refusal, Side }
 import ./outline { Outline }
 import ./review { Review }
 
 // What the interface is waiting for. The numbers are rows of the draft.
-pub type Mode = finding | marking(Size)
+pub type Mode =
+  | finding             // a provision
+  | marking(Size)       // what to do with this one
+  | naming(Side, Size)  // the heading of a new provision beside this one
 
 // A draft to go back to, and the row that was marked next.
 type Earlier { draft: Frozen<Draft>, row: Size }
@@ -19,6 +22,8 @@ pub type App {
   // A position in `matches`.
   pub selected: Size = 0,
   pub readonly mode: Mode = :finding,
+  // What has been typed of a new provision's heading.
+  pub heading: Text = "",
   history: List<Earlier> = [],
 }
 
@@ -53,6 +58,19 @@ pub fn App.toggle_struck(edit self, row: Size) {
     // An inserted provision is removed, and may have been the last row.
     min(row, amended.rows.size - 1)
   })
+}
+
+pub fn App.start_insert(edit self, side: Side, row: Size) {
+  @heading.clear()
+  @mode = :naming(side, row)
+}
+
+// Keeps asking while the heading is blank.
+pub fn App.insert(edit self, side: Side, row: Size) {
+  heading = outline.clean_heading(@heading)
+  if not heading.is_empty() {
+    @mark(row, (edit amended) => amended.insert(heading, side, row))
+  }
 }
 
 pub fn App.can_undo(self) -> Bool { not @history.is_empty() }

@@ -10,10 +10,9 @@ pub type Fate = unchanged | carried | redesignated | moved | inserted | struck
 // The paths are whole designations, such as "(b)(2)".
 pub data Line { heading: Text, old_path: Text?, new_path: Text?, fate: Fate }
 
-// A provision goes by its old designation, as long as it has one.
-pub fn Line.path(self) -> Text {
-  @old_path else @new_path else panic("an inserted provision has a designation")
-}
+// A provision goes by its old designation if it has one. It has neither if it was inserted, and
+// then its parent was struck.
+pub fn Line.path(self) -> Text { @old_path else @new_path else "(new)" }
 
 pub fn Line.title(self) -> Text { "{@path()} {@heading}" }
 

@@ -3,6 +3,7 @@ import extra/fuzzy
 import extra/term_ui as ui
 import extra/tui { Run, Style, StyledRange }
 import ./app { App }
+import ./draft { Side }
 import ./review { Fate, Line, Review }
 
 const faint = Style { dim: true }
@@ -40,6 +41,7 @@ pub fn show(edit app: App) {
   match app.mode {
     :finding => {}
     :marking(row) => mark_menu(edit app, row)
+    :naming(side, row) => heading_prompt(edit app, side, row)
   }
 }
 
@@ -117,6 +119,7 @@ fn instructions(worded: [Text]) {
 
 fn mark_menu(edit app: App, row: Size) {
   line = app.review.lines[row]
+  level = app.review.draft.rows[row].level.name
   ui.dialog("mark", line.title(), () => {
     if app.review.draft.is_in_struck(row) {
       ui.text("This goes with the struck provision that it's in.", style: faint)
@@ -128,6 +131,22 @@ fn mark_menu(edit app: App, row: Size) {
       }
 
       if choice('s', strike) { app.toggle_struck(row) }
+      if choice('b', "Insert a new {level} before it") { app.start_insert(:before, row) }
+      if choice('a', "Insert a new {level} after it") { app.start_insert(:after, row) }
+    }
+
+    cancel_key(edit app)
+  })
+}
+
+fn heading_prompt(edit app: App, side: Side, row: Size) {
+  ui.dialog("name", "Insert {side.name} {app.review.lines[row].title()}", () => {
+    if ui.text_input(
+      "heading",
+      edit app.heading,
+      placeholder: "Type its heading, and press Enter",
+    ) {
+      app.insert(side, row)
     }
 
     cancel_key(edit app)

@@ -73,3 +73,25 @@ test "what's inside a struck provision can't be struck again" {
   expect screen(["over\rs", "audits\r"]).contains("This goes with the struck provision")
   expect instructions_after(["over\rs", "audits\rs"]) == instructions_after(["over\rs"])
 }
+
+test "an inserted provision gets a heading, and can then be found" {
+  keys: List<Str> = ["rural\r", each("b", "a"), "Tribal land\r"]
+  number = if keys[1] == "b" { 2 } else { 3 }
+  expect screen(keys).contains("new    (a)({number}) Tribal land")
+  expect selection(keys + ["fund", escape, "trib"]).contains("+ (a)({number}) Tribal land")
+}
+
+test "a blank heading is asked for again" {
+  expect after(["rural\ra", "  \r"]).0.mode is :naming(_, _)
+  expect instructions_after(["rural\ra", "Half", escape]).is_empty()
+}
+
+test "an insertion at the very end can be taken back" {
+  expect instructions_after(["fund\ra", "Sunset\r", "\rs"]).is_empty()
+}
+
+test "an insertion is dropped if its parent is then struck" {
+  keys: List<Str> = ["audits\ra", "Hearings\r", "over\rs"]
+  expect screen(keys).contains("- (new) Hearings")
+  expect instructions_after(keys) == instructions_after(["over\rs"])
+}
