@@ -6,9 +6,11 @@ import ./review { Review }
 
 // What the interface is waiting for. The numbers are rows of the draft.
 pub type Mode =
-  | finding             // a provision
-  | marking(Size)       // what to do with this one
-  | naming(Side, Size)  // the heading of a new provision beside this one
+  | finding              // a provision
+  | marking(Size)        // what to do with this one
+  | naming(Side, Size)   // the heading of a new provision beside this one
+  | moving(Size)         // a new neighbor for this one
+  | placing(Size, Size)  // which side of the second to put the first
 
 // A draft to go back to, and the row that was marked next.
 type Earlier { draft: Frozen<Draft>, row: Size }
@@ -35,7 +37,12 @@ pub fn App.new(take existing: Outline) -> App {
 
 pub fn App.search(edit self, take query: Text) {
   headings = @review.lines.map(line => line.heading)
-  @matches = Frozen.of(fuzzy.query(query).best_match_indexes(headings, headings.size))
+  var rows = fuzzy.query(query).best_match_indexes(headings, headings.size)
+  if @mode is :moving(from) {
+    rows.retain(row => @review.draft.refusal_to_move(from, row) is none)
+  }
+
+  @matches = Frozen.of(rows)
   @query = query
   @selected = 0
 }
@@ -43,13 +50,23 @@ pub fn App.search(edit self, take query: Text) {
 // Returns the selected row, or none if nothing matches.
 pub fn App.selected_row(self) -> Size? { @matches.value.get(@selected) }
 
-// Shows the whole outline again, with the same provision selected.
-pub fn App.clear_search(edit self) { @show_row(@selected_row() else 0) }
+// Shows all that the search left out, with the same provision selected.
+pub fn App.clear_search(edit self) { @show_all(@selected_row() else 0) }
 
-// Opens the menu of marks for the selected provision.
-pub fn App.choose(edit self) { @mode = :marking(@selected_row() else return) }
+// Opens the menu for the selected provision.
+pub fn App.choose(edit self) {
+  row = @selected_row() else return
+  @mode = if @mode is :moving(from) { :placing(from, row) } else { :marking(row) }
+}
 
-pub fn App.cancel(edit self) { @mode = :finding }
+// Goes back one step.
+pub fn App.cancel(edit self) {
+  match @mode {
+    :finding | :marking(_) | :naming(_, _) => @mode = :finding
+    :moving(from) => @show_row(from)
+    :placing(from, _) => @mode = :moving(from)
+  }
+}
 
 pub fn App.toggle_struck(edit self, row: Size) {
   @mark(row, (edit amended) => {
@@ -73,6 +90,16 @@ pub fn App.insert(edit self, side: Side, row: Size) {
   }
 }
 
+// Offers only the provisions that this one can be moved next to.
+pub fn App.start_move(edit self, row: Size) {
+  @mode = :moving(row)
+  @show_all(row)
+}
+
+pub fn App.move(edit self, from: Size, side: Side, to: Size) {
+  @mark(from, (edit amended) => amended.move(from, side, to))
+}
+
 pub fn App.can_undo(self) -> Bool { not @history.is_empty() }
 
 pub fn App.undo(edit self) {
@@ -92,6 +119,11 @@ fn App.mark(edit self, row: Size, change: fn(edit Draft) -> Size fails Refusal) 
 
 fn App.show_row(edit self, row: Size) {
   @mode = :finding
+  @show_all(row)
+}
+
+// Clears the search, and selects this row or else the nearest one above it.
+fn App.show_all(edit self, row: Size) {
   @search("")
-  if @matches.value.find(row) is some(at) { @selected = at }
+  if @matches.value.find_last_where(each => each <= row) is some(at) { @selected = at }
 }

@@ -35,7 +35,7 @@ pub fn Draft.new(take existing: Outline) -> Draft {
 // Returns the provision as the law stands, or none if it's inserted.
 pub fn Draft.existing(self, id: Id) -> read Provision? { @outline.provisions.get(id) }
 
-pub fn Draft.position(self, id: Id) -> Size {
+fn Draft.position(self, id: Id) -> Size {
   @rows.find_where(row => row.id == id) else panic("the provision is in the draft")
 }
 
@@ -83,7 +83,8 @@ pub fn Draft.refusal_to_move(self, from: Size, at: Size) -> Refusal? {
 }
 
 pub fn Draft.is_in_struck(self, at: Size) -> Bool {
-  parent = @position(@rows[at].parent else return false)
+  id = @rows[at].parent else return false
+  parent = @rows[..at].find_last_where(row => row.id == id) else panic("a parent comes first")
   @rows[parent].is_struck or @is_in_struck(parent)
 }
 

@@ -29,6 +29,7 @@ pub fn show(edit app: App) {
   })
 
   if not app.query.is_empty() and ui.is_pressed(:escape, help: "clear") { app.clear_search() }
+  if app.mode is :moving(_) and ui.is_pressed(:escape, help: "don't move") { app.cancel() }
 
   // This takes Ctrl-Z even with nothing to undo, so that one press too many doesn't suspend.
   if ui.is_pressed(:char('z'), mods: :ctrl, help: if app.can_undo() { "undo" } else { "" }) {
@@ -39,7 +40,8 @@ pub fn show(edit app: App) {
   ui.key_help()
 
   match app.mode {
-    :finding => {}
+    :finding | :moving(_) => {}
+    :placing(from, to) => side_menu(edit app, from, to)
     :marking(row) => mark_menu(edit app, row)
     :naming(side, row) => heading_prompt(edit app, side, row)
   }
@@ -52,26 +54,41 @@ fn picker(edit app: App) {
     width: :weighted(3),
     height: :fill,
     () => {
-      var typed = copy app.query
-      is_entered = ui.text_input("find", edit typed, placeholder: "Type letters from a heading")
-      if typed != app.query { app.search(typed) }
+      if app.mode is :moving(from) | :placing(from, _) {
+        ui.text("Move {app.review.lines[from].title()} next to:", style: look(:moved).1)
+      }
+
+      search_box(edit app)
       ui.separator()
-
-      if app.matches.value.is_empty() { ui.text("No heading matches.", style: faint) }
-      app.selected = ui.list(
-        "outline",
-        app.matches.value.size,
-        app.selected,
-        takes_focus: false,
-        at => {
-          outline_line(app.review.lines[app.matches.value[at]], app.query)
-        },
-      )
-
-      // The input takes Enter itself. Asking for it too puts it in the help.
-      if is_entered or ui.is_pressed(:enter, help: "choose") { app.choose() }
+      matching_lines(edit app)
     },
   )
+}
+
+fn search_box(edit app: App) {
+  var typed = copy app.query
+  is_entered = ui.text_input("find", edit typed, placeholder: "Type letters from a heading")
+  if typed != app.query { app.search(typed) }
+
+  // The input takes Enter itself. Asking for it too puts it in the help.
+  if is_entered or ui.is_pressed(:enter, help: "choose") { app.choose() }
+}
+
+fn matching_lines(edit app: App) {
+  count = app.matches.value.size
+  if count == 0 {
+    reason = if app.query.is_empty() {
+      "There's nowhere to move it."
+    } else {
+      "No heading matches."
+    }
+
+    ui.text(reason, style: faint)
+  }
+
+  app.selected = ui.list("outline", count, app.selected, takes_focus: false, at => {
+    outline_line(app.review.lines[app.matches.value[at]], app.query)
+  })
 }
 
 fn outline_line(line: Line, query: Str) {
@@ -135,6 +152,16 @@ fn mark_menu(edit app: App, row: Size) {
       if choice('a', "Insert a new {level} after it") { app.start_insert(:after, row) }
     }
 
+    if choice('m', "Move it") { app.start_move(row) }
+    cancel_key(edit app)
+  })
+}
+
+fn side_menu(edit app: App, from: Size, to: Size) {
+  neighbor = app.review.lines[to].title()
+  ui.dialog("side", "Move {app.review.lines[from].title()}", () => {
+    if choice('b', "Before {neighbor}") { app.move(from, :before, to) }
+    if choice('a', "After {neighbor}") { app.move(from, :after, to) }
     cancel_key(edit app)
   })
 }

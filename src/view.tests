@@ -95,3 +95,43 @@ test "an insertion is dropped if its parent is then struck" {
   expect screen(keys).contains("- (new) Hearings")
   expect instructions_after(keys) == instructions_after(["over\rs"])
 }
+
+test "a move offers only the other provisions of its level" {
+  shown = screen(["rural\rm"])
+  expect shown.contains("Move (a)(2) Rural area next to:") and shown.contains("(b)(2) Audits")
+  expect not shown.contains("Oversight") and shown.count("Rural area") == 1
+  expect not screen(["over\rs", "rural\rm"]).contains("- (b)(2) Audits")
+}
+
+test "a provision is moved to the side that's chosen" {
+  expect screen(["rural\rm", "audits\rb"]).contains("(a)(2) (b)(2) Rural area")
+  expect screen(["rural\rm", "audits\ra"]).contains("(a)(2) (b)(3) Rural area")
+  expect selection(["rural\rm", "audits\ra"]).contains("> (a)(2) Rural area")
+}
+
+test "Escape leaves a move one step at a time" {
+  keys: List<Str> = ["rural\rm", "audits\r", escape, escape]
+  expect after(keys).0.mode is :moving(_) and after(keys + [escape]).0.mode is :finding
+  expect selection(keys + [escape]).contains("Rural area") and instructions_after(keys).is_empty()
+}
+
+const some_keys = ["\r", "\r", "\r", "s", "a", "b", "m", "e", down, down, escape, undo, "\t"]
+
+type Presses = List<u8> where it.size <= 80
+
+test "no keys cause a panic, and undo goes back to the start" (
+  presses: Presses,
+  columns: u8,
+  rows: u8,
+) {
+  var app = App.new(outline.parse(section)), session = ui.Session.new((columns, rows % 40))
+  start = app.review.lines
+  _ = render(edit session, edit app)
+  for press in presses {
+    session.send_keys(some_keys[press % some_keys.size])
+    _ = render(edit session, edit app)
+  }
+
+  while app.can_undo() { app.undo() }
+  expect app.review.lines == start and app.review.instructions.is_empty()
+}
