@@ -167,22 +167,18 @@ fn Law.redesignate(edit self, edit words: List<Text>, parent: Size) {
   is_joint = skip(edit words, "simultaneously")
   expect skip(edit words, "redesignating")
   var moves = List<(List<Size>, Span, Span)>()
-  while words.last() is some(word)
-      and word != "respectively"
-      and word != "transferring"
-      and word != "arranging" {
+  while words.last() is some(word) and word != "transferring" and word != "arranging" {
     from = @read_span(edit words, parent)
     expect skip(edit words, "as")
     to = @read_span(edit words, parent)
     moves.push((@named(from), from, to))
     expect from.last - from.first == to.last - to.first
     expect from.level == to.level and from.level == moves[0].1.level
+    expect skip(edit words, "respectively") == (from.last > from.first)
     _ = skip(edit words, "and")
   }
 
   expect is_joint == (moves.size > 1)
-  _ = skip(edit words, "respectively")
-  _ = skip(edit words, "and")
   may_transfer = skip(edit words, "transferring it accordingly")
     or skip(edit words, "transferring them accordingly")
   for (ids, from, to) in moves {

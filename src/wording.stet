@@ -89,16 +89,16 @@ fn stays_in(range: Range, parent: Id?) -> Bool {
 
 fn redesignation(step: Instruction, existing: Outline, is_local: Bool, rearranged: [Id?]) -> Text {
   sorted = step.ranges.map(ends_of).sorted_by(((from, _, _)) => (from.list_rank(), from.number))
-  pairs = sorted.map(((from, to, size)) => {
-    [from, to].map(end => span(end, size) + of_parent(existing, end.parent, is_local)).join(" as ")
+  pairs = sorted.map(((from, to, count)) => {
+    ends = [from, to].map(end => span(end, count) + of_parent(existing, end.parent, is_local))
+    ends.join(" as ") + if count > 1 { ", respectively" } else { "" }
   })
 
-  count = step.ranges.sum(range => range.count)
-  var actions: List<Text> = ["redesignating {series(pairs)}"]
-  if pairs.size > 1 { actions[0].insert(0, "simultaneously ") }
-  if count > pairs.size { actions[0].add(", respectively") }
+  verb = if pairs.size > 1 { "simultaneously redesignating" } else { "redesignating" }
+  var actions: List<Text> = ["{verb} {series(pairs)}"]
   if not is_local {
-    actions.push("transferring {if count == 1 { "it" } else { "them" }} accordingly")
+    is_one = step.ranges.sum(range => range.count) == 1
+    actions.push("transferring {if is_one { "it" } else { "them" }} accordingly")
   }
 
   for parent in rearranged {
@@ -107,7 +107,7 @@ fn redesignation(step: Instruction, existing: Outline, is_local: Bool, rearrange
     )
   }
 
-  series(actions, ", and ")
+  series(actions)
 }
 
 fn ends_of(range: Range) -> (Designation, Designation, Int) {
@@ -156,7 +156,8 @@ fn citation(existing: Outline, id: Id) -> Text {
   }
 }
 
-fn series(items: [Text], between_two: Str = " and ") -> Text {
-  if items.size <= 2 { return items.join(between_two) }
+// Even two items get a comma, since each may have an "and" of its own.
+fn series(items: [Text]) -> Text {
+  if items.size == 1 { return items[0] }
   "{items[..items.size - 1].join(", ")}, and {items[items.size - 1]}"
 }

@@ -66,7 +66,7 @@ test "a move within a list is one step" {
   var amended = draft_of(five)
   _ = amended.move(row(amended, "A"), :after, row(amended, "D"))
   expect text_of(amended)
-    == "(1) by simultaneously redesignating paragraph (1) as paragraph (4)"
+    == "(1) by simultaneously redesignating paragraph (1) as paragraph (4),"
       + " and paragraphs (2) through (4) as paragraphs (1) through (3), respectively,"
       + " and arranging the paragraphs in order."
 }
