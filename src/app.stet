@@ -100,8 +100,6 @@ pub fn App.move(edit self, from: Size, side: Side, to: Size) {
   @mark(from, (edit amended) => amended.move(from, side, to))
 }
 
-pub fn App.can_undo(self) -> Bool { not @history.is_empty() }
-
 pub fn App.undo(edit self) {
   earlier = @history.pop() else return
   @review = Frozen.of(Review(earlier.draft.value))

@@ -10,9 +10,8 @@ pub type Fate = unchanged | carried | redesignated | moved | inserted | struck
 // The paths are whole designations, such as "(b)(2)".
 pub data Line { heading: Text, old_path: Text?, new_path: Text?, fate: Fate }
 
-// A provision goes by its old designation if it has one. It has neither if it was inserted, and
-// then its parent was struck.
-pub fn Line.path(self) -> Text { @old_path else @new_path else "(new)" }
+// A provision goes by its old designation, which no mark changes.
+pub fn Line.path(self) -> Text { @old_path else "(new)" }
 
 pub fn Line.title(self) -> Text { "{@path()} {@heading}" }
 

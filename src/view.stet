@@ -28,23 +28,37 @@ pub fn show(edit app: App) {
     })
   })
 
-  if not app.query.is_empty() and ui.is_pressed(:escape, help: "clear") { app.clear_search() }
-  if app.mode is :moving(_) and ui.is_pressed(:escape, help: "don't move") { app.cancel() }
-
-  // This takes Ctrl-Z even with nothing to undo, so that one press too many doesn't suspend.
-  if ui.is_pressed(:char('z'), mods: :ctrl, help: if app.can_undo() { "undo" } else { "" }) {
-    app.undo()
-  }
-
-  if ui.is_pressed(:char('d'), mods: :ctrl, help: "print and quit") { ui.quit() }
-  ui.key_help()
-
+  shortcuts(edit app)
   match app.mode {
     :finding | :moving(_) => {}
     :placing(from, to) => side_menu(edit app, from, to)
     :marking(row) => mark_menu(edit app, row)
     :naming(side, row) => heading_prompt(edit app, side, row)
   }
+}
+
+// The help is written out, as `key_help` leaves out Enter and Tab, which widgets take.
+fn shortcuts(edit app: App) {
+  var help: List<Text> = []
+  if not ui.has_focus("find") {
+    help = ["↑↓ scroll", "Esc find"]
+    if ui.is_pressed(:escape) { ui.focus("find") }
+  } else if not app.query.is_empty() {
+    help = ["Enter choose", "Esc clear"]
+    if ui.is_pressed(:escape) { app.clear_search() }
+  } else if app.mode is :moving(_) {
+    help = ["Enter choose", "Esc cancel"]
+    if ui.is_pressed(:escape) { app.cancel() }
+  } else {
+    help = ["Enter choose", "↑↓ select"]
+  }
+
+  help.extend(["Tab next pane", "Ctrl-Z undo", "Ctrl-D print and quit"])
+  if ui.is_pressed(:char('z'), mods: :ctrl) { app.undo() }
+  if ui.is_pressed(:char('d'), mods: :ctrl) { ui.quit() }
+
+  // A dialog lists its own keys.
+  ui.label(if app.mode is :finding | :moving(_) { help.join("  ") } else { "" }, style: faint)
 }
 
 fn picker(edit app: App) {
@@ -69,9 +83,7 @@ fn search_box(edit app: App) {
   var typed = copy app.query
   is_entered = ui.text_input("find", edit typed, placeholder: "Type letters from a heading")
   if typed != app.query { app.search(typed) }
-
-  // The input takes Enter itself. Asking for it too puts it in the help.
-  if is_entered or ui.is_pressed(:enter, help: "choose") { app.choose() }
+  if is_entered { app.choose() }
 }
 
 fn matching_lines(edit app: App) {

@@ -78,7 +78,7 @@ test "an inserted provision gets a heading, and can then be found" {
   keys: List<Str> = ["rural\r", each("b", "a"), "Tribal land\r"]
   number = if keys[1] == "b" { 2 } else { 3 }
   expect screen(keys).contains("new    (a)({number}) Tribal land")
-  expect selection(keys + ["fund", escape, "trib"]).contains("+ (a)({number}) Tribal land")
+  expect selection(keys + ["fund", escape, "trib"]).contains("+ (new) Tribal land")
 }
 
 test "a blank heading is asked for again" {
@@ -115,6 +115,11 @@ test "Escape leaves a move one step at a time" {
   expect selection(keys + [escape]).contains("Rural area") and instructions_after(keys).is_empty()
 }
 
+test "the help follows the focus, and Escape goes back to the search" {
+  expect screen([]).contains("Enter choose") and screen(["\t"]).contains("Esc find")
+  expect selection(["\t\t", escape, "audits"]).contains("Audits")
+}
+
 const some_keys = ["\r", "\r", "\r", "s", "a", "b", "m", "e", down, down, escape, undo, "\t"]
 
 type Presses = List<u8> where it.size <= 80
@@ -132,6 +137,6 @@ test "no keys cause a panic, and undo goes back to the start" (
     _ = render(edit session, edit app)
   }
 
-  while app.can_undo() { app.undo() }
+  for _ in presses { app.undo() }
   expect app.review.lines == start and app.review.instructions.is_empty()
 }
