@@ -1,4 +1,5 @@
 // The state of the interface, and what the drafter can do to it.
+import unicode
 import extra/fuzzy
 import ./draft { Draft, Refusal, Side }
 import ./outline { Outline }
@@ -36,16 +37,19 @@ pub fn App.new(take existing: Outline) -> App {
 }
 
 pub fn App.search(edit self, take query: Text) {
+  @query = query
   headings = @review.lines.map(line => line.heading)
-  var rows = fuzzy.query(query).best_match_indexes(headings, headings.size)
+  var rows = @pattern().best_match_indexes(headings, headings.size)
   if @mode is :moving(from) {
     rows.retain(row => @review.draft.refusal_to_move(from, row) is none)
   }
 
   @matches = Frozen.of(rows)
-  @query = query
   @selected = 0
 }
+
+// Headings are often in capitals, and a capital in the query would make case matter.
+pub fn App.pattern(self) -> fuzzy.Query { fuzzy.query(unicode.lower(@query)) }
 
 // Returns the selected row, or none if nothing matches.
 pub fn App.selected_row(self) -> Size? { @matches.value.get(@selected) }

@@ -99,13 +99,13 @@ fn matching_lines(edit app: App) {
   }
 
   app.selected = ui.list("outline", count, app.selected, takes_focus: false, at => {
-    outline_line(app.review.lines[app.matches.value[at]], app.query)
+    outline_line(app.review.lines[app.matches.value[at]], app.pattern())
   })
 }
 
-fn outline_line(line: Line, query: Str) {
+fn outline_line(line: Line, pattern: fuzzy.Query) {
   (sign, style) = look(line.fate)
-  letters = fuzzy.query(query).match_offsets(line.heading)
+  letters = pattern.match_offsets(line.heading)
   matched = Style { ..style, bold: true, underline: true }
   highlights = letters.map(start => StyledRange { start, end: start + 1, style: matched })
   whole = StyledRange { start: 0, end: line.heading.size, style }

@@ -48,6 +48,10 @@ test "a few letters find a heading" {
   expect screen(["zzz"]).contains("No heading matches.")
 }
 
+test "case doesn't matter" {
+  expect selection(["Rural AREA"]).contains("(a)(2) Rural area")
+}
+
 test "Escape shows the provision that was found among its neighbors" {
   expect selection(["rural", escape]).contains("Rural area")
   expect selection(["rural", escape, down]).contains("Secretary")
