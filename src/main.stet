@@ -1,6 +1,8 @@
 // redesignate OUTLINE
 //
 // Loads a section's outline, lets the drafter mark it on the terminal, and prints the instructions.
+must be proved
+
 import cli
 import io
 import screen_io { ScreenIo }
