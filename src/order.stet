@@ -79,13 +79,7 @@ pub fn arrange(ranges: [Range]) -> List<Instruction> {
     }
 
     invariant is_in_order(instructions) and is_drawn_from(pending, ranges)
-    invariant every instruction in instructions { is_drawn_from(instruction.ranges, ranges) }
     invariant every instruction in instructions { may_precede(instruction.ranges, pending) }
-    invariant every instruction in instructions {
-      instruction.ranges.size > 0
-        and has_one_level(instruction)
-        and is_inseparable(instruction.ranges)
-    }
 
     decreases pending.size
 

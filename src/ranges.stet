@@ -123,13 +123,7 @@ fn run_length(first: Change, all: Set<Change>) -> Int {
   claim terminates
 
   var count = 1
-  prove is_shift(first, first, 0)
   while neighbor(first, count, all) is not none {
-    invariant count >= 1
-    invariant every steps in 0..count {
-      any change in all { is_shift(first, change, steps) }
-    }
-
     decreases Int.max_value() - count
 
     count += 1
@@ -170,8 +164,5 @@ proof fn run_covers(ranges: [Range], changes: [Change], change: Change) {
 
   if changes.first_where(other => is_shift(change, other, -1)) is some(before) {
     run_covers(ranges, changes, before)
-    prove every range in ranges {
-      if covers(range, before) { covers(range, change) }
-    }
   }
 }

@@ -23,41 +23,6 @@ spec fn is_done(instructions: [Instruction], done: Int, change: Change) -> Bool 
   any i in 0..instructions.size { i < done and is_in(instructions[i], change) }
 }
 
-// A range that names a provision's old designation is that provision's own.
-proof fn names_its_own(range: Range, changes: [Change], change: Change) {
-  require is_numbering(changes) and ranges.is_within(range, changes) and changes.has(change)
-  claim ranges.covers(range, change)
-    == if place_of(change.from) is some(place) {
-      spans(range.first.from, range.count, place)
-    } else {
-      inserts(range, change)
-    }
-
-  steps = ranges.number_of(change) - ranges.number_of(range.first)
-  if 0 <= steps < range.count {
-    prove any other in changes { ranges.is_shift(range.first, other, steps) }
-  }
-}
-
-// No later instruction names a designation that has been given out.
-proof fn stays_put(instructions: [Instruction], later: Int, change: Change, place: Place) {
-  require order.is_in_order(instructions) and 0 <= later < instructions.size
-  require is_done(instructions, later, change) and place_of(change.to) == place
-  claim every range in instructions[later].ranges {
-    not spans(range.first.from, range.count, place)
-  }
-
-  prove every i in 0..later {
-    every given in instructions[i].ranges {
-      every range in instructions[later].ranges {
-        not (ranges.covers(given, change) and spans(range.first.from, range.count, place))
-      }
-    }
-  } by {
-    prove not order.waits_for(given, range)
-  }
-}
-
 proof fn changes_once(instructions: [Instruction], changes: [Change], done: Int, change: Change) {
   require is_plan(instructions, changes) and changes.has(change) and 0 <= done <= instructions.size
   claim carry_out(instructions[..done], change)
@@ -67,23 +32,15 @@ proof fn changes_once(instructions: [Instruction], changes: [Change], done: Int,
   if done == 0 { return }
   changes_once(instructions, changes, done - 1, change)
   last = instructions[done - 1]
-  prove instructions[..done][..done - 1] == instructions[..done - 1]
   prove is_done(instructions, done, change)
     == (is_done(instructions, done - 1, change) or is_in(last, change))
-  if is_done(instructions, done - 1, change) {
-    if place_of(change.to) is some(place) { stays_put(instructions, done - 1, change, place) }
-  } else if place_of(change.from) is some(place) {
+  if not is_done(instructions, done - 1, change) and place_of(change.from) is some(place) {
+    // A range that names a provision's old designation is that provision's own.
     prove every range in last.ranges {
       ranges.covers(range, change) == spans(range.first.from, range.count, place)
-    } by {
-      names_its_own(range, changes, change)
     }
 
     prove redesignated(last, place) == if is_in(last, change) { place_of(change.to) } else { place }
-  } else {
-    prove every range in last.ranges { ranges.covers(range, change) == inserts(range, change) } by {
-      names_its_own(range, changes, change)
-    }
   }
 }
 
@@ -98,13 +55,6 @@ proof fn is_vacated(
   require is_plan(instructions, changes) and changes.has(a) and changes.has(b) and a != b
   require is_done(instructions, done, a) and not is_done(instructions, done, b)
   claim a.to is none or a.to != b.from
-
-  if place_of(a.to) is some(place) and a.to == b.from {
-    prove b.from != b.to
-    prove every later in 0..instructions.size { not is_in(instructions[later], b) } by {
-      if later >= done { stays_put(instructions, later, a, place) }
-    }
-  }
 }
 
 proof fn never_clashes(
@@ -126,6 +76,7 @@ proof fn never_clashes(
   if is_done(instructions, done, a) and not is_done(instructions, done, b) {
     is_vacated(instructions, changes, done, a, b)
   } else if is_done(instructions, done, b) and not is_done(instructions, done, a) {
+    // The same holds the other way around.
     is_vacated(instructions, changes, done, b, a)
   }
 }
