@@ -16,3 +16,27 @@
    two ranges could be merged, and no range names a provision that doesn't change.
 5. A provision that an instruction cites as the parent still has that designation at that step.
 6. Every provision whose designation changes is listed, with its heading and both designations.
+
+## Other rules
+- Strikes and insertions are instructions too, and consecutive ones are merged in the same way.
+- Lower levels come first, so a parent is always cited by its old designation. Within a level, lists
+  go in the outline's order, each with its strikes, redesignations and insertions in turn, except that
+  a range goes ahead of any that waits for it.
+- A range never spans two parents.
+- A provision keeps its level when it's moved. It can go next to any provision of that level, even
+  under another parent, but not into a struck one. Moving a struck provision takes back its strike.
+- A new or moved provision needs a neighbor, so it can't start a list under a parent that has none.
+- If the order of a list changes, its last redesignation also says to arrange it in order.
+- What's inside a struck provision goes with it and gets no instruction. If it had been moved there,
+  it's struck where it was, and if it had been inserted there, it's dropped.
+- The changes also list each provision whose path changes only because a parent's does.
+- An insertion quotes only the designation and the heading. The drafter adds the text.
+- An outline may have gaps, as after a repeal. A gap stays unless the number before it changes, and
+  then it's closed.
+- A list's first designation settles its level, as the one in whose sequence it comes earliest. So a
+  list that starts at (i) has clauses. Letters run (z), (aa), (bb). A tab indents to a multiple of 8.
+- A designation that's in no sequence, such as (2A), or a paragraph number over 4,294,967,295, is
+  refused with its line number. So is a line with no heading.
+- Searching ignores case and accents, and looks only at headings.
+- Marks aren't saved. The exit code is 0 after Ctrl-D, 130 after Ctrl-C, 1 if the outline or the
+  terminal can't be used, and 2 for a wrong command line.
