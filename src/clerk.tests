@@ -6,6 +6,8 @@ pub data Node {
   level: Text,
   number: Int,
   children: List<Size> = [],
+  // The level of its children, which is still known when all of them are gone.
+  inner_level: Text = "",
   is_struck: Bool = false,
 }
 
@@ -15,24 +17,37 @@ pub data Law { nodes: List<Node> = [Node { heading: "", level: "section", number
 // Provisions that an instruction names.
 type Span { parent: Size, level: Text, first: Int, last: Int }
 
-const roman =
-  "i ii iii iv v vi vii viii ix x xi xii xiii xiv xv xvi xvii xviii xix xx xxi xxii xxiii"
+pub const level_names: List<Text> = [
+  "subsection", "paragraph", "subparagraph", "clause", "subclause", "item", "subitem",
+]
 
-const letters = "a b c d e f g h i j k l m n o p q r s t u v w x y z"
+const roman_units = ["", "i", "ii", "iii", "iv", "v", "vi", "vii", "viii", "ix"]
+const roman_tens = ["", "x", "xx", "xxx", "xl", "l", "lx", "lxx", "lxxx", "xc"]
 
-fn label(level: Str, number: Int) -> Text {
-  if level == "paragraph" { return "({number})" }
-  sequence = if level == "clause" { roman } else { letters }
-  "({sequence.words().list()[number - 1]})"
+pub fn label(level: Str, number: Int) -> Text {
+  letter = "{Char(u8('a' + (number - 1) % 26))}"
+  laps = (number - 1) / 26
+  written = match level {
+    "paragraph" => "{number}"
+    "subsection" | "subparagraph" => letter.repeat(laps + 1)
+    "item" | "subitem" => letter.repeat(laps + 2)
+    else => "c".repeat(number / 100) + roman_tens[number / 10 % 10] + roman_units[number % 10]
+  }
+
+  is_capital = level is "subparagraph" | "subclause" | "subitem"
+  "({if is_capital { written.upper_ascii() } else { written }})"
 }
 
 fn number_of(level: Str, written: Str) -> Int {
-  var number = 1
-  while label(level, number) != written { number += 1 }
-  number
+  for number in 1..400 {
+    if label(level, number) == written { return number }
+  }
+
+  panic("{written} isn't the designation of a {level}")
 }
 
 pub fn Law.add(edit self, parent: Size, at: Size, take node: Node) -> Size {
+  @nodes[parent].inner_level = node.level
   @nodes.push(node)
   @nodes[parent].children.insert(at, @nodes.size - 1)
   @nodes.size - 1
@@ -98,7 +113,7 @@ fn skip(edit words: List<Text>, phrase: Str) -> Bool {
 }
 
 fn Law.read_citation(self, edit words: List<Text>) -> Size {
-  expect next(edit words) == @nodes[@nodes[0].children[0]].level
+  expect next(edit words) == @nodes[0].inner_level
   var id: Size = 0
   for piece in next(edit words).trim_suffix(")").split(')') {
     id = @nodes[id].children.first_where(
@@ -153,12 +168,7 @@ fn Law.insert(edit self, edit words: List<Text>, parent: Size, quoted: [Str]) {
   expect skip(edit words, "the following:")
   for offset, line in quoted {
     (written, some(heading)) = line.trim().trim_prefix("“").cut(' ') else panic("it has no heading")
-    level = match @nodes[parent].level {
-      "section" => "subsection"
-      "subsection" => "paragraph"
-      else => "clause"
-    }
-
+    level = @nodes[parent].inner_level
     _ = @add(parent, at + offset, Node { heading, level, number: number_of(level, written) })
   }
 }
@@ -184,7 +194,7 @@ fn Law.redesignate(edit self, edit words: List<Text>, parent: Size) {
   for (ids, from, to) in moves {
     for offset, id in ids { @nodes[id].number = to.first + offset }
     if from.parent == to.parent { continue }
-    expect may_transfer
+    expect may_transfer and @nodes[to.parent].inner_level == to.level
     @nodes[from.parent].children.retain(id => not ids.has(id))
     @nodes[to.parent].children.extend(ids)
   }

@@ -2,6 +2,7 @@ import random
 import ./clerk { Law, Node }
 import ./helpers { draft_of, row }
 import ./review { Review }
+import ./sections
 
 const five = "(1) A\n(2) B\n(3) C\n(4) D\n(5) E"
 
@@ -107,41 +108,6 @@ test "each level has its own instructions, and cites its parents as the law stan
     """
 }
 
-// Returns three subsections, the first two with paragraphs, and some of those with clauses. The
-// numbers in each list go up by `stride`.
-fn sample_law(stride: Int) -> Law {
-  var law = Law {}
-  for s, paragraphs in [4, 3, 0] {
-    subsection =
-      law.add(0, s, Node { heading: "S{s}", level: "subsection", number: s * stride + 1 })
-    for p in 0..paragraphs {
-      paragraph = law.add(subsection, p, Node {
-        heading: "P{s}{p}",
-        level: "paragraph",
-        number: p * stride + 1,
-      })
-
-      for c in 0..if p == 1 { 3 } else { 0 } {
-        _ = law.add(paragraph, c, Node {
-          heading: "C{s}{p}{c}",
-          level: "clause",
-          number: c * stride + 1,
-        })
-      }
-    }
-  }
-
-  law
-}
-
-fn outline_text(law: Law) -> Text {
-  law.listing()
-    .map(((path, heading)) => {
-      "{" ".repeat(path.count("("))}({path.cut_last('(').1 else path} {heading}"
-    })
-    .join("\n")
-}
-
 // Makes a random mark on the draft, and the same edit to the intended law.
 fn mark_both(edit amended: Draft, edit intended: Law, edit rng: random.Rng) {
   from = rng.below(amended.rows.size)
@@ -194,15 +160,9 @@ fn expect_shown(shown: Review, before: [(Text, Text)], after: [(Text, Text)]) {
   }
 }
 
-type MarkCount = Int where 1 <= it <= 16
-
-test "a clerk who follows the words ends with the intended section" (
-  seed: u64,
-  marks: MarkCount,
-  has_gaps: Bool,
-) {
-  var law = sample_law(if has_gaps { 2 } else { 1 }), rng = random.new(seed)
-  var intended = copy law, amended = draft_of(outline_text(law))
+// Makes random marks, and has the clerk carry out the instructions.
+fn expect_amended(take law: Law, marks: Int, has_gaps: Bool, edit rng: random.Rng) {
+  var intended = copy law, amended = draft_of(sections.outline_text(law))
   for _ in 0..marks { mark_both(edit amended, edit intended, edit rng) }
   before = law.listing()
   for instruction in instructions(amended) { law.carry_out(instruction) }
@@ -212,4 +172,46 @@ test "a clerk who follows the words ends with the intended section" (
   if has_gaps { number_in_order(edit law) }
   number_in_order(edit intended)
   expect law.listing() == intended.listing()
+}
+
+type MarkCount = Int where 1 <= it <= 16
+
+test "a clerk who follows the words ends with the intended section" (
+  seed: u64,
+  marks: MarkCount,
+  has_gaps: Bool,
+) {
+  var rng = random.new(seed)
+  expect_amended(sections.sample_law(if has_gaps { 2 } else { 1 }), marks, has_gaps, edit rng)
+}
+
+test "so does one whose section has any levels, in any shape" (
+  seed: u64,
+  marks: MarkCount,
+  has_gaps: Bool,
+) {
+  var rng = random.new(seed)
+  expect_amended(sections.random_law(has_gaps, edit rng), marks, has_gaps, edit rng)
+}
+
+test "so does one whose section starts at each level, and has all that are below it" {
+  top = each(0..7)
+  var rng = random.new(u64(top))
+  for _ in 0..5 { expect_amended(sections.ladder(top), 12, false, edit rng) }
+}
+
+test "so does one whose list runs past (z), or past (zz)" {
+  level = each(clerk.level_names)
+  size = each(26, 27, 53)
+  var rng = random.new(u64(size))
+  expect_amended(sections.flat_law(level, List.filled_by(size, at => at + 1)), 8, false, edit rng)
+}
+
+test "an insertion can push a list past (z)" {
+  law = sections.flat_law("subparagraph", List.filled_by(26, at => at + 1))
+  var amended = draft_of(sections.outline_text(law))
+  _ = amended.insert("New", :after, 23)
+  expect instructions(amended)[0]
+    == "(1) by redesignating subparagraphs (Y) and (Z)"
+      + " as subparagraphs (Z) and (AA), respectively; and"
 }
