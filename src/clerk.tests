@@ -9,6 +9,8 @@ pub data Node {
   // The level of its children, which is still known when all of them are gone.
   inner_level: Text = "",
   is_struck: Bool = false,
+  // Whether an instruction has redesignated or inserted it.
+  is_changed: Bool = false,
 }
 
 // The first node is the section.
@@ -16,6 +18,9 @@ pub data Law { nodes: List<Node> = [Node { heading: "", level: "section", number
 
 // Provisions that an instruction names.
 type Span { parent: Size, level: Text, first: Int, last: Int }
+
+// One printed range. A strike has no `to`, and an insertion has no `from`.
+type Printed { from: Span?, to: Span? }
 
 pub const level_names: List<Text> = [
   "subsection", "paragraph", "subparagraph", "clause", "subclause", "item", "subitem",
@@ -78,28 +83,52 @@ pub fn Law.listing(self, parent: Size = 0, above: Str = "") -> List<(Text, Text)
   lines
 }
 
-// Carries out one instruction, which fails the test if it names a provision that isn't there, mixes
-// levels or leaves two provisions with one designation.
-pub fn Law.carry_out(edit self, instruction: Str) {
-  lines = instruction.trim_suffix("; and").trim_chars(ascii_set(";.")).trim_suffix("”").lines()
-  var words =
-    lines[0].replace(",", "").replace(" (as so redesignated)", "").words().map(word => Text(word))
+// Carries out the instructions. It fails the test if one of them names a provision that isn't
+// there, mixes levels or leaves two provisions with one designation, or if two ranges could merge.
+pub fn Law.carry_out(edit self, instructions: [Text]) {
+  var printed = List<Printed>()
+  for at, instruction in instructions {
+    ending = match instructions.size - at {
+      1 => "."
+      2 => "; and"
+      else => ";"
+    }
+
+    numbered = instruction.strip_prefix("({at + 1}) ") else panic("it's misnumbered")
+    printed.append(@follow(numbered.strip_suffix(ending) else panic("it ends wrongly")))
+    paths = @listing().map(((path, _)) => path)
+    expect Set.of(paths).size == paths.size
+  }
+
+  for a in printed {
+    for b in printed { expect not (runs_on(a.from, b.from) and runs_on(a.to, b.to)) }
+  }
+}
+
+// Whether `later` starts just after `span` ends, or there's neither.
+fn runs_on(span: Span?, later: Span?) -> Bool {
+  (some(a), some(b)) = (span, later) else return span is none and later is none
+  a.parent == b.parent and a.level == b.level and a.last + 1 == b.first
+}
+
+// Carries out one sentence, and returns its ranges.
+fn Law.follow(edit self, sentence: Str) -> List<Printed> {
+  lines = sentence.lines()
+  var words = lines[0].replace(",", "").words().map(word => Text(word))
   words.reverse()
-  _ = next(edit words)
   parent = if skip(edit words, "in") { @read_citation(edit words) } else { 0 }
   expect skip(edit words, "by")
 
-  if skip(edit words, "striking") {
-    @strike(@read_span(edit words, parent))
+  printed: List<Printed> = if skip(edit words, "striking") {
+    [@strike(@read_span(edit words, parent))]
   } else if lines.size > 1 {
-    @insert(edit words, parent, lines[1..])
+    [@insert(edit words, parent, lines[1..])]
   } else {
     @redesignate(edit words, parent)
   }
 
   expect words.is_empty()
-  paths = @listing().map(((path, _)) => path)
-  expect Set.of(paths).size == paths.size
+  printed
 }
 
 fn next(edit words: List<Text>) -> Text { words.pop() else panic("the instruction ends early") }
@@ -119,6 +148,9 @@ fn Law.read_citation(self, edit words: List<Text>) -> Size {
     id = @nodes[id].children.first_where(
       child => label(@nodes[child].level, @nodes[child].number) == "{piece})"
     ) else panic("the parent isn't there")
+
+    // A parent is cited as the law stands, and not as an earlier instruction has left it.
+    expect not @nodes[id].is_changed
   }
 
   id
@@ -151,29 +183,41 @@ fn Law.named(self, span: Span) -> List<Size> {
   })
 }
 
-fn Law.strike(edit self, span: Span) {
+fn Law.strike(edit self, span: Span) -> Printed {
   ids = @named(span)
+  expect ids.all(id => not @nodes[id].is_changed)
   @nodes[span.parent].children.retain(id => not ids.has(id))
+  Printed { from: span, to: none }
 }
 
-fn Law.insert(edit self, edit words: List<Text>, parent: Size, quoted: [Str]) {
+fn Law.insert(edit self, edit words: List<Text>, parent: Size, quoted: [Str]) -> Printed {
   var at = @nodes[parent].children.size
   if not skip(edit words, "adding at the end") {
     is_after = skip(edit words, "inserting after")
     expect is_after or skip(edit words, "inserting before")
-    neighbor = @named(@read_span(edit words, parent))[0]
+    [neighbor] = @named(@read_span(edit words, parent)) else panic("it has several neighbors")
+    expect skip(edit words, "(as so redesignated)") == @nodes[neighbor].is_changed
     at = (@nodes[parent].children.find(neighbor) else panic("it was named")) + Int(is_after)
   }
 
   expect skip(edit words, "the following:")
+  level = @nodes[parent].inner_level
+  var numbers = List<Int>()
   for offset, line in quoted {
-    (written, some(heading)) = line.trim().trim_prefix("“").cut(' ') else panic("it has no heading")
-    level = @nodes[parent].inner_level
-    _ = @add(parent, at + offset, Node { heading, level, number: number_of(level, written) })
+    opened = line.strip_prefix("    “") else panic("it isn't quoted")
+    expect opened.ends_with("”") == (offset == quoted.size - 1)
+    (written, some(heading)) = opened.trim_suffix("”").cut(' ') else panic("it has no heading")
+    number = number_of(level, written)
+    numbers.push(number)
+    expect number == numbers[0] + offset
+    _ = @add(parent, at + offset, Node { heading, level, number, is_changed: true })
   }
+
+  last = numbers[0] + numbers.size - 1
+  Printed { from: none, to: Span { parent, level, first: numbers[0], last } }
 }
 
-fn Law.redesignate(edit self, edit words: List<Text>, parent: Size) {
+fn Law.redesignate(edit self, edit words: List<Text>, parent: Size) -> List<Printed> {
   is_joint = skip(edit words, "simultaneously")
   expect skip(edit words, "redesignating")
   var moves = List<(List<Size>, Span, Span)>()
@@ -182,19 +226,25 @@ fn Law.redesignate(edit self, edit words: List<Text>, parent: Size) {
     expect skip(edit words, "as")
     to = @read_span(edit words, parent)
     moves.push((@named(from), from, to))
-    expect from.last - from.first == to.last - to.first
+    expect from != to and from.last - from.first == to.last - to.first
     expect from.level == to.level and from.level == moves[0].1.level
     expect skip(edit words, "respectively") == (from.last > from.first)
     _ = skip(edit words, "and")
   }
 
   expect is_joint == (moves.size > 1)
-  may_transfer = skip(edit words, "transferring it accordingly")
-    or skip(edit words, "transferring them accordingly")
+  pronoun = if moves.sum(((ids, _, _)) => ids.size) == 1 { "it" } else { "them" }
+  expect skip(edit words, "transferring {pronoun} accordingly")
+    == moves.any(((_, from, to)) => from.parent != to.parent)
   for (ids, from, to) in moves {
-    for offset, id in ids { @nodes[id].number = to.first + offset }
+    for offset, id in ids {
+      expect not @nodes[id].is_changed
+      @nodes[id].number = to.first + offset
+      @nodes[id].is_changed = true
+    }
+
     if from.parent == to.parent { continue }
-    expect may_transfer and @nodes[to.parent].inner_level == to.level
+    expect @nodes[to.parent].inner_level == to.level
     @nodes[from.parent].children.retain(id => not ids.has(id))
     @nodes[to.parent].children.extend(ids)
   }
@@ -206,4 +256,6 @@ fn Law.redesignate(edit self, edit words: List<Text>, parent: Size) {
     expect skip(edit words, "in order")
     @nodes[list].children = @nodes[list].children.sorted_by(id => @nodes[id].number)
   }
+
+  moves.map(((_, from, to)) => Printed { from, to })
 }

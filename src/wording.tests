@@ -165,7 +165,7 @@ fn expect_amended(take law: Law, marks: Int, has_gaps: Bool, edit rng: random.Rn
   var intended = copy law, amended = draft_of(sections.outline_text(law))
   for _ in 0..marks { mark_both(edit amended, edit intended, edit rng) }
   before = law.listing()
-  for instruction in instructions(amended) { law.carry_out(instruction) }
+  law.carry_out(instructions(amended))
   expect_shown(Review(amended), before, law.listing())
 
   // The model doesn't know which gaps are kept, so with those it only checks the order.
