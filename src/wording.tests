@@ -1,5 +1,6 @@
 import random
-import ./clerk { Law, Node }
+import ./clerk { Law }
+import ./drafter { Mark }
 import ./helpers { draft_of, row }
 import ./review { Review }
 import ./sections
@@ -108,37 +109,26 @@ test "each level has its own instructions, and cites its parents as the law stan
     """
 }
 
-// Makes a random mark on the draft, and the same edit to the intended law.
-fn mark_both(edit amended: Draft, edit intended: Law, edit rng: random.Rng) {
-  from = rng.below(amended.rows.size)
-  chosen = amended.rows[from]
-  (parent, position) = intended.locate(chosen.heading)
-  id = intended.nodes[parent].children[position]
-  is_after = rng.below(2) == 1
-  side: draft.Side = if is_after { :after } else { :before }
-  match rng.below(4) {
-    0 => {
-      heading = "N{intended.nodes.size}"
-      _ = amended.insert(heading, side, from) catch :in_struck { return }
-      _ = intended.add(parent, position + Int(is_after), Node {
-        heading,
-        level: chosen.level.name,
-        number: 0,
-      })
-    }
-    1 => {
-      amended.toggle_struck(from) catch :in_struck { return }
-      intended.nodes[id].is_struck = not intended.nodes[id].is_struck
-    }
-    else => {
-      peers = amended.rows.filter(each => each.level == chosen.level)
-      neighbor = peers[rng.below(peers.size)].heading
-      _ = amended.move(from, side, row(amended, neighbor)) catch _ { return }
-      _ = intended.nodes[parent].children.remove(position)
-      (new_parent, at) = intended.locate(neighbor)
-      intended.nodes[new_parent].children.insert(at + Int(is_after), id)
-      intended.nodes[id].is_struck = false
-    }
+fn side(is_after: Bool) -> draft.Side {
+  if is_after { :after } else { :before }
+}
+
+fn make(edit amended: Draft, mark: Mark) {
+  match mark {
+    :strike(heading) => amended.toggle_struck(row(amended, heading))
+    :insert(heading, is_after, neighbor) =>
+      _ = amended.insert(heading, side(is_after), row(amended, neighbor))
+    :move(heading, is_after, neighbor) =>
+      _ = amended.move(row(amended, heading), side(is_after), row(amended, neighbor))
+  }
+}
+
+// Makes a mark on the draft and on the intended law, which have to agree on whether it's allowed.
+fn mark_both(edit amended: Draft, edit intended: Law, mark: Mark) {
+  if drafter.make(edit intended, mark) {
+    make(edit amended, mark)
+  } else {
+    expect make(edit amended, mark) fails _
   }
 }
 
@@ -160,18 +150,38 @@ fn expect_shown(shown: Review, before: [(Text, Text)], after: [(Text, Text)]) {
   }
 }
 
-// Makes random marks, and has the clerk carry out the instructions.
-fn expect_amended(take law: Law, marks: Int, has_gaps: Bool, edit rng: random.Rng) {
-  var intended = copy law, amended = draft_of(sections.outline_text(law))
-  for _ in 0..marks { mark_both(edit amended, edit intended, edit rng) }
+// Has the clerk carry out the draft's instructions on the law.
+fn expect_carried_out(take law: Law, amended: Draft, take intended: Law, has_gaps: Bool) {
   before = law.listing()
-  law.carry_out(instructions(amended))
-  expect_shown(Review(amended), before, law.listing())
+  shown = Review(amended)
+  law.carry_out(shown.instructions)
+  expect_shown(shown, before, law.listing())
 
   // The model doesn't know which gaps are kept, so with those it only checks the order.
   if has_gaps { number_in_order(edit law) }
   number_in_order(edit intended)
   expect law.listing() == intended.listing()
+}
+
+fn expect_amended(law: Law, marks: Int, has_gaps: Bool, edit rng: random.Rng) {
+  var intended = copy law, amended = draft_of(sections.outline_text(law))
+  for _ in 0..marks {
+    mark = drafter.random_mark(intended, edit rng)
+    mark_both(edit amended, edit intended, mark)
+  }
+
+  expect_carried_out(law, amended, intended, has_gaps)
+}
+
+// Tries every series of up to `marks` more marks.
+fn expect_all_amended(law: Law, amended: Draft, intended: Law, marks: Int, has_gaps: Bool) {
+  expect_carried_out(law, amended, intended, has_gaps)
+  if marks == 0 { return }
+  for mark in drafter.all_marks(intended) {
+    var next_draft = copy amended, next_law = copy intended
+    mark_both(edit next_draft, edit next_law, mark)
+    expect_all_amended(law, next_draft, next_law, marks - 1, has_gaps)
+  }
 }
 
 type MarkCount = Int where 1 <= it <= 16
@@ -205,6 +215,15 @@ test "so does one whose list runs past (z), or past (zz)" {
   size = each(26, 27, 53)
   var rng = random.new(u64(size))
   expect_amended(sections.flat_law(level, List.filled_by(size, at => at + 1)), 8, false, edit rng)
+}
+
+test "so does one who's given any two marks on a small section" {
+  (law, has_gaps) = each(
+    (sections.ladder(5), false),
+    (sections.flat_law("subsection", [3, 4, 5]), true),
+    (sections.flat_law("paragraph", [1, 2, 7, 8, 10]), true),
+  )
+  expect_all_amended(law, draft_of(sections.outline_text(law)), law, 2, has_gaps)
 }
 
 test "an insertion can push a list past (z)" {
