@@ -7,6 +7,9 @@
   Every other instruction has exactly one range.
 - **What does it mean to mark a provision as inserted?** The outline is taken to be the law as it
   stands, so the drafter finds a neighbor and types the heading of a new provision before or after it.
+- **Should an insertion at a gap close it?** It does: between (1) and (7), the new provision is (2)
+  and (7) becomes (3). So in an excerpt that starts at (c), inserting before (c) renumbers from (a).
+  Leaving (7) alone would take fewer instructions, but the spec doesn't mention gaps.
 
 ## Rules that must always hold
 1. Carrying out the instructions in order never gives two provisions the same designation.
@@ -30,9 +33,11 @@
 - What's inside a struck provision goes with it and gets no instruction. If it had been moved there,
   it's struck where it was, and if it had been inserted there, it's dropped.
 - The changes also list each provision whose path changes only because a parent's does.
-- An insertion quotes only the designation and the heading. The drafter adds the text.
+- An insertion quotes only the designation and the heading. The drafter adds the text. It cites a
+  neighbor by its new designation, with "(as so redesignated)" or "(as so inserted)" if that applies.
 - An outline may have gaps, as after a repeal. A gap stays unless the number before it changes, and
-  then it's closed.
+  then it's closed. It lies just before the provision that followed it, even if that's struck, and
+  wherever the list now goes from a provision that was before it to one that was after it.
 - A list's first designation settles its level, as the one in whose sequence it comes earliest. So a
   list that starts at (i) has clauses. Letters run (z), (aa), (bb). A tab indents to a multiple of 8.
 - A designation that's in no sequence, such as (2A), or a paragraph number over 4,294,967,295, is

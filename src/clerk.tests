@@ -9,8 +9,8 @@ pub data Node {
   // The level of its children, which is still known when all of them are gone.
   inner_level: Text = "",
   is_struck: Bool = false,
-  // Whether an instruction has redesignated or inserted it.
-  is_changed: Bool = false,
+  is_inserted: Bool = false,
+  is_redesignated: Bool = false,
 }
 
 // The first node is the section.
@@ -50,6 +50,8 @@ fn number_of(level: Str, written: Str) -> Int {
 
   panic("{written} isn't the designation of a {level}")
 }
+
+fn Node.is_changed(self) -> Bool { @is_inserted or @is_redesignated }
 
 pub fn Law.add(edit self, parent: Size, at: Size, take node: Node) -> Size {
   @nodes[parent].inner_level = node.level
@@ -150,7 +152,7 @@ fn Law.read_citation(self, edit words: List<Text>) -> Size {
     ) else panic("the parent isn't there")
 
     // A parent is cited as the law stands, and not as an earlier instruction has left it.
-    expect not @nodes[id].is_changed
+    expect not @nodes[id].is_changed()
   }
 
   id
@@ -185,7 +187,7 @@ fn Law.named(self, span: Span) -> List<Size> {
 
 fn Law.strike(edit self, span: Span) -> Printed {
   ids = @named(span)
-  expect ids.all(id => not @nodes[id].is_changed)
+  expect ids.all(id => not @nodes[id].is_changed())
   @nodes[span.parent].children.retain(id => not ids.has(id))
   Printed { from: span, to: none }
 }
@@ -196,7 +198,8 @@ fn Law.insert(edit self, edit words: List<Text>, parent: Size, quoted: [Str]) ->
     is_after = skip(edit words, "inserting after")
     expect is_after or skip(edit words, "inserting before")
     [neighbor] = @named(@read_span(edit words, parent)) else panic("it has several neighbors")
-    expect skip(edit words, "(as so redesignated)") == @nodes[neighbor].is_changed
+    expect skip(edit words, "(as so redesignated)") == @nodes[neighbor].is_redesignated
+    expect skip(edit words, "(as so inserted)") == @nodes[neighbor].is_inserted
     at = (@nodes[parent].children.find(neighbor) else panic("it was named")) + Int(is_after)
   }
 
@@ -210,7 +213,7 @@ fn Law.insert(edit self, edit words: List<Text>, parent: Size, quoted: [Str]) ->
     number = number_of(level, written)
     numbers.push(number)
     expect number == numbers[0] + offset
-    _ = @add(parent, at + offset, Node { heading, level, number, is_changed: true })
+    _ = @add(parent, at + offset, Node { heading, level, number, is_inserted: true })
   }
 
   last = numbers[0] + numbers.size - 1
@@ -238,9 +241,9 @@ fn Law.redesignate(edit self, edit words: List<Text>, parent: Size) -> List<Prin
     == moves.any(((_, from, to)) => from.parent != to.parent)
   for (ids, from, to) in moves {
     for offset, id in ids {
-      expect not @nodes[id].is_changed
+      expect not @nodes[id].is_changed()
       @nodes[id].number = to.first + offset
-      @nodes[id].is_changed = true
+      @nodes[id].is_redesignated = true
     }
 
     if from.parent == to.parent { continue }

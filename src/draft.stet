@@ -1,6 +1,6 @@
 // The section as the drafter wants it to be: the outline with provisions inserted, struck and
 // moved.
-import ./levels { Designation, Id, Level }
+import ./levels { Designation, Id, Level, Number }
 import ./outline { Outline, Provision }
 import ./plan
 import ./ranges { Change }
@@ -96,28 +96,45 @@ fn Draft.beside(self, side: Side, at: Size) -> Size {
   end
 }
 
+// How far the numbering of one list has come.
+type Tally {
+  last: Size = 0,
+  next: Number = 1,
+  // The old number of the latest row that was already in this list, even if it's struck.
+  passed: Size = 0,
+}
+
 // Returns the new designation of each provision that's left. Each list is numbered in order, but a
 // gap that it had is kept as long as the number before that gap stays the same.
 pub fn Draft.numbering(self) -> Map<Id, Designation> {
   claim has_no_clash(result)
 
-  var numbering = Map<Id, Designation>(), last_numbers = Map<Id?, Size>()
+  var numbering = Map<Id, Designation>(), tallies = Map<Id?, Tally>()
   for row in @rows {
     invariant has_no_clash(numbering)
+    invariant every _, tally in tallies { tally.last < tally.next }
     invariant every _, given in numbering {
-      given.number <= (last_numbers.get(given.parent) else 0)
+      tallies.get(given.parent) is some(tally) and given.number <= tally.last
     }
 
-    if row.is_struck or not survives(row.parent, numbering) { continue }
-    last = last_numbers.get(row.parent) else 0
-    number = match @existing(row.id) {
-      some(was) if was.designation.parent == row.parent and was.follows == last =>
-        was.designation.number
-      else => last + 1
+    if not survives(row.parent, numbering) { continue }
+    var tally = tallies.get(row.parent) else Tally {}
+    if @existing(row.id) is some(was) and was.designation.parent == row.parent {
+      // A gap lies before the provision that followed it, and wherever the list now steps over it.
+      if was.follows == tally.last or tally.passed <= tally.last < was.designation.number {
+        tally.next = @outline.number_after(row.parent, tally.last)
+      }
+
+      tally.passed = was.designation.number
     }
 
-    numbering[row.id] = Designation { level: row.level, parent: row.parent, number }
-    last_numbers[row.parent] = number
+    if not row.is_struck {
+      numbering[row.id] = Designation { level: row.level, parent: row.parent, number: tally.next }
+      tally.last = tally.next
+      tally.next += 1
+    }
+
+    tallies[row.parent] = tally
   }
 
   numbering

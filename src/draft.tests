@@ -76,3 +76,32 @@ test "a gap is closed only if the number before it changes" {
   draft.toggle_struck(row(draft, "A"))
   expect draft.amended() == "(1)B (2)C (3)D (4)Last"
 }
+
+test "a gap stays when the provision after it is struck or replaced" {
+  var draft = draft_of("(1) A\n(2) B\n(7) C\n(8) D")
+  draft.toggle_struck(row(draft, "C"))
+  expect draft.amended() == "(1)A (2)B (7)D"
+  _ = draft.insert("New", :after, row(draft, "C"))
+  expect draft.amended() == "(1)A (2)B (7)New (8)D"
+}
+
+test "a gap stays when the provision after it is moved" {
+  var draft = draft_of("(a) A\n  (3) One\n  (4) Two\n  (5) Three\n(b) B\n  (1) Four")
+  _ = draft.move(row(draft, "One"), :after, row(draft, "Two"))
+  expect draft.amended() == "(a)A (3)Two (4)One (5)Three (b)B (1)Four"
+  _ = draft.move(row(draft, "One"), :after, row(draft, "Four"))
+  expect draft.amended() == "(a)A (3)Two (4)Three (b)B (1)Four (2)One"
+}
+
+test "a gap stays if other provisions leave the same number before it" {
+  var draft = draft_of("(1) A\n(2) B\n(7) C\n(8) D")
+  draft.toggle_struck(row(draft, "B"))
+  _ = draft.move(row(draft, "D"), :before, row(draft, "C"))
+  expect draft.amended() == "(1)A (2)D (7)C"
+}
+
+test "a provision that's inserted at a gap takes its first number, which closes it" {
+  var draft = draft_of("(1) A\n(7) B")
+  _ = draft.insert("New", :before, row(draft, "B"))
+  expect draft.amended() == "(1)A (2)New (3)B"
+}

@@ -15,7 +15,7 @@ pub fn make(edit law: Law, mark: Mark) -> Bool {
     :strike(heading) => {
       (parent, at) = law.locate(heading)
       id = law.nodes[parent].children[at]
-      if law.nodes[id].is_changed {
+      if law.nodes[id].is_inserted {
         _ = law.nodes[parent].children.remove(at)
       } else {
         if is_gone(law, parent) { return false }
@@ -25,7 +25,7 @@ pub fn make(edit law: Law, mark: Mark) -> Bool {
     :insert(heading, is_after, neighbor) => {
       (parent, at) = law.locate(neighbor)
       if is_gone(law, parent) { return false }
-      node = Node { heading, level: law.nodes[parent].inner_level, number: 0, is_changed: true }
+      node = Node { heading, level: law.nodes[parent].inner_level, number: 0, is_inserted: true }
       _ = law.add(parent, at + Int(is_after), node)
     }
     :move(heading, is_after, neighbor) => {
@@ -82,4 +82,50 @@ pub fn all_marks(law: Law) -> List<Mark> {
   }
 
   marks
+}
+
+// The numbers on either side of some that a list skips.
+type Gap { before: Int, after: Int }
+
+fn gaps_in(law: Law, parent: Size) -> List<Gap> {
+  numbers = law.nodes[parent].children.map(id => law.nodes[id].number)
+  List
+    .filled_by(numbers.size, at => Gap { before: numbers.get(at - 1) else 0, after: numbers[at] })
+    .filter(gap => gap.after > gap.before + 1)
+}
+
+// Gives each provision of `marked` the number that NOTES.md says it gets. `law` has no marks.
+pub fn renumber(edit marked: Law, law: Law) {
+  for parent, node in law.nodes {
+    var last = 0, next = 1, passed = 0
+    for id in copy marked.nodes[parent].children {
+      if node.children.has(id) {
+        number = law.nodes[id].number
+        for gap in gaps_in(law, parent) {
+          is_here = gap.after == number or (passed <= gap.before and gap.after <= number)
+          if is_here and gap.before == last { next = gap.after }
+        }
+
+        passed = number
+      }
+
+      if marked.nodes[id].is_struck { continue }
+      marked.nodes[id].number = next
+      last = next
+      next += 1
+    }
+  }
+}
+
+// Checks for harm without asking what the rule is. As far as a list starts as it did, it keeps its
+// numbers, and the next of its own provisions doesn't get a number that it had skipped.
+pub fn expect_start_kept(law: Law, amended: Law, parent: Size = 0) {
+  before = law.nodes.get(parent)?.children else return
+  after = amended.nodes[parent].children
+  for id in after { expect_start_kept(law, amended, id) }
+  for at, id in after {
+    if not before.has(id) { break }
+    expect amended.nodes[id].number == law.nodes[before[at]].number
+    if id != before[at] { break }
+  }
 }

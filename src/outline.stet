@@ -15,6 +15,8 @@ pub type Outline {
   pub readonly title: Text = "",
   pub readonly provisions: List<Provision> = [],
   last_numbers: Map<Id?, Number> = Map(),
+  // The number after each gap, by the list's parent and the number before that gap.
+  gap_ends: Map<(Id?, Size), Number> = Map(),
 }
   // No two provisions have the same designation.
   claim every i in 0..@provisions.size {
@@ -24,6 +26,7 @@ pub type Outline {
     @last_numbers.get(provision.designation.parent) is some(last)
       and provision.designation.number <= last
   }
+  claim every start, end in @gap_ends { start.1 < end }
 
 pub table Problem | message: LogLine {
   no_designation  | "expected a designation and a heading, as in (a) In general"
@@ -84,6 +87,10 @@ fn Outline.read_line(edit self, content: Str, indent: Int, edit open: List<Open>
 fn Outline.add(edit self, take heading: Text, designation: Designation) -> Id {
   follows: Size = @last_numbers.get(designation.parent) else 0
   if designation.number <= follows { fail Problem.out_of_order }
+  if designation.number > follows + 1 {
+    @gap_ends[(designation.parent, follows)] = designation.number
+  }
+
   @last_numbers[designation.parent] = designation.number
   @provisions.push(Provision { heading, designation, follows })
   @provisions.size - 1
@@ -114,6 +121,11 @@ fn indent_of(line: Str) -> Int {
   }
 
   columns
+}
+
+// Returns the number that comes after `last` in a list, which is the next one unless there's a gap.
+pub fn Outline.number_after(self, parent: Id?, last: Size) -> Number {
+  @gap_ends.get((parent, last)) else last + 1
 }
 
 // Returns the labels from the section down to this designation, such as "(b)(2)(A)".

@@ -121,8 +121,9 @@ fn insertion(first: Designation, count: Int, list: [Member]) -> Text {
   end = start + count
   opening = if start > 0 {
     "inserting after {neighbor(list[start - 1])}"
-  } else if end < list.size {
-    "inserting before {neighbor(list[end])}"
+  } else if list[end..].first_where(member => member.from is not none) is some(next) {
+    // Past a gap there may be other insertions, which haven't been made yet.
+    "inserting before {neighbor(next)}"
   } else {
     "adding at the end"
   }
@@ -132,7 +133,11 @@ fn insertion(first: Designation, count: Int, list: [Member]) -> Text {
 }
 
 fn neighbor(member: Member) -> Text {
-  span(member.to, 1) + if member.from == member.to { "" } else { " (as so redesignated)" }
+  span(member.to, 1) + match member.from {
+    none => " (as so inserted)"
+    some(from) if from != member.to => " (as so redesignated)"
+    else => ""
+  }
 }
 
 // Returns "paragraph (3)", "paragraphs (3) and (4)" or "paragraphs (3) through (5)".

@@ -55,6 +55,23 @@ test "an insertion into a list that was emptied has no neighbor to cite" {
     """
 }
 
+test "insertions on both sides of a gap cite only what's there by then" {
+  var amended = draft_of("(1) A\n(5) B\n(6) C")
+  for heading in ["A", "B"] {
+    amended.toggle_struck(row(amended, heading))
+    _ = amended.insert("New {heading}", :after, row(amended, heading))
+  }
+
+  expect text_of(amended) == """
+    (1) by striking paragraph (1);
+    (2) by striking paragraph (5);
+    (3) by inserting before paragraph (6) the following:
+        “(1) New A”; and
+    (4) by inserting after paragraph (1) (as so inserted) the following:
+        “(5) New B”.
+    """
+}
+
 test "a strike comes before its gap is closed" {
   var amended = draft_of(five)
   for heading in ["B", "C"] { amended.toggle_struck(row(amended, heading)) }
@@ -132,13 +149,6 @@ fn mark_both(edit amended: Draft, edit intended: Law, mark: Mark) {
   }
 }
 
-fn number_in_order(edit law: Law) {
-  for parent in 0..law.nodes.size {
-    kept = law.nodes[parent].children.filter(id => not law.nodes[id].is_struck)
-    for at, id in kept { law.nodes[id].number = at + 1 }
-  }
-}
-
 // The review has the same paths and headings as the law has, before and after, and lists all that
 // differ.
 fn expect_shown(shown: Review, before: [(Text, Text)], after: [(Text, Text)]) {
@@ -151,36 +161,34 @@ fn expect_shown(shown: Review, before: [(Text, Text)], after: [(Text, Text)]) {
 }
 
 // Has the clerk carry out the draft's instructions on the law.
-fn expect_carried_out(take law: Law, amended: Draft, take intended: Law, has_gaps: Bool) {
-  before = law.listing()
+fn expect_carried_out(law: Law, amended: Draft, take intended: Law) {
   shown = Review(amended)
-  law.carry_out(shown.instructions)
-  expect_shown(shown, before, law.listing())
-
-  // The model doesn't know which gaps are kept, so with those it only checks the order.
-  if has_gaps { number_in_order(edit law) }
-  number_in_order(edit intended)
-  expect law.listing() == intended.listing()
+  var enacted = copy law
+  enacted.carry_out(shown.instructions)
+  expect_shown(shown, law.listing(), enacted.listing())
+  drafter.expect_start_kept(law, enacted)
+  drafter.renumber(edit intended, law)
+  expect enacted.listing() == intended.listing()
 }
 
-fn expect_amended(law: Law, marks: Int, has_gaps: Bool, edit rng: random.Rng) {
+fn expect_amended(law: Law, marks: Int, edit rng: random.Rng) {
   var intended = copy law, amended = draft_of(sections.outline_text(law))
   for _ in 0..marks {
     mark = drafter.random_mark(intended, edit rng)
     mark_both(edit amended, edit intended, mark)
   }
 
-  expect_carried_out(law, amended, intended, has_gaps)
+  expect_carried_out(law, amended, intended)
 }
 
 // Tries every series of up to `marks` more marks.
-fn expect_all_amended(law: Law, amended: Draft, intended: Law, marks: Int, has_gaps: Bool) {
-  expect_carried_out(law, amended, intended, has_gaps)
+fn expect_all_amended(law: Law, amended: Draft, intended: Law, marks: Int) {
+  expect_carried_out(law, amended, intended)
   if marks == 0 { return }
   for mark in drafter.all_marks(intended) {
     var next_draft = copy amended, next_law = copy intended
     mark_both(edit next_draft, edit next_law, mark)
-    expect_all_amended(law, next_draft, next_law, marks - 1, has_gaps)
+    expect_all_amended(law, next_draft, next_law, marks - 1)
   }
 }
 
@@ -192,7 +200,7 @@ test "a clerk who follows the words ends with the intended section" (
   has_gaps: Bool,
 ) {
   var rng = random.new(seed)
-  expect_amended(sections.sample_law(if has_gaps { 2 } else { 1 }), marks, has_gaps, edit rng)
+  expect_amended(sections.sample_law(if has_gaps { 2 } else { 1 }), marks, edit rng)
 }
 
 test "so does one whose section has any levels, in any shape" (
@@ -201,29 +209,29 @@ test "so does one whose section has any levels, in any shape" (
   has_gaps: Bool,
 ) {
   var rng = random.new(seed)
-  expect_amended(sections.random_law(has_gaps, edit rng), marks, has_gaps, edit rng)
+  expect_amended(sections.random_law(has_gaps, edit rng), marks, edit rng)
 }
 
 test "so does one whose section starts at each level, and has all that are below it" {
   top = each(0..7)
   var rng = random.new(u64(top))
-  for _ in 0..5 { expect_amended(sections.ladder(top), 12, false, edit rng) }
+  for _ in 0..5 { expect_amended(sections.ladder(top), 12, edit rng) }
 }
 
 test "so does one whose list runs past (z), or past (zz)" {
   level = each(clerk.level_names)
   size = each(26, 27, 53)
   var rng = random.new(u64(size))
-  expect_amended(sections.flat_law(level, List.filled_by(size, at => at + 1)), 8, false, edit rng)
+  expect_amended(sections.flat_law(level, List.filled_by(size, at => at + 1)), 8, edit rng)
 }
 
 test "so does one who's given any two marks on a small section" {
-  (law, has_gaps) = each(
-    (sections.ladder(5), false),
-    (sections.flat_law("subsection", [3, 4, 5]), true),
-    (sections.flat_law("paragraph", [1, 2, 7, 8, 10]), true),
+  law = each(
+    sections.ladder(5),
+    sections.flat_law("subsection", [3, 4, 5]),
+    sections.flat_law("paragraph", [1, 2, 7, 8, 10]),
   )
-  expect_all_amended(law, draft_of(sections.outline_text(law)), law, 2, has_gaps)
+  expect_all_amended(law, draft_of(sections.outline_text(law)), law, 2)
 }
 
 test "an insertion can push a list past (z)" {
