@@ -32,7 +32,8 @@
 - If the order of a list changes, its last redesignation also says to arrange it in order.
 - What's inside a struck provision goes with it and gets no instruction. If it had been moved there,
   it's struck where it was, and if it had been inserted there, it's dropped.
-- The changes also list each provision whose path changes only because a parent's does.
+- The changes also list each provision whose path changes only because a parent's does. If the paths
+  leave no room for the headings beside them, each heading goes below its paths.
 - An insertion quotes only the designation and the heading. The drafter adds the text. It cites a
   neighbor by its new designation, with "(as so redesignated)" or "(as so inserted)" if that applies.
 - An outline may have gaps, as after a repeal. A gap stays unless the number before it changes, and

@@ -9,6 +9,9 @@ import ./review { Fate, Line, Review }
 const faint = Style { dim: true }
 const bold = Style { bold: true }
 
+// In a narrower column, the words of a heading would be broken up.
+const min_heading_width = 16
+
 // The sign says what the color does, for a terminal that has none.
 table look(fate: Fate) -> (Str, Style) {
   :unchanged    => (" ", Style {})
@@ -114,29 +117,34 @@ fn outline_line(line: Line, pattern: fuzzy.Query) {
 }
 
 fn changes(shown: Review) {
-  ui.panel("Changes ({shown.affected.size})", height: :fill, () => {
-    change_line("Old", "New", "Heading", shown.path_width, bold)
+  path_width = max(shown.path_width, "struck".size)
+  ui.panel("Changes ({shown.affected.size})", height: :fill, () => ui.with_size((columns, _) => {
+    width: Size? = if columns - 2 * (path_width + 1) >= min_heading_width {
+      path_width
+    } else {
+      none
+    }
+
+    change_line("Old", "New", "Heading", width, bold)
     ui.scroll_list("changes", shown.affected.size, at => {
       line = shown.lines[shown.affected[at]]
       (_, style) = look(line.fate)
-      change_line(
-        line.old_path else "new",
-        line.new_path else "struck",
-        line.heading,
-        shown.path_width,
-        style,
-      )
+      change_line(line.old_path else "new", line.new_path else "struck", line.heading, width, style)
     })
-  })
+  }))
 }
 
-fn change_line(before: Str, after: Str, heading: Str, path_width: Size, style: Style) {
-  width: ui.Length = :fixed(max(path_width, "struck".size))
-  ui.row(height: :fit, gap: 1, () => {
-    ui.label(before, style: style, width: width)
-    ui.label(after, style: style, width: width)
-    ui.text(heading, style: style, width: :fill)
-  })
+// `path_width` is none if columns would leave no room for the heading, which then goes below.
+fn change_line(before: Str, after: Str, heading: Str, path_width: Size?, style: Style) {
+  if path_width is some(width) {
+    ui.row(height: :fit, gap: 1, () => {
+      ui.label(before, style: style, width: :fixed(width))
+      ui.label(after, style: style, width: :fixed(width))
+      ui.text(heading, style: style, width: :fill)
+    })
+  } else {
+    ui.text("{before} → {after}\n  {heading}", style: style)
+  }
 }
 
 fn instructions(worded: [Text]) {

@@ -22,8 +22,8 @@ fn render(edit session: ui.Session, edit app: App) -> tui.Frame {
 }
 
 // Returns the state and the screen after each group of keys has been typed.
-fn after(groups: [Str]) -> (App, tui.Frame) {
-  var app = App.new(outline.parse(section)), session = ui.Session.new((100, 24))
+fn after(groups: [Str], text: Str = section, columns: Size = 100) -> (App, tui.Frame) {
+  var app = App.new(outline.parse(text)), session = ui.Session.new((columns, 24))
   var frame = render(edit session, edit app)
   for keys in groups {
     session.send_keys(keys)
@@ -63,6 +63,39 @@ test "a strike shows the changes and the instructions" {
   expect shown.contains("(a)(2) (a)(1) Rural area") and shown.contains("(a)(3) (a)(2) Secretary")
   expect shown.contains("(1) in subsection (a), by striking paragraph (1); and")
   expect selection(["elig\r", "s"]).contains("- (a)(1) Eligible entity")
+}
+
+const deep = """
+  (a) Purpose
+  (b) Grants
+    (1) Awards
+      (A) Amounts
+        (iii) Limits
+          (III) Waivers
+            (aa) Notice
+              (AA) Hearings
+  """
+
+test "each change can be scrolled to and read whole, however deep it is" {
+  columns = each(60, 80, 100, 160)
+
+  // A search that finds nothing empties the picker, so that a heading can only be in the changes.
+  var keys: List<Str> = ["purpose\rs", "zzz\t"], seen = ""
+  for _ in 0..24 {
+    seen.add(after(keys, deep, columns).1.text())
+    keys.push(down)
+  }
+
+  for line in after(keys, deep).0.review.lines {
+    expect seen.contains(line.heading)
+    expect seen.contains(line.path()) and seen.contains(line.new_path else "struck")
+  }
+}
+
+test "a heading goes below its designations if there's no room beside them" {
+  rows = after(["purpose\rs"], deep, 80).1.text().lines().map(row => Text(row))
+  at = rows.find_where(row => row.contains("(b)(1) → (a)(1) ")) else panic("it isn't shown")
+  expect rows[at + 1].contains("│  Awards")
 }
 
 test "a mark can be canceled, taken back or undone" {
