@@ -1,3 +1,5 @@
+import ./clerk
+
 test "each level has its own sequence" {
   expect Level.all.map(level => level.label(4)).join("") == "(d)(4)(D)(iv)(IV)(dd)(DD)"
 }
@@ -11,6 +13,13 @@ test "roman numerals subtract" {
   expect [9, 14, 49, 1994].map(n => Level.clause.label(n)).join("") == "(ix)(xiv)(xlix)(mcmxciv)"
 }
 
+test "the labels are the ones that the clerk writes" {
+  level = each(Level.all)
+  for number in 1..400 {
+    expect level.label(number) == clerk.label(level.name, number)
+  }
+}
+
 test "a label reads back as its number" {
   level = each(Level.all)
   for number in 1..=1200 { expect level.number_of(level.label(number)) == number }
@@ -22,5 +31,7 @@ test "no level reads a malformed label" {
 }
 
 test "a number that leaves no room to count on is refused" {
+  expect Level.paragraph.number_of("(4294967295)") == 4_294_967_295
+  expect Level.paragraph.number_of("(4294967296)") is none
   expect Level.paragraph.number_of("(9223372036854775807)") is none
 }

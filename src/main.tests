@@ -49,6 +49,19 @@ test "the terminal is put back after SIGTERM" {
   expect Terminal.mode is :normal and Signals.exit_signal == :term
 }
 
+test "a signal prints no instructions" {
+  run_as_written()
+  Stdin.after(1s, "grants\rs")
+  Signals.after(2s, each(:term, :hup))
+  _ = main()
+  expect Stdout.out.contains("striking") and not Stdout.out.contains("as subsection (b).\n")
+}
+
+test "a wrong command line exits with 2" {
+  Env.arguments = each([], ["section.txt", "other.txt"], ["--unknown"])
+  expect main() == 2
+}
+
 test "it says so if there's no terminal" {
   Terminal.attached = false
   expect main() == 1 and has_logged("can't use the terminal")

@@ -1,3 +1,6 @@
+import random
+import ./sections
+
 // Returns each provision's level and path.
 fn read_as(text: Str) -> Text {
   outline = parse(text)
@@ -19,6 +22,23 @@ test "(i) is a subsection after (h), and a clause at the start of a list" {
   expect read_as("(h) A\n(i) B\n  (i) C") == "subsection (h), subsection (i), clause (i)(i)"
   expect read_as("(c) A\n(d) B") == "subsection (c), subsection (d)"
   expect read_as("(i) A\n(ii) B") == "clause (i), clause (ii)"
+}
+
+test "any section reads back with its levels, paths and headings" (seed: u64, has_gaps: Bool) {
+  var rng = random.new(seed)
+  law = sections.random_law(has_gaps, edit rng)
+  outline = parse(sections.outline_text(law))
+  expect outline.provisions.map(each => (outline.path(each.designation), each.heading))
+    == law.listing()
+  for provision in outline.provisions {
+    (parent, _) = law.locate(provision.heading)
+    expect provision.designation.level.name == law.nodes[parent].inner_level
+  }
+}
+
+test "a tab goes on to a multiple of 8" {
+  expect read_as("(a) A\n   \t(1) B\n        (2) C")
+    == "subsection (a), paragraph (a)(1), paragraph (a)(2)"
 }
 
 test "a gap in a list is kept" {

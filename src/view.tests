@@ -52,6 +52,15 @@ test "case doesn't matter" {
   expect selection(["Rural AREA"]).contains("(a)(2) Rural area")
 }
 
+test "accents don't matter, and a heading that has them is shown whole" {
+  found = after([each("regime", "RÉGIME")], "(a) Other\n(b) Régime générale").1
+  expect ui.highlighted_text(found).contains("(b) Régime générale")
+}
+
+test "a search doesn't look at designations" {
+  expect screen([each("(b)", "2")]).contains("No heading matches.")
+}
+
 test "Escape shows the provision that was found among its neighbors" {
   expect selection(["rural", escape]).contains("Rural area")
   expect selection(["rural", escape, down]).contains("Secretary")
@@ -104,6 +113,15 @@ test "a mark can be canceled, taken back or undone" {
   expect instructions_after(keys).is_empty() and selection(keys).contains("Eligible entity")
 }
 
+test "undo takes back one mark at a time" {
+  marks: List<Str> = ["elig\rs", "rural\raTribal land\r", "secr\rmaudits\rb", "over\rs"]
+  kept = each(0..4)
+  undone = marks + List.filled(4 - kept, undo)
+  expect instructions_after(marks[..kept + 1]) != instructions_after(marks[..kept])
+  expect after(undone).0.review.lines == after(marks[..kept]).0.review.lines
+  expect instructions_after(undone) == instructions_after(marks[..kept])
+}
+
 test "Enter does nothing if no heading matches" { expect after(["zzz\r"]).0.mode is :finding }
 
 test "what's inside a struck provision can't be struck again" {
@@ -138,6 +156,11 @@ test "a move offers only the other provisions of its level" {
   expect shown.contains("Move (a)(2) Rural area next to:") and shown.contains("(b)(2) Audits")
   expect not shown.contains("Oversight") and shown.count("Rural area") == 1
   expect not screen(["over\rs", "rural\rm"]).contains("- (b)(2) Audits")
+}
+
+test "a provision with no others of its level can't be moved" {
+  (app, frame) = after(["only\rm", "\r"], "(a) First\n  (1) Only\n(b) Second")
+  expect frame.text().contains("There's nowhere to move it.") and app.mode is :moving(_)
 }
 
 test "a provision is moved to the side that's chosen" {
