@@ -1,4 +1,6 @@
 // A section's outline as the law stands, and how it's read from text.
+part proofs/outline
+
 import printf
 import unicode
 import ./levels { Designation, Id, Level, Number }
@@ -27,6 +29,21 @@ pub type Outline {
       and provision.designation.number <= last
   }
   claim every start, end in @gap_ends { start.1 < end }
+  // Each provision's parent is the last one before it that's of a higher level, and the
+  // provisions of one list have one level.
+  claim every at, provision in @provisions { fits(@provisions, at, provision.designation) }
+
+// Whether a provision with this designation can come after the first `at` of these.
+pub spec fn fits(provisions: [Provision], at: Int, designation: Designation) -> Bool {
+  Designation { level, parent, .. } = designation
+  (parent is none or (parent is some(id) and id < at)) and every i, earlier in provisions {
+    if i < at {
+      (if i >= designation.list_rank() {
+        level.is_below(earlier.designation.level) == (parent == i)
+      }) and (if earlier.designation.parent == parent { earlier.designation.level == level })
+    }
+  }
+}
 
 pub table Problem | message: LogLine {
   no_designation  | "expected a designation and a heading, as in (a) In general"
@@ -49,6 +66,8 @@ const tab_width = 8
 pub fn parse(text: Str) -> Outline {
   var outline = Outline {}, open = List<Open>()
   for index, line in text.trim_prefix("\u{feff}").lines() {
+    invariant is_open(open, outline.provisions)
+
     content = unicode.trim(line)
     if content.is_empty() { continue }
     if outline.title.is_empty() and outline.provisions.is_empty() and not content.starts_with("(") {
@@ -71,20 +90,35 @@ pub fn clean_heading(text: Str) -> Text {
 }
 
 fn Outline.read_line(edit self, content: Str, indent: Int, edit open: List<Open>) {
+  proved require is_open(open, @provisions)
+  claim if succeeds { is_open(open, @provisions) }
+
   (label, heading) = split_label(content)
 
   var sibling: Open? = none
-  while open.last() is some(last) and last.indent >= indent { sibling = open.pop() }
+  while open.last() is some(last) and last.indent >= indent {
+    invariant open.size <= (old open).size and open == (old open)[..open.size]
+    invariant sibling == (old open).get(open.size)
+
+    sibling = open.pop()
+  }
+
   if sibling is some(before) and before.indent != indent { fail Problem.misaligned }
 
   parent = open.last()
   level = sibling?.level else likeliest_level(label, parent?.level) else fail Problem.no_level
   number = level.number_of(label) else fail Problem.mixed_levels
+  prove if parent is some(above) { level.is_below(above.level) }
+  prove every each in open { level.is_below(each.level) }
+  prove leads_down(open, @provisions)
   id = @add(heading, Designation { level, parent: parent?.id, number })
+  prove leads_down(open, @provisions)
   open.push(Open { id, indent, level })
 }
 
 fn Outline.add(edit self, take heading: Text, designation: Designation) -> Id {
+  proved require fits(@provisions, @provisions.size, designation)
+
   follows: Size = @last_numbers.get(designation.parent) else 0
   if designation.number <= follows { fail Problem.out_of_order }
   if designation.number > follows + 1 {
@@ -107,6 +141,8 @@ fn split_label(content: Str) -> (Str, Text) {
 // A list's first label settles its level, as the one in whose sequence it comes earliest. So a list
 // that starts at (i) has clauses, and one that starts at (c) has subsections.
 fn likeliest_level(label: Str, parent: Level?) -> Level? {
+  claim if result is some(level) and parent is some(above) { level.is_below(above) }
+
   allowed =
     Level.all.filter(level => parent is none or (parent is some(above) and level.is_below(above)))
   readings = allowed.filter_map(level => level.number_of(label).map(number => (level, number)))
