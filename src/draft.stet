@@ -1,5 +1,7 @@
 // The section as the drafter wants it to be: the outline with provisions inserted, struck and
 // moved.
+part proofs/draft
+
 import ./levels { Designation, Id, Level, Number }
 import ./outline { Outline, Provision }
 import ./plan
@@ -16,6 +18,46 @@ pub data Row {
 
 // The rows are in the amended section's reading order, and include those that are struck.
 pub type Draft { pub readonly outline: Frozen<Outline>, pub readonly rows: List<Row>, next_id: Id }
+  // Each provision has one row, so none is ever lost or doubled.
+  claim has_each_once(@rows, @outline.provisions.size, @next_id)
+  // It keeps its heading and its level, and its parent too unless it's moved.
+  claim every row in @rows { is_true_to(row, @outline.provisions) }
+  claim is_nested(@rows)
+
+pub spec fn has_each_once(rows: [Row], existing: Int, next_id: Int) -> Bool {
+  existing <= next_id
+    and every id in 0..existing {
+      any row in rows { row.id == id }
+    }
+    and every j, row in rows {
+      row.id < next_id and every i in 0..j { rows[i].id != row.id }
+    }
+}
+
+pub spec fn is_true_to(row: Row, provisions: [Provision]) -> Bool {
+  (if row.parent is some(id) {
+    id < provisions.size and row.level.is_below(provisions[id].designation.level)
+  })
+    and if provisions.get(row.id) is some(was) {
+      row.heading == was.heading
+        and row.level == was.designation.level
+        and (row.is_moved or row.parent == was.designation.parent)
+    }
+}
+
+// Whether each row comes after its parent, with nothing of a higher level than its own in between,
+// and the rows of one list have one level.
+pub spec fn is_nested(rows: [Row]) -> Bool {
+  every at, row in rows {
+    every i, other in rows {
+      (if row.parent == other.parent { row.level == other.level })
+        and (if row.parent is none and i < at { not row.level.is_below(other.level) })
+        and if row.parent == other.id {
+          i < at and every between in i + 1..at { not row.level.is_below(rows[between].level) }
+        }
+    }
+  }
+}
 
 pub type Side = before | after
 
@@ -23,8 +65,20 @@ pub type Side = before | after
 pub type Refusal = in_struck | same_provision | other_level
 
 pub fn Draft.new(take existing: Outline) -> Draft {
+  claim result.outline.provisions == (old existing).provisions
+  claim result.rows.size == result.outline.provisions.size
+  claim every at, row in result.rows { row.id == at and not row.is_struck and not row.is_moved }
+
   var rows = List<Row>()
   for id, provision in existing.provisions {
+    invariant rows.size == id
+    invariant every at, row in rows {
+      row.id == at
+        and not row.is_struck
+        and not row.is_moved
+        and is_true_to(row, existing.provisions)
+    }
+
     Designation { level, parent, .. } = provision.designation
     rows.push(Row { id, heading: provision.heading, level, parent })
   }
@@ -35,15 +89,12 @@ pub fn Draft.new(take existing: Outline) -> Draft {
 // Returns the provision as the law stands, or none if it's inserted.
 pub fn Draft.existing(self, id: Id) -> read Provision? { @outline.provisions.get(id) }
 
-fn Draft.position(self, id: Id) -> Size {
-  @rows.find_where(row => row.id == id) else panic("the provision is in the draft")
-}
-
 // Adds a provision at the level of row `at`, and returns its row.
 pub fn Draft.insert(edit self, take heading: Text, side: Side, at: Size) -> Size {
   if @is_in_struck(at) { fail Refusal.in_struck }
   row = Row { id: @next_id, heading, level: @rows[at].level, parent: @rows[at].parent }
   position = @beside(side, at)
+  proof stays_nested_with(@rows, @outline.provisions, side, at, position, row)
   @rows.insert(position, row)
   @next_id += 1
   position
@@ -64,15 +115,24 @@ pub fn Draft.toggle_struck(edit self, at: Size) {
 // Moves row `from`, along with all that's in it, next to row `at`. Returns its new row.
 pub fn Draft.move(edit self, from: Size, side: Side, at: Size) -> Size {
   if @refusal_to_move(from, at) is some(refusal) { fail refusal }
-  Row { id, parent, .. } = @rows[at]
+  parent = @rows[at].parent
   end = @beside(:after, from)
+  target = @beside(side, at)
+  spec before = @rows
   var block = copy @rows[from..end]
   block[0] = Row { ..block[0], parent, is_struck: false, is_moved: true }
   @rows.remove_range(from, end)
 
-  position = @beside(side, @position(id))
+  position = if target <= from { target } else { target - block.size }
   rest = @rows.split_off(position)
   @rows.append(block + rest)
+  prove is_moved_to(before, @rows, from, end, position, parent)
+  proof stays_nested_moved(
+    before, @rows, @outline.provisions, from, end, side, at, target, position,
+  )
+  proof keeps_each_moved(
+    before, @rows, @outline.provisions.size, @next_id, from, end, position, parent,
+  )
   position
 }
 
@@ -90,9 +150,18 @@ pub fn Draft.is_in_struck(self, at: Size) -> Bool {
 
 // Returns the position just before row `at`, or just after all that's in it.
 fn Draft.beside(self, side: Side, at: Size) -> Size {
+  require at < @rows.size
+  claim is_beside(@rows, side, at, result)
+
   if side is :before { return at }
   var end = at + 1
-  while end < @rows.size and @rows[end].level.is_below(@rows[at].level) { end += 1 }
+  while end < @rows.size and @rows[end].level.is_below(@rows[at].level) {
+    invariant at < end <= @rows.size
+    invariant every i in at + 1..end { @rows[i].level.is_below(@rows[at].level) }
+
+    end += 1
+  }
+
   end
 }
 
