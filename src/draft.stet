@@ -91,6 +91,16 @@ pub fn Draft.existing(self, id: Id) -> read Provision? { @outline.provisions.get
 
 // Adds a provision at the level of row `at`, and returns its row.
 pub fn Draft.insert(edit self, take heading: Text, side: Side, at: Size) -> Size {
+  claim fails == has_struck_ancestor(old @rows, at)
+  claim identical(@outline, old @outline) and if fails { identical(self, old self) }
+  claim if succeeds {
+    @rows[result].heading == old heading
+      and @rows[result].id >= @outline.provisions.size
+      and not @rows[result].is_struck
+      and is_next_to(@rows, result, side, (old @rows)[at].id)
+      and @rows.without(result) == old @rows
+  }
+
   if @is_in_struck(at) { fail Refusal.in_struck }
   row = Row { id: @next_id, heading, level: @rows[at].level, parent: @rows[at].parent }
   position = @beside(side, at)
@@ -103,6 +113,19 @@ pub fn Draft.insert(edit self, take heading: Text, side: Side, at: Size) -> Size
 // Strikes a provision along with all that's in it, or restores one that was struck. One that was
 // inserted is simply removed.
 pub fn Draft.toggle_struck(edit self, at: Size) {
+  spec row = (old @rows)[at]
+  spec is_inserted = row.id >= (old @outline).provisions.size
+  claim fails == (not is_inserted and has_struck_ancestor(old @rows, at))
+  claim identical(@outline, old @outline) and if fails { identical(self, old self) }
+  claim if succeeds {
+    @rows
+      == if is_inserted {
+        (old @rows).without(at)
+      } else {
+        (old @rows).with_item_at(at, Row { ..row, is_struck: not row.is_struck })
+      }
+  }
+
   if @existing(@rows[at].id) is none {
     _ = @rows.remove(at)
   } else if @is_in_struck(at) {
@@ -114,11 +137,24 @@ pub fn Draft.toggle_struck(edit self, at: Size) {
 
 // Moves row `from`, along with all that's in it, next to row `at`. Returns its new row.
 pub fn Draft.move(edit self, from: Size, side: Side, at: Size) -> Size {
+  spec moved = (old @rows)[from]
+  spec neighbor = (old @rows)[at]
+  claim fails == (from == at or moved.level != neighbor.level or has_struck_ancestor(old @rows, at))
+  claim identical(@outline, old @outline) and if fails { identical(self, old self) }
+  claim if succeeds {
+    @rows[result] == Row { ..moved, parent: neighbor.parent, is_struck: false, is_moved: true }
+      and is_next_to(@rows, result, side, neighbor.id)
+  }
+
+  // Every other row is as it was, and has the same order in its list.
+  claim if succeeds {
+    @rows.size == (old @rows).size and keeps_others(old @rows, @rows, moved.id)
+  }
+
   if @refusal_to_move(from, at) is some(refusal) { fail refusal }
   parent = @rows[at].parent
   end = @beside(:after, from)
   target = @beside(side, at)
-  spec before = @rows
   var block = copy @rows[from..end]
   block[0] = Row { ..block[0], parent, is_struck: false, is_moved: true }
   @rows.remove_range(from, end)
@@ -126,14 +162,34 @@ pub fn Draft.move(edit self, from: Size, side: Side, at: Size) -> Size {
   position = if target <= from { target } else { target - block.size }
   rest = @rows.split_off(position)
   @rows.append(block + rest)
-  prove is_moved_to(before, @rows, from, end, position, parent)
-  proof stays_nested_moved(
-    before, @rows, @outline.provisions, from, end, side, at, target, position,
-  )
-  proof keeps_each_moved(
-    before, @rows, @outline.provisions.size, @next_id, from, end, position, parent,
-  )
+  proof move_is_sound(old self, @rows, from, end, side, at, target, position)
   position
+}
+
+// Whether the row at `at` is in the same list as `neighbor`, and is the first on that side of it.
+pub spec fn is_next_to(rows: [Row], at: Int, side: Side, neighbor: Id) -> Bool {
+  0 <= at < rows.size and any other, row in rows {
+    row.id == neighbor
+      and row.parent == rows[at].parent
+      and (if side is :before { at < other } else { other < at })
+      and every between in min(at, other) + 1..max(at, other) { rows[between].parent != row.parent }
+  }
+}
+
+pub spec fn keeps_others(before: [Row], after: [Row], moved: Id) -> Bool {
+  (every row in before { row.id == moved or after.has(row) }) and every j, second in before {
+    every i, first in before {
+      if i < j and first.parent == second.parent and first.id != moved and second.id != moved {
+        comes_before(after, first, second)
+      }
+    }
+  }
+}
+
+pub spec fn comes_before(rows: [Row], first: Row, second: Row) -> Bool {
+  any j in 0..rows.size {
+    rows[j] == second and any i in 0..j { rows[i] == first }
+  }
 }
 
 pub fn Draft.refusal_to_move(self, from: Size, at: Size) -> Refusal? {
@@ -143,9 +199,19 @@ pub fn Draft.refusal_to_move(self, from: Size, at: Size) -> Refusal? {
 }
 
 pub fn Draft.is_in_struck(self, at: Size) -> Bool {
+  claim result == has_struck_ancestor(@rows, at)
+
   id = @rows[at].parent else return false
   parent = @rows[..at].find_last_where(row => row.id == id) else panic("a parent comes first")
   @rows[parent].is_struck or @is_in_struck(parent)
+}
+
+pub spec fn has_struck_ancestor(rows: [Row], at: Int) -> Bool {
+  decreases at
+
+  at < rows.size and any i in 0..at {
+    rows[at].parent == rows[i].id and (rows[i].is_struck or has_struck_ancestor(rows, i))
+  }
 }
 
 // Returns the position just before row `at`, or just after all that's in it.

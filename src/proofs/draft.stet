@@ -55,31 +55,14 @@ proof fn stays_nested_with(
   claim is_nested(rows[..position] + [row] + rows[position..])
 }
 
-proof fn keeps_each_moved(
-  before: [Row],
-  after: [Row],
-  existing: Int,
-  next_id: Int,
-  from: Int,
-  end: Int,
-  position: Int,
-  parent: Id?,
-) {
-  require has_each_once(before, existing, next_id)
-    and is_moved_to(before, after, from, end, position, parent)
-  claim has_each_once(after, existing, next_id)
-
-  prove every i, row in before {
-    any other in after { other.id == row.id }
-  } by {
-    prove after[source(i, position, position + end - from, from)].id == row.id
-  }
+// Where the row that was at `at` ends up.
+spec fn destination(at: Int, from: Int, end: Int, position: Int) -> Int {
+  source(at, position, position + end - from, from)
 }
 
-proof fn stays_nested_moved(
-  before: [Row],
+proof fn move_is_sound(
+  draft: Draft,
   after: [Row],
-  provisions: [Provision],
   from: Int,
   end: Int,
   side: Side,
@@ -87,12 +70,49 @@ proof fn stays_nested_moved(
   target: Int,
   position: Int,
 ) {
-  require is_nested(before)
-    and is_beside(before, :after, from, end)
-    and is_beside(before, side, at, target)
-  require every each in before { is_true_to(each, provisions) }
+  spec before = draft.rows
+
+  require is_beside(before, :after, from, end) and is_beside(before, side, at, target)
   require from != at and before[from].level == before[at].level
   require position == if target <= from { target } else { target - (end - from) }
   require is_moved_to(before, after, from, end, position, before[at].parent)
+
+  claim has_each_once(after, draft.outline.provisions.size, draft.next_id)
   claim is_nested(after)
+  claim is_next_to(after, position, side, before[at].id)
+  claim keeps_others(before, after, before[from].id)
+
+  prove target <= from or target >= end
+  prove every i, row in before {
+    there = destination(i, from, end, position)
+    0 <= there < after.size and after[there].id == row.id and (i == from or after[there] == row)
+  }
+
+  neighbor = destination(at, from, end, position)
+  prove after[neighbor] == before[at]
+  prove if side is :before {
+    neighbor == position + end - from
+  } else {
+    position - neighbor == target - at
+  }
+
+  prove every i in min(position, neighbor) + 1..max(position, neighbor) {
+    after[i].level.is_below(before[at].level)
+  }
+
+  // Of the rows in the block, all but the first have their whole list in it.
+  prove every i in from + 1..end {
+    any j in from..i { before[i].parent == before[j].id }
+  }
+
+  prove every j, second in before {
+    every i, first in before {
+      if i < j and first.parent == second.parent and i != from and j != from {
+        comes_before(after, first, second)
+      }
+    }
+  } by {
+    prove (from < i < end) == (from < j < end)
+    prove destination(i, from, end, position) < destination(j, from, end, position)
+  }
 }
