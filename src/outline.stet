@@ -28,10 +28,33 @@ pub type Outline {
     @last_numbers.get(provision.designation.parent) is some(last)
       and provision.designation.number <= last
   }
-  claim every start, end in @gap_ends { start.1 < end }
+  // What's kept about the gaps agrees with the designations.
+  claim every parent, last in @last_numbers { has_number(@provisions, parent, last) }
+  claim every start, end in @gap_ends { are_adjacent(@provisions, start.0, start.1, end) }
+  claim every provision in @provisions {
+    Designation { parent, number, .. } = provision.designation
+    are_adjacent(@provisions, parent, provision.follows, number)
+      and (@gap_ends.get((parent, provision.follows)) else provision.follows + 1) == number
+  }
   // Each provision's parent is the last one before it that's of a higher level, and the
   // provisions of one list have one level.
   claim every at, provision in @provisions { fits(@provisions, at, provision.designation) }
+
+pub spec fn has_number(provisions: [Provision], parent: Id?, number: Int) -> Bool {
+  any each in provisions {
+    each.designation.parent == parent and each.designation.number == number
+  }
+}
+
+// Whether a list goes straight from one number to the other. The start of a list counts as 0.
+pub spec fn are_adjacent(provisions: [Provision], parent: Id?, before: Int, after: Int) -> Bool {
+  before < after
+    and (before == 0 or has_number(provisions, parent, before))
+    and has_number(provisions, parent, after)
+    and every each in provisions {
+      each.designation.parent != parent or not (before < each.designation.number < after)
+    }
+}
 
 // Whether a provision with this designation can come after the first `at` of these.
 pub spec fn fits(provisions: [Provision], at: Int, designation: Designation) -> Bool {
@@ -161,6 +184,21 @@ fn indent_of(line: Str) -> Int {
 
 // Returns the number that comes after `last` in a list, which is the next one unless there's a gap.
 pub fn Outline.number_after(self, parent: Id?, last: Size) -> Number {
+  claim every later in @provisions {
+    if later.designation.parent == parent
+        and later.designation.number > last
+        and (last == 0 or has_number(@provisions, parent, last)) {
+      are_adjacent(@provisions, parent, last, result)
+    }
+  } by {
+    has_next(@provisions, parent, last, later.designation.number)
+  }
+
+  claim result == last + 1 or are_adjacent(@provisions, parent, last, result)
+  claim every after: Number {
+    if are_adjacent(@provisions, parent, last, after) { result == after }
+  }
+
   @gap_ends.get((parent, last)) else last + 1
 }
 

@@ -116,3 +116,17 @@ proof fn move_is_sound(
     prove destination(i, from, end, position) < destination(j, from, end, position)
   }
 }
+
+spec fn is_true_tally(
+  provisions: [Provision],
+  numbering: Map<Id, Designation>,
+  parent: Id?,
+  tally: Tally,
+) -> Bool {
+  fits_old_list = outline.are_adjacent(provisions, parent, tally.last, tally.next)
+  (tally.last == 0 or gives_out(numbering, parent, tally.last))
+    and (tally.next == tally.last + 1 or fits_old_list)
+    and if is_kept(provisions, numbering, parent, tally.last) {
+      tally.passed <= tally.last or fits_old_list
+    }
+}
