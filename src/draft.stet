@@ -394,34 +394,76 @@ fn survives(parent: Id?, numbering: Map<Id, Designation>) -> Bool {
   numbering.has(parent else return true)
 }
 
-// Returns what happens to each provision, apart from those that go when their parent is struck.
+// Returns what happens to each provision: those of the outline by Id, and then the inserted ones.
+// One that goes with a struck parent keeps its designation until then.
 pub fn Draft.changes(self) -> List<Change> {
+  spec numbers = @numbering()
+  spec existing = @outline.provisions
+  claim @numbering() returns _
   claim plan.is_numbering(result)
+  claim result.size >= existing.size
+    and every id, was in existing { is_change_of(result[id], id, was.designation, numbers) }
+
+  claim every id, given in numbers {
+    id < existing.size or any change in result { change.from is none and change.to == given }
+  }
+
+  claim every at in existing.size..result.size { is_insertion(result[at], existing.size, numbers) }
 
   numbering = @numbering()
+  prove every _, given in numbering { survives(given.parent, numbering) }
   var changes = List<Change>()
   for id, provision in @outline.provisions {
-    invariant plan.is_numbering(changes)
-    invariant every change in changes {
-      any earlier in 0..id {
-        change.from == @outline.provisions[earlier].designation
-          and change.to == numbering.get(earlier)
-      }
+    invariant changes.size == id
+    invariant every done in 0..id {
+      is_change_of(changes[done], done, existing[done].designation, numbering)
     }
 
-    if numbering.has(id) or survives(provision.designation.parent, numbering) {
-      changes.push(Change { from: provision.designation, to: numbering.get(id) })
-    }
+    from = provision.designation
+    goes_with_parent = not numbering.has(id) and not survives(from.parent, numbering)
+    changes.push(Change { from, to: if goes_with_parent { from } else { numbering.get(id) } })
   }
 
   for id in @outline.provisions.size..@next_id {
-    invariant plan.is_numbering(changes)
-    invariant every change in changes {
-      any earlier in 0..id { change.to == numbering.get(earlier) }
+    invariant plan.is_numbering(changes) and changes.size >= existing.size
+    invariant every done, was in existing {
+      is_change_of(changes[done], done, was.designation, numbering)
+    }
+
+    invariant every at in existing.size..changes.size {
+      changes[at].from is none and any done in existing.size..id {
+        numbering.has(done) and changes[at].to == numbering.get(done)
+      }
+    }
+
+    invariant every done, given in numbering {
+      if existing.size <= done < id {
+        any change in changes { change.from is none and change.to == given }
+      }
     }
 
     if numbering.get(id) is some(to) { changes.push(Change { from: none, to }) }
   }
 
   changes
+}
+
+pub spec fn is_change_of(
+  change: Change,
+  id: Id,
+  from: Designation,
+  numbering: Map<Id, Designation>,
+) -> Bool {
+  change.from == from
+    and if numbering.has(id) {
+      change.to == numbering.get(id)
+    } else if from.parent is some(parent) and not numbering.has(parent) {
+      change.to == from
+    } else {
+      change.to is none
+    }
+}
+
+pub spec fn is_insertion(change: Change, existing: Int, numbering: Map<Id, Designation>) -> Bool {
+  change.from is none and any id, given in numbering { id >= existing and change.to == given }
 }

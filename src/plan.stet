@@ -36,6 +36,17 @@ pub fn compose(changes: [Change]) -> List<Instruction> {
     every range in instruction.ranges { instruction.ranges.count_of(range) == 1 }
   }
 
+  // So at each step, the provisions of higher levels haven't been touched yet.
+  claim every done, instruction in result {
+    every range in instruction.ranges {
+      every change in changes {
+        if change.from is some(from) and range.level().is_below(from.level) {
+          carry_out(result[..done], change) == place_of(from)
+        }
+      }
+    }
+  }
+
   // A range has only real changes, and no two ranges could be merged.
   claim every range: Range {
     if order.has_range(result, range) { ranges.is_within(range, changes) }
@@ -74,6 +85,18 @@ pub fn compose(changes: [Change]) -> List<Instruction> {
 
   prove every change in changes { carry_out(instructions, change) == place_of(change.to) } by {
     changes_once(instructions, changes, instructions.size, change)
+  }
+
+  prove every done, instruction in instructions {
+    every range in instruction.ranges {
+      every change in changes {
+        if change.from is some(from) and range.level().is_below(from.level) {
+          carry_out(instructions[..done], change) == place_of(from)
+        }
+      }
+    }
+  } by {
+    waits_for_lower(instructions, changes, done, range, change)
   }
 
   prove every a in merged {

@@ -1,9 +1,9 @@
 // Spells out a draft's instructions in the style of a federal bill.
+import ./amendment
 import ./draft { Draft, Row }
 import ./levels { Designation, Id }
 import ./order { Instruction }
 import ./outline { Outline }
-import ./plan
 import ./ranges { Range }
 
 // A provision of the amended section.
@@ -14,7 +14,9 @@ type Lists = Map<Id?, List<Member>>
 
 // Returns the instructions, numbered and punctuated as one list.
 pub fn instructions(amended: Draft) -> List<Text> {
-  steps = plan.compose(amended.changes())
+  claim result.size == amendment.steps(amended).size
+
+  steps = amendment.steps(amended)
   lists = lists_of(amended)
   rearranged = last_steps_of_shuffled_lists(steps, lists)
   var worded = List<Text>()

@@ -80,3 +80,23 @@ proof fn never_clashes(
     is_vacated(instructions, changes, done, b, a)
   }
 }
+
+proof fn waits_for_lower(
+  instructions: [Instruction],
+  changes: [Change],
+  done: Int,
+  range: Range,
+  change: Change,
+) {
+  require is_plan(instructions, changes) and changes.has(change)
+  require 0 <= done < instructions.size and instructions[done].ranges.has(range)
+  require change.from is some(from) and range.level().is_below(from.level)
+  claim carry_out(instructions[..done], change) == place_of(change.from)
+
+  changes_once(instructions, changes, done, change)
+  prove every i in 0..done {
+    order.may_precede(instructions[i].ranges, instructions[done].ranges)
+  }
+
+  prove not is_done(instructions, done, change)
+}
