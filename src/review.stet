@@ -1,7 +1,7 @@
 // What the drafter checks before pasting: each provision's old and new designation, and the
 // instructions.
 import ./draft { Draft }
-import ./levels { Id }
+import ./levels { Designation, Id }
 import ./wording
 
 // `carried` keeps its own designation, but is inside a provision that gets a new one.
@@ -27,10 +27,24 @@ pub type Review {
 }
 
 pub fn Review.new(take amended: Draft) -> Review {
+  claim identical(result.draft, old amended)
+  claim result.instructions == wording.instructions(old amended)
+  claim result.lines.size == result.draft.rows.size
+  claim every at in 0..result.lines.size {
+    shows(result.lines, result.affected, result.draft, (old amended).numbering(), at)
+  }
+
   numbering = amended.numbering()
   var new_paths = Map<Id, Text>(), lines = List<Line>(), affected = List<Size>()
   var path_width: Size = 0
   for at, row in amended.rows {
+    invariant lines.size == at and every listed in affected { listed < at }
+    invariant every done in 0..at { shows(lines, affected, amended, numbering, done) }
+    invariant every done in 0..at { lines[done].new_path == new_paths.get(amended.rows[done].id) }
+    invariant every id, _ in new_paths {
+      any done in 0..at { amended.rows[done].id == id }
+    }
+
     from = amended.existing(row.id)?.designation
     to = numbering.get(row.id)
     if to is some(given) {
@@ -69,4 +83,36 @@ pub fn Review.new(take amended: Draft) -> Review {
     affected,
     path_width,
   }
+}
+
+// Whether the line for row `at` has its heading and both its paths, and is listed just if it
+// changes.
+pub spec fn shows(
+  lines: [Line],
+  affected: [Size],
+  amended: Draft,
+  numbering: Map<Id, Designation>,
+  at: Size,
+) -> Bool {
+  (some(line), some(row)) = (lines.get(at), amended.rows.get(at)) else return false
+  from = amended.existing(row.id)?.designation
+  to = numbering.get(row.id)
+  line.heading == row.heading
+    and affected.has(at) == (from != to or line.old_path != line.new_path)
+    and (if from is some(held) {
+      line.old_path == amended.outline.path(held)
+    } else {
+      line.old_path is none
+    })
+    and if to is some(given) {
+      line.new_path is some(path)
+        and (if given.parent is none { path == given.label() })
+        and every i in 0..at {
+          if given.parent == amended.rows[i].id {
+            lines[i].new_path is some(above) and path == above + given.label()
+          }
+        }
+    } else {
+      line.new_path is none
+    }
 }
