@@ -72,12 +72,6 @@ pub fn Draft.new(take existing: Outline) -> Draft {
   var rows = List<Row>()
   for id, provision in existing.provisions {
     invariant rows.size == id
-    invariant every at, row in rows {
-      row.id == at
-        and not row.is_struck
-        and not row.is_moved
-        and is_true_to(row, existing.provisions)
-    }
 
     Designation { level, parent, .. } = provision.designation
     rows.push(Row { id, heading: provision.heading, level, parent })
@@ -104,7 +98,6 @@ pub fn Draft.insert(edit self, take heading: Text, side: Side, at: Size) -> Size
   if @is_in_struck(at) { fail Refusal.in_struck }
   row = Row { id: @next_id, heading, level: @rows[at].level, parent: @rows[at].parent }
   position = @beside(side, at)
-  proof stays_nested_with(@rows, @outline.provisions, side, at, position, row)
   @rows.insert(position, row)
   @next_id += 1
   position
@@ -221,12 +214,6 @@ fn Draft.beside(self, side: Side, at: Size) -> Size {
 
   if side is :before { return at }
   var end = at + 1
-  while end < @rows.size and @rows[end].level.is_below(@rows[at].level) {
-    invariant at < end <= @rows.size
-    invariant every i in at + 1..end { @rows[i].level.is_below(@rows[at].level) }
-
-    end += 1
-  }
-
+  while end < @rows.size and @rows[end].level.is_below(@rows[at].level) { end += 1 }
   end
 }

@@ -21,6 +21,8 @@ pub fn Draft.numbering(self) -> Map<Id, Designation> {
   }
 
   claim is_in_order(@rows, result)
+
+  // Each number follows on from the one before it, as `follows_on` spells out.
   claim every id, given in result {
     every last: Size {
       if comes_next(result, given.parent, last, given.number) {

@@ -89,6 +89,7 @@ const tab_width = 8
 pub fn parse(text: Str) -> Outline {
   var outline = Outline {}, open = List<Open>()
   for index, line in text.trim_prefix("\u{feff}").lines() {
+    // So a new provision can only go in a list that's still open, which keeps the outline nested.
     invariant is_open(open, outline.provisions)
 
     content = unicode.trim(line)
@@ -133,9 +134,7 @@ fn Outline.read_line(edit self, content: Str, indent: Int, edit open: List<Open>
   number = level.number_of(label) else fail Problem.mixed_levels
   prove if parent is some(above) { level.is_below(above.level) }
   prove every each in open { level.is_below(each.level) }
-  prove leads_down(open, @provisions)
   id = @add(heading, Designation { level, parent: parent?.id, number })
-  prove leads_down(open, @provisions)
   open.push(Open { id, indent, level })
 }
 

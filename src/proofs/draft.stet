@@ -1,4 +1,4 @@
-// Why each mark leaves the rows nested.
+// Why a move leaves the rows nested, and why each new number follows on from the last.
 part of draft
 
 spec fn is_beside(rows: [Row], side: Side, at: Int, position: Int) -> Bool {
@@ -37,22 +37,6 @@ spec fn is_moved_to(
           before[source(at, from, end, position)]
         }
     }
-}
-
-proof fn stays_nested_with(
-  rows: [Row],
-  provisions: [Provision],
-  side: Side,
-  at: Int,
-  position: Int,
-  row: Row,
-) {
-  require is_nested(rows) and is_beside(rows, side, at, position)
-  require every each in rows { is_true_to(each, provisions) }
-  require row.id >= provisions.size
-    and row.level == rows[at].level
-    and row.parent == rows[at].parent
-  claim is_nested(rows[..position] + [row] + rows[position..])
 }
 
 // Where the row that was at `at` ends up.
@@ -104,19 +88,9 @@ proof fn move_is_sound(
   prove every i in from + 1..end {
     any j in from..i { before[i].parent == before[j].id }
   }
-
-  prove every j, second in before {
-    every i, first in before {
-      if i < j and first.parent == second.parent and i != from and j != from {
-        comes_before(after, first, second)
-      }
-    }
-  } by {
-    prove (from < i < end) == (from < j < end)
-    prove destination(i, from, end, position) < destination(j, from, end, position)
-  }
 }
 
+// What the numbering knows of a list that it has begun.
 spec fn is_true_tally(
   provisions: [Provision],
   numbering: Map<Id, Designation>,

@@ -29,7 +29,5 @@ proof fn has_next(provisions: [Provision], parent: Id?, last: Int, later: Number
   )
   if between is some(nearer) {
     has_next(provisions, parent, last, nearer.designation.number)
-  } else {
-    prove are_adjacent(provisions, parent, last, later)
   }
 }

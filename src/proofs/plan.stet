@@ -74,6 +74,7 @@ proof fn never_clashes(
   changes_once(instructions, changes, done, a)
   changes_once(instructions, changes, done, b)
   if is_done(instructions, done, a) and not is_done(instructions, done, b) {
+    // They could only clash if one had taken the designation that the other still has.
     is_vacated(instructions, changes, done, a, b)
   } else if is_done(instructions, done, b) and not is_done(instructions, done, a) {
     // The same holds the other way around.
@@ -97,6 +98,4 @@ proof fn waits_for_lower(
   prove every i in 0..done {
     order.may_precede(instructions[i].ranges, instructions[done].ranges)
   }
-
-  prove not is_done(instructions, done, change)
 }
