@@ -38,22 +38,51 @@ subclause (I), item (aa) and subitem (AA), and an outline may skip some. The fil
 The outline shows `+` for inserted, `-` for struck, `>` for moved and `~` for redesignated.
 
 ## What's proved
-Given each provision's old and new designation, these hold for any outline and any marks. They're the
-claims of `compose`, in src/plan.stet.
-- Carrying out the instructions in order never gives two provisions the same designation after any
-  instruction, and ends with every provision at its new designation.
-- Each instruction names one level, and lower levels come before higher ones.
+These hold for any outline that loads, and any marks.
+
+**The marks** (src/draft.stet)
+- A mark strikes, restores, inserts or moves just the provision that it's made on. An inserted or
+  moved one ends up next to its neighbor, on the chosen side. All the others keep their headings,
+  their parents and their order in their lists.
+- A mark is refused exactly when its place is inside a struck provision, or it's a move next to
+  itself or to another level. It then changes nothing.
+
+**The new numbering** (src/numbering.stet)
+- Every provision that isn't struck, or inside one that is, gets a designation, and no other does.
+  No two get the same one, and each list is numbered in the order marked.
+- A list skips numbers only where the outline had just that gap.
+- A provision that stays in its list keeps its number if the number before it is the same. One that
+  moves up behind a provision that keeps its number doesn't go into a gap.
+
+**The instructions** (`steps` in src/amendment.stet, and `compose` in src/plan.stet)
+- Carrying them out in order never gives two provisions the same designation after any instruction.
+  Each one that survives ends with its new designation. Each of the others is struck, or is left
+  inside a parent that's gone.
+- Each instruction names one level, and lower levels come before higher ones. So the parents of its
+  ranges, and their own parents, still have their old designations at that step.
 - Two changes share a range exactly when their old and new designations run consecutively from one to
   the other. No two ranges could be merged, none is given twice, and none names a provision that
   doesn't change.
 - Ranges share an instruction only if no part of them could go before the rest, as in a swap.
-- Composing the instructions always comes to an end.
+- Merging and ordering the ranges always comes to an end.
 
-It's also proved that no two provisions have the same designation in a loaded outline, or in the
-numbering that's worked out from the marks.
+**The list of changes** (src/review.stet) has a provision exactly when its designation or its path
+changes, with its heading and both paths. It's made from the same draft as the instructions.
+
+### Where the proofs stop
+They start at a loaded outline, which is proved to be nested by level and to have no designation
+twice. They end at ranges of numbers, before those are put into words, except that each instruction
+is proved to get one sentence. They follow designations, and not where the text stands on the page.
+They don't rule out a panic: indexes, arithmetic and lookups are checked at run time.
 
 ## What's only tested
-Reading the outline, that the new numbering is the one that the marks ask for, the English wording,
-the list of changes and the screen. So are provisions that simply go with a struck parent, which the
-proof leaves out. A separate "clerk" in the tests reads the printed words for random marks, carries
-them out, and checks that each cited provision exists and that the result is the intended section.
+- That the outline is read as it was written, and how numbers are spelled as labels and old paths.
+- The English wording, including the neighbor that an insertion cites and when a list is rearranged.
+- Whether a gap is kept, in the cases that the rules above leave open.
+- The search, which mark each key makes, undo, the screen, the printing and the exit codes.
+
+A separate "clerk" in the tests reads the printed words and carries them out. It checks each
+citation, each "(as so redesignated)" and that no two printed ranges could be merged. The result has
+to match a model of the marks exactly, gaps included. It's given random marks on sections of all seven
+levels, with skipped levels, gaps and lists that run past (z), and every pair of marks on a few small
+ones.
