@@ -45,7 +45,7 @@ These hold for any outline that loads, and any marks.
   moved one ends up next to its neighbor, on the chosen side. All the others keep their headings,
   their parents and their order in their lists.
 - A mark is refused exactly when its place is inside a struck provision, or it's a move next to
-  itself or to another level. It then changes nothing.
+  itself or to another level. It then changes nothing. An insertion can always be taken back.
 
 **The new numbering** (src/numbering.stet)
 - Every provision that isn't struck, or inside one that is, gets a designation, and no other does.
@@ -71,9 +71,9 @@ changes, with its heading and both paths. It's made from the same draft as the i
 
 ### Where the proofs stop
 They start at a loaded outline, which is proved to be nested by level and to have no designation
-twice. They end at ranges of numbers, before those are put into words, except that each instruction
-is proved to get one sentence. They follow designations, and not where the text stands on the page.
-They don't rule out a panic: indexes, arithmetic and lookups are checked at run time.
+twice. They end at ranges of numbers, before those are put into words, except that there are proved
+to be as many sentences as instructions. They follow designations, and not where the text stands on
+the page. They don't rule out a panic: indexes, arithmetic and lookups are checked at run time.
 
 ## What's only tested
 - That the outline is read as it was written, and how numbers are spelled as labels and old paths.
