@@ -72,6 +72,17 @@ test "a mistake is reported with its line" {
   expect parse(text) fails InvalidLine { line_number: 3, problem }
 }
 
+test "a provision that's run into the line above isn't overlooked" {
+  text = each(
+    "(a)(1) Authority\n    (2) Limits",
+    "(a) (1) Authority\n    (A) Grants",
+    "(a) IN GENERAL.—(1) Authority\n    (2) Limits",
+    "SEC. 204. (a) Definitions\n(b) Grants",
+    "\u{200b}(a) Definitions\n(b) Grants",
+  )
+  expect parse(text) fails InvalidLine { .. }
+}
+
 test "an outline needs a provision" {
   expect parse(each("", "SEC. 1. SHORT TITLE.\n")) fails NoProvisions {}
 }
