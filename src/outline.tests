@@ -83,6 +83,23 @@ test "a provision that's run into the line above isn't overlooked" {
   expect parse(text) fails InvalidLine { .. }
 }
 
+test "nor is the first provision of any list, however it's run in" {
+  law = sections.ladder(each(0..7))
+  lines = ("SEC. 2. GRANTS\n" + sections.outline_text(law)).lines().map(line => Text(line))
+  first = each(law.nodes.filter_map(node => node.children.first().map(id => law.nodes[id].heading)))
+  at = lines.find_where(line => line.ends_with(" {first}")) else panic("it has a line")
+  above = if each(false, true) { lines[at - 1] } else { lines[at - 1].cut_last(' ').0 }
+  joined = above + each("", " ", ".—") + lines[at].trim()
+  expect parse((lines[..at - 1] + [joined] + lines[at + 1..]).join("\n")) fails InvalidLine { .. }
+}
+
+test "a heading or a title may cite a provision, or start with a parenthesis" {
+  expect read_as("SEC. 3. GRANTS UNDER SUBSECTION (a)\n(a) Section 501(c)(1)\n  (1) (Repealed)")
+    == "subsection (a), paragraph (a)(1)"
+  expect read_as("Section 204\n(b) Exceptions to subsection (a)(2)\n  (3) Loans")
+    == "subsection (b), paragraph (b)(3)"
+}
+
 test "an outline needs a provision" {
   expect parse(each("", "SEC. 1. SHORT TITLE.\n")) fails NoProvisions {}
 }
