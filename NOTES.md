@@ -43,6 +43,9 @@
   list that starts at (i) has clauses. Letters run (z), (aa), (bb). A tab indents to a multiple of 8.
 - A designation that's in no sequence, such as (2A), or a paragraph number over 4,294,967,295, is
   refused with its line number. So is a line with no heading.
+- Each provision needs a line of its own. So a heading can't start with a designation, as in
+  "(a)(1) Authority". A list that lacks its first designation is refused if that's in its parent's
+  heading or the title, as in "SEC. 204. (a) Definitions".
 - Searching ignores case and accents, and looks only at headings.
 - Marks aren't saved. The exit code is 0 after Ctrl-D, 130 after Ctrl-C, 1 if the outline or the
   terminal can't be used, and 2 for a wrong command line.

@@ -71,6 +71,8 @@ pub spec fn fits(provisions: [Provision], at: Int, designation: Designation) -> 
 pub table Problem | message: LogLine {
   no_designation  | "expected a designation and a heading, as in (a) In general"
   no_heading      | "this provision has no heading"
+  two_provisions  | "this line has two designations, and each needs a line and a heading of its own"
+  run_in_above    | "the first provision of this list needs a line of its own"
   misaligned      | "this line doesn't line up with the provisions above it"
   no_level        | "this isn't a designation of any level that can go here"
   mixed_levels    | "this designation isn't of the same level as the one it lines up with"
@@ -132,10 +134,21 @@ fn Outline.read_line(edit self, content: Str, indent: Int, edit open: List<Open>
   parent = open.last()
   level = sibling?.level else likeliest_level(label, parent?.level) else fail Problem.no_level
   number = level.number_of(label) else fail Problem.mixed_levels
+  if sibling is none and number > 1 and @mentions(parent?.id, level.label(1)) {
+    fail Problem.run_in_above
+  }
+
   prove if parent is some(above) { level.is_below(above.level) }
   prove every each in open { level.is_below(each.level) }
   id = @add(heading, Designation { level, parent: parent?.id, number })
   open.push(Open { id, indent, level })
+}
+
+// Whether the line that a list is under has this label in it. Statutes often start a list on that
+// line, as in "SEC. 204. (a) Definitions", and its first number then only looks free.
+fn Outline.mentions(self, parent: Id?, label: Str) -> Bool {
+  above = if parent is some(id) { @provisions[id].heading } else { @title }
+  above.contains(label)
 }
 
 fn Outline.add(edit self, take heading: Text, designation: Designation) -> Id {
@@ -153,11 +166,19 @@ fn Outline.add(edit self, take heading: Text, designation: Designation) -> Id {
 }
 
 fn split_label(content: Str) -> (Str, Text) {
-  if not content.starts_with("(") { fail Problem.no_designation }
-  close = content.find(')') else fail Problem.no_designation
-  heading = clean_heading(content[close + 1..])
+  label = leading_label(content) else fail Problem.no_designation
+  heading = clean_heading(content[label.size..])
   if heading.is_empty() { fail Problem.no_heading }
-  (content[..close + 1], heading)
+  if leading_label(heading) is some(second) and likeliest_level(second, none) is not none {
+    fail Problem.two_provisions
+  }
+
+  (label, heading)
+}
+
+// Returns what the text starts with in parentheses, which needn't be a designation.
+fn leading_label(text: Str) -> Str? {
+  if text.starts_with("(") { text[..(try text.find(')')) + 1] } else { none }
 }
 
 // A list's first label settles its level, as the one in whose sequence it comes earliest. So a list
