@@ -102,6 +102,11 @@ test "a heading or a title may cite a provision, or start with a parenthesis" {
     == "subsection (b), paragraph (b)(3)"
 }
 
+test "a stray indent doesn't turn a provision into one of a lower level" {
+  text = each("(a) A\n(b) B\n (c) C\n(d) D", "(A) A\n    (i) B\n\t(ii) C\n    (iii) D")
+  expect parse(text) fails InvalidLine { line_number: 3, .. }
+}
+
 test "an outline needs a provision" {
   expect parse(each("", "SEC. 1. SHORT TITLE.\n")) fails NoProvisions {}
 }
