@@ -1,4 +1,5 @@
 import random
+import ./clerk
 import ./sections
 
 // Returns each provision's level and path.
@@ -105,6 +106,19 @@ test "a heading or a title may cite a provision, or start with a parenthesis" {
 test "a stray indent doesn't turn a provision into one of a lower level" {
   text = each("(a) A\n(b) B\n (c) C\n(d) D", "(A) A\n    (i) B\n\t(ii) C\n    (iii) D")
   expect parse(text) fails InvalidLine { line_number: 3, .. }
+}
+
+test "nor does one before any other designation, unless that could well start a lower list" {
+  level = each(clerk.level_names)
+  law = sections.flat_law(level, List.filled_by(60, at => at + 1))
+  lines = sections.outline_text(law).lines().map(line => Text(line))
+  for number in 2..=lines.size {
+    // These are (i), (v) and (x), and those from (aa) on.
+    if level is "subsection" | "subparagraph" and number is 9 | 22 | 24 | 27..=60 { continue }
+    var slipped = copy lines
+    slipped[number - 1].insert(0, " ")
+    expect parse(slipped.join("\n")) fails InvalidLine { line_number: number, problem: :no_level }
+  }
 }
 
 test "an outline needs a provision" {
