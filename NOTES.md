@@ -40,7 +40,8 @@
   then it's closed. It lies just before the provision that followed it, even if that's struck, and
   wherever the list now goes from a provision that was before it to one that was after it.
 - A list's first designation settles its level, as the one in whose sequence it comes earliest. So a
-  list that starts at (i) has clauses. Letters run (z), (aa), (bb). A tab indents to a multiple of 8.
+  list that starts at (i) has clauses, and one whose level isn't below its parent's is refused.
+  Letters run (z), (aa), (bb). A tab indents to a multiple of 8.
 - A designation that's in no sequence, such as (2A), or a paragraph number over 4,294,967,295, is
   refused with its line number. So is a line with no heading.
 - Each provision needs a line of its own. So a heading can't start with a designation, as in

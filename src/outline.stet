@@ -132,13 +132,13 @@ fn Outline.read_line(edit self, content: Str, indent: Int, edit open: List<Open>
   if sibling is some(before) and before.indent != indent { fail Problem.misaligned }
 
   parent = open.last()
-  level = sibling?.level else likeliest_level(label, parent?.level) else fail Problem.no_level
+  level = sibling?.level else likeliest_level(label) else fail Problem.no_level
+  if parent is some(above) and not level.is_below(above.level) { fail Problem.no_level }
   number = level.number_of(label) else fail Problem.mixed_levels
   if sibling is none and number > 1 and @mentions(parent?.id, level.label(1)) {
     fail Problem.run_in_above
   }
 
-  prove if parent is some(above) { level.is_below(above.level) }
   prove every each in open { level.is_below(each.level) }
   id = @add(heading, Designation { level, parent: parent?.id, number })
   open.push(Open { id, indent, level })
@@ -169,7 +169,7 @@ fn split_label(content: Str) -> (Str, Text) {
   label = leading_label(content) else fail Problem.no_designation
   heading = clean_heading(content[label.size..])
   if heading.is_empty() { fail Problem.no_heading }
-  if leading_label(heading) is some(second) and likeliest_level(second, none) is not none {
+  if leading_label(heading) is some(second) and likeliest_level(second) is not none {
     fail Problem.two_provisions
   }
 
@@ -182,13 +182,10 @@ fn leading_label(text: Str) -> Str? {
 }
 
 // A list's first label settles its level, as the one in whose sequence it comes earliest. So a list
-// that starts at (i) has clauses, and one that starts at (c) has subsections.
-fn likeliest_level(label: Str, parent: Level?) -> Level? {
-  claim if result is some(level) and parent is some(above) { level.is_below(above) }
-
-  allowed =
-    Level.all.filter(level => parent is none or (parent is some(above) and level.is_below(above)))
-  readings = allowed.filter_map(level => level.number_of(label).map(number => (level, number)))
+// that starts at (i) has clauses, and one that starts at (c) has subsections. The parent has no
+// say, or a subsection (c) that's indented by mistake would pass for the hundredth clause.
+fn likeliest_level(label: Str) -> Level? {
+  readings = Level.all.filter_map(level => level.number_of(label).map(number => (level, number)))
   readings.min_by(((_, number)) => number).map(((level, _)) => level)
 }
 
