@@ -53,6 +53,11 @@ test "a file from a word processor is read" {
   expect outline.provisions.map(each => each.heading).join("|") == "In general|B|C"
 }
 
+test "a page break isn't indentation, and a word processor's line break ends a line" {
+  text = each("(h) A\n\x0c(i) B", "(h) A\x0b(i) B", "(h) A\r(i) B\r")
+  expect read_as(text) == "subsection (h), subsection (i)"
+}
+
 test "a heading can't send escapes to the terminal" {
   expect parse("(a) A\x1b[2J").provisions[0].heading == "A\u{fffd}[2J"
 }
