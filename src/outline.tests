@@ -58,6 +58,29 @@ test "a page break isn't indentation, and a word processor's line break ends a l
   expect read_as(text) == "subsection (h), subsection (i)"
 }
 
+// All that Unicode counts as the end of a line, and a new page after the usual ones.
+const endings: List<Text> = [
+  "\n",
+  "\r\n",
+  "\r",
+  "\x0b",
+  "\x0c",
+  "\u{85}",
+  "\u{2028}",
+  "\u{2029}",
+  "\n\x0c",
+  "\r\n\x0c",
+]
+
+test "any section reads the same however its lines end, and they're counted the same" (seed: u64) {
+  var rng = random.new(seed), text = ""
+  plain = sections.outline_text(sections.random_law(true, edit rng))
+  for line in plain.lines() { text.add(line + endings[rng.below(endings.size)]) }
+  expect parse(text).provisions == parse(plain).provisions
+  last = plain.lines().size + 1
+  expect parse(text + "more text") fails InvalidLine { line_number: last, problem: :no_designation }
+}
+
 test "a heading can't send escapes to the terminal" {
   expect parse("(a) A\x1b[2J").provisions[0].heading == "A\u{fffd}[2J"
 }
