@@ -44,6 +44,7 @@
   Letters run (z), (aa), (bb). A tab indents to a multiple of 8.
 - A designation that's in no sequence, such as (2A), or a paragraph number over 4,294,967,295, is
   refused with its line number. So is a line with no heading.
+- A page break, a lone carriage return and each of Unicode's other line breaks ends a line.
 - Each provision needs a line of its own. So a heading can't start with a designation, as in
   "(a)(1) Authority". A list that lacks its first designation is refused if that's in its parent's
   heading or the title, as in "SEC. 204. (a) Definitions".

@@ -87,10 +87,23 @@ type Open { id: Id, indent: Int, level: Level }
 
 const tab_width = 8
 
+// The longer ones come first, so that each counts once. "\x0c" is a page break.
+const line_breaks: List<Text> = [
+  "\r\n",
+  "\r",
+  "\n\x0c",
+  "\x0c",
+  "\x0b",
+  "\u{85}",
+  "\u{2028}",
+  "\u{2029}",
+]
+
 // Reads a line for each provision, indented below its parent. The first line may be a title.
 pub fn parse(text: Str) -> Outline {
+  plain = with_plain_breaks(text)
   var outline = Outline {}, open = List<Open>()
-  for index, line in text.trim_prefix("\u{feff}").lines() {
+  for index, line in plain.lines() {
     // So a new provision can only go in a list that's still open, which keeps the outline nested.
     invariant is_open(open, outline.provisions)
 
@@ -108,6 +121,12 @@ pub fn parse(text: Str) -> Outline {
 
   if outline.provisions.is_empty() { fail NoProvisions {} }
   outline
+}
+
+fn with_plain_breaks(text: Str) -> Text {
+  var plain = Text(text)
+  for line_break in line_breaks { plain = plain.replace(line_break, "\n") }
+  plain
 }
 
 // Returns a heading as one trimmed line that's safe to print.
