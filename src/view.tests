@@ -151,6 +151,12 @@ test "an insertion is dropped if its parent is then struck" {
   expect instructions_after(keys) == instructions_after(["over\rs"])
 }
 
+test "it can still be taken back, and doesn't return with its parent" {
+  keys: List<Str> = ["audits\ra", "Hearings\r", "over\rs", "hearings\r"]
+  expect screen(keys).contains("Don't insert it")
+  expect instructions_after(keys + ["s", "over\rs"]).is_empty()
+}
+
 test "a move offers only the other provisions of its level" {
   shown = screen(["rural\rm"])
   expect shown.contains("Move (a)(2) Rural area next to:") and shown.contains("(b)(2) Audits")
