@@ -157,6 +157,28 @@ test "it can still be taken back, and doesn't return with its parent" {
   expect instructions_after(keys + ["s", "over\rs"]).is_empty()
 }
 
+test "a menu's key works just where the draft allows its mark" {
+  // This leaves old, inserted, moved and struck rows, both inside a struck provision and outside.
+  marks: List<Str> = [
+    "rural\raTribes\r", "audits\raHearings\r", "secr\rmaudits\rb", "elig\rs", "annual\rs",
+    "over\rs",
+  ]
+  marked = after(marks).0.review.draft
+  at = each(0..marked.rows.size)
+  key = each("s", "b", "a")
+  var expected = copy marked
+  {
+    if key == "s" {
+      expected.toggle_struck(at)
+    } else {
+      _ = expected.insert("XYZ", if key == "b" { :before } else { :after }, at)
+    }
+  } catch _ {}
+
+  keys = "{marked.rows[at].heading}\r{key}{if key == "s" { "" } else { "XYZ\r" }}"
+  expect after(marks + [keys[..]]).0.review.draft.rows == expected.rows
+}
+
 test "a move offers only the other provisions of its level" {
   shown = screen(["rural\rm"])
   expect shown.contains("Move (a)(2) Rural area next to:") and shown.contains("(b)(2) Audits")
