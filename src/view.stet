@@ -155,19 +155,23 @@ fn instructions(worded: [Text]) {
 }
 
 fn mark_menu(edit app: App, row: Size) {
-  line = app.review.lines[row]
-  level = app.review.draft.rows[row].level.name
-  ui.dialog("mark", line.title(), () => {
-    if app.review.draft.is_in_struck(row) {
+  marked = app.review.draft.rows[row]
+  level = marked.level.name
+  is_inserted = app.review.draft.existing(marked.id) is none
+  is_in_struck = app.review.draft.is_in_struck(row)
+  ui.dialog("mark", app.review.lines[row].title(), () => {
+    if is_in_struck {
       ui.text("This goes with the struck provision that it's in.", style: faint)
-    } else {
-      strike = match line.fate {
-        :inserted => "Don't insert it"
-        :struck => "Don't strike it"
-        else => "Strike it"
-      }
+    }
 
+    if is_inserted {
+      if choice('s', "Don't insert it") { app.toggle_struck(row) }
+    } else if not is_in_struck {
+      strike = if marked.is_struck { "Don't strike it" } else { "Strike it" }
       if choice('s', strike) { app.toggle_struck(row) }
+    }
+
+    if not is_in_struck {
       if choice('b', "Insert a new {level} before it") { app.start_insert(:before, row) }
       if choice('a', "Insert a new {level} after it") { app.start_insert(:after, row) }
     }
