@@ -1,4 +1,5 @@
 // The order in which ranges have to be carried out.
+import ./plan
 import ./ranges { Range }
 
 // One step of an amendment. It has several ranges only if they wait for each other, as in a swap,
@@ -7,7 +8,20 @@ pub data Instruction { ranges: List<Range> }
 
 // Whether `range` gives out a designation that `other` has to vacate.
 pub fn waits_for(range: Range, other: Range) -> Bool {
+  // The claims below are in terms of this function, so on their own they'd allow needless waits.
+  claim result == any place: plan.Place {
+    plan.spans(range.first.to, range.count, place)
+      and plan.spans(other.first.from, other.count, place)
+  }
+
   (some(to), some(from)) = (range.first.to, other.first.from) else return false
+  spec first_shared = plan.Place {
+    level: to.level,
+    parent: to.parent,
+    number: max(to.number, from.number),
+  }
+
+  prove plan.spans(to, range.count, first_shared) == (first_shared.number < to.number + range.count)
   to.level == from.level
     and to.parent == from.parent
     and -range.count < to.number - from.number < other.count
