@@ -36,6 +36,21 @@ test "the instructions are printed at the end" {
   )
 }
 
+const grants: [u8] = embed "../examples/grants.txt"
+
+test "the example in README.md prints what it says" {
+  run_as_written()
+  Fs.files["section.txt"] = copy grants
+  Stdin.after(1s, "rural\rbQualified household\r\x04")
+  expect main() == 0
+  expect Stdout.out.ends_with(
+    "(1) in subsection (a), by redesignating paragraphs (3) through (5)"
+      + " as paragraphs (4) through (6), respectively; and\n"
+      + "(2) in subsection (a), by inserting after paragraph (2) the following:\n"
+      + "    “(3) Qualified household”.\n"
+  )
+}
+
 test "Ctrl-C isn't a success, and prints no instructions" {
   run_as_written()
   Stdin.after(1s, "grants\rs\x03")
