@@ -8,8 +8,13 @@
 - **What does it mean to mark a provision as inserted?** The outline is taken to be the law as it
   stands, so the drafter finds a neighbor and types the heading of a new provision before or after it.
 - **Should an insertion at a gap close it?** It does: between (1) and (7), the new provision is (2)
-  and (7) becomes (3). So in an excerpt that starts at (c), inserting before (c) renumbers from (a).
-  Leaving (7) alone would take fewer instructions, but the spec doesn't mention gaps.
+  and (7) becomes (3). So in an excerpt that starts at (c), inserting before (c) renumbers from (a),
+  which clashes with the (a) and (b) that were left out. Leaving (7) alone would take fewer
+  instructions, and an outline could be made to list what's repealed, but the spec doesn't mention gaps.
+- **Should indentation be trusted where a designation fits two levels?** It is. After subsection (h),
+  an (i) with a stray space before it is a clause of (h), and only its path on the screen shows that.
+  The same goes for (v), (x), (aa) and later, and their capitals. A list that starts at subsection (i)
+  can't be loaded as one. The outline could name its levels instead.
 
 ## Rules that must always hold
 1. Carrying out the instructions in order never gives two provisions the same designation.
@@ -50,4 +55,4 @@
   heading or the title, as in "SEC. 204. (a) Definitions".
 - Searching ignores case and accents, and looks only at headings.
 - Marks aren't saved. The exit code is 0 after Ctrl-D, 130 after Ctrl-C, 1 if the outline or the
-  terminal can't be used, and 2 for a wrong command line.
+  terminal can't be used, 2 for a wrong command line, and 101 if the instructions can't be written.

@@ -17,6 +17,7 @@ Type `rural`, Enter, `b`, `Qualified household`, Enter and Ctrl-D. instructions.
 It's a UTF-8 file with a designation and a heading on each line, indented below its parent. The first
 line may be a title. The levels are subsection (a), paragraph (1), subparagraph (A), clause (i),
 subclause (I), item (aa) and subitem (AA), and an outline may skip some. The file is never changed.
+Give the whole of each list that you'll amend, since a designation that's missing is taken to be free.
 
     SEC. 204. RURAL BROADBAND GRANTS.
     (a) Definitions
