@@ -8,23 +8,23 @@ pub data Instruction { ranges: List<Range> }
 
 // Whether `range` gives out a designation that `other` has to vacate.
 pub fn waits_for(range: Range, other: Range) -> Bool {
-  // The claims below are in terms of this function, so on their own they'd allow needless waits.
-  claim result == any place: plan.Place {
-    plan.spans(range.first.to, range.count, place)
-      and plan.spans(other.first.from, other.count, place)
-  }
-
   (some(to), some(from)) = (range.first.to, other.first.from) else return false
-  spec first_shared = plan.Place {
-    level: to.level,
-    parent: to.parent,
-    number: max(to.number, from.number),
-  }
-
-  prove plan.spans(to, range.count, first_shared) == (first_shared.number < to.number + range.count)
   to.level == from.level
     and to.parent == from.parent
     and -range.count < to.number - from.number < other.count
+}
+
+// The claims below are in terms of `waits_for`, so on their own they'd allow needless waits.
+claim every range: Range {
+  every other: Range {
+    if waits_for(range, other) {
+      range.first.to is some(to)
+        and other.first.from is some(from)
+        and plan.place_after(to, max(from.number - to.number, 0)) is some(place)
+        and plan.spans(to, range.count, place)
+        and plan.spans(from, other.count, place)
+    }
+  }
 }
 
 // Whether `part` can be carried out before the rest of `all`.
