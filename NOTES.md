@@ -1,12 +1,6 @@
 # Notes
 
 ## Open questions about the spec
-- **How is a swap written?** When ranges wait for each other, as when (1) and (2) trade places, no
-  order of single ranges avoids a clash. They share one instruction, "by simultaneously
-  redesignating …", which counts as one step. Going through a temporary designation would be longer.
-  Every other instruction has exactly one range.
-- **What does it mean to mark a provision as inserted?** The outline is taken to be the law as it
-  stands, so the drafter finds a neighbor and types the heading of a new provision before or after it.
 - **Should an insertion at a gap close it?** It does: between (1) and (7), the new provision is (2)
   and (7) becomes (3). So in an excerpt that starts at (c), inserting before (c) renumbers from (a),
   which clashes with the (a) and (b) that were left out. Leaving (7) alone would take fewer
@@ -26,6 +20,11 @@
 6. Every provision whose designation changes is listed, with its heading and both designations.
 
 ## Other rules
+- The outline is the law as it stands. To insert a provision, the drafter chooses a neighbor and types
+  the new heading, which goes before or after it.
+- Ranges that wait for each other, as when (1) and (2) trade places, share one instruction, "by
+  simultaneously redesignating …", which counts as one step. Every other instruction has one range.
+- Ordering hundreds of tangled ranges may take a noticeable time at each mark.
 - Strikes and insertions are instructions too, and consecutive ones are merged in the same way.
 - Lower levels come first, so a parent is always cited by its old designation. Within a level, lists
   go in the outline's order, each with its strikes, redesignations and insertions in turn, except that
