@@ -197,6 +197,19 @@ test "a provision is moved to the side that's chosen" {
   expect selection(["rural\rm", "audits\ra"]).contains("> (a)(2) Rural area")
 }
 
+test "a move across a gap can be undone, and counts even if the order stays the same" {
+  gapped = "(1) Alpha\n(2) Beta\n(7) Gamma\n(8) Delta"
+  keys: List<Str> = ["gamma\rm", "alpha\rb", undo, "gamma\rm", "beta\ra"]
+  moved = after(keys[..2], gapped).0.review.lines
+  expect moved.map(line => "{line.new_path else "struck"} {line.heading}")
+    == ["(1) Gamma", "(2) Alpha", "(3) Beta", "(7) Delta"]
+  expect after(keys[..3], gapped).0.review.affected.is_empty()
+  expect after(keys, gapped).0.review.instructions == [
+    "(1) by redesignating paragraph (7) as paragraph (3); and",
+    "(2) by redesignating paragraph (8) as paragraph (7).",
+  ]
+}
+
 test "Escape leaves a move one step at a time" {
   keys: List<Str> = ["rural\rm", "audits\r", escape, escape]
   expect after(keys).0.mode is :moving(_) and after(keys + [escape]).0.mode is :finding

@@ -72,6 +72,61 @@ test "insertions on both sides of a gap cite only what's there by then" {
     """
 }
 
+const gapped = "(1) Alpha\n(2) Beta\n(7) Gamma\n(8) Delta"
+
+test "an insertion before a gap leaves what's after it alone" {
+  var amended = draft_of(gapped)
+  _ = amended.insert("New", :after, row(amended, "Beta"))
+  shown = Review(amended)
+  expect shown.affected.map(at => shown.lines[at].heading) == ["New"]
+  expect text_of(amended) == """
+    (1) by inserting after paragraph (2) the following:
+        “(3) New”.
+    """
+}
+
+test "an insertion after a gap takes the number of the provision that it displaces" {
+  var amended = draft_of(gapped)
+  _ = amended.insert("New", :before, row(amended, "Gamma"))
+  expect text_of(amended) == """
+    (1) by redesignating paragraphs (7) and (8) as paragraphs (8) and (9), respectively; and
+    (2) by inserting after paragraph (2) the following:
+        “(7) New”.
+    """
+}
+
+test "a strike renumbers only as far as the next gap" {
+  var amended = draft_of(gapped)
+  (heading, struck, next) = each(("Alpha", 1, 2), ("Gamma", 7, 8))
+  amended.toggle_struck(row(amended, heading))
+  expect text_of(amended) == """
+    (1) by striking paragraph ({struck}); and
+    (2) by redesignating paragraph ({next}) as paragraph ({struck}).
+    """
+}
+
+test "insertions that overfill a gap push only the provisions that they reach" {
+  var amended = draft_of("(1) Alpha\n(3) Beta\n(9) Gamma")
+  _ = amended.insert("First", :after, row(amended, "Alpha"))
+  _ = amended.insert("Second", :after, row(amended, "First"))
+  expect text_of(amended) == """
+    (1) by redesignating paragraph (3) as paragraph (4); and
+    (2) by inserting after paragraph (1) the following:
+        “(2) First
+        “(3) Second”.
+    """
+}
+
+test "an excerpt starts where it did" {
+  var amended = draft_of("(c) Alpha\n(d) Beta\n(e) Gamma")
+  _ = amended.insert("New", :before, row(amended, "Alpha"))
+  expect text_of(amended) == """
+    (1) by redesignating subsections (c) through (e) as subsections (d) through (f), respectively; and
+    (2) by inserting before subsection (d) (as so redesignated) the following:
+        “(c) New”.
+    """
+}
+
 test "a strike comes before its gap is closed" {
   var amended = draft_of(five)
   for heading in ["B", "C"] { amended.toggle_struck(row(amended, heading)) }
