@@ -11,6 +11,8 @@ pub data Node {
   is_struck: Bool = false,
   is_inserted: Bool = false,
   is_redesignated: Bool = false,
+  // If a mark put it here, a provision that the outline has in the block that it joined.
+  joined: Size? = none,
 }
 
 // The first node is the section.

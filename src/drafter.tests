@@ -25,7 +25,9 @@ pub fn make(edit law: Law, mark: Mark) -> Bool {
     :insert(heading, is_after, neighbor) => {
       (parent, at) = law.locate(neighbor)
       if is_gone(law, parent) { return false }
-      node = Node { heading, level: law.nodes[parent].inner_level, number: 0, is_inserted: true }
+      level = law.nodes[parent].inner_level
+      joined = anchor(law, law.nodes[parent].children[at])
+      node = Node { heading, level, number: 0, is_inserted: true, joined }
       _ = law.add(parent, at + Int(is_after), node)
     }
     :move(heading, is_after, neighbor) => {
@@ -35,6 +37,7 @@ pub fn make(edit law: Law, mark: Mark) -> Bool {
       if heading == neighbor or not is_peer or is_gone(law, parent) { return false }
       id = law.nodes[source].children.remove(from)
       (_, at) = law.locate(neighbor)
+      law.nodes[id].joined = anchor(law, law.nodes[parent].children[at])
       law.nodes[parent].children.insert(at + Int(is_after), id)
       law.nodes[id].is_struck = false
     }
@@ -42,6 +45,9 @@ pub fn make(edit law: Law, mark: Mark) -> Bool {
 
   true
 }
+
+// Returns a provision that the outline has in the block that this one is now in.
+fn anchor(law: Law, id: Size) -> Size { law.nodes[id].joined else id }
 
 fn is_gone(law: Law, id: Size) -> Bool {
   id > 0 and (law.nodes[id].is_struck or is_gone(law, law.locate(law.nodes[id].heading).0))
@@ -84,48 +90,54 @@ pub fn all_marks(law: Law) -> List<Mark> {
   marks
 }
 
-// The numbers on either side of some that a list skips.
-type Gap { before: Int, after: Int }
+// Divides a list of the outline at its gaps.
+fn blocks_in(law: Law, parent: Size) -> List<List<Size>> {
+  var blocks = List<List<Size>>(), last = -1
+  for id in law.nodes[parent].children {
+    if law.nodes[id].number != last + 1 { blocks.push([]) }
+    blocks[blocks.size - 1].push(id)
+    last = law.nodes[id].number
+  }
 
-fn gaps_in(law: Law, parent: Size) -> List<Gap> {
-  numbers = law.nodes[parent].children.map(id => law.nodes[id].number)
-  List
-    .filled_by(numbers.size, at => Gap { before: numbers.get(at - 1) else 0, after: numbers[at] })
-    .filter(gap => gap.after > gap.before + 1)
+  blocks
 }
 
-// Gives each provision of `marked` the number that NOTES.md says it gets. `law` has no marks.
+// Returns what's left in a block after the marks.
+fn left_in(marked: Law, parent: Size, block: [Size]) -> List<Size> {
+  marked.nodes[parent].children.filter(
+    id => block.has(anchor(marked, id)) and not marked.nodes[id].is_struck
+  )
+}
+
+// Gives each provision of `marked` the number that README.md says it gets. `law` has no marks.
 pub fn renumber(edit marked: Law, law: Law) {
-  for parent, node in law.nodes {
-    var last = 0, next = 1, passed = 0
-    for id in copy marked.nodes[parent].children {
-      if node.children.has(id) {
-        number = law.nodes[id].number
-        for gap in gaps_in(law, parent) {
-          is_here = gap.after == number or (passed <= gap.before and gap.after <= number)
-          if is_here and gap.before == last { next = gap.after }
-        }
-
-        passed = number
+  for parent in 0..law.nodes.size {
+    var reached = 0
+    for block in blocks_in(law, parent) {
+      first = law.nodes[block[0]].number
+      start = if reached >= first { reached + 1 } else { first }
+      for at, id in left_in(marked, parent, block) {
+        marked.nodes[id].number = start + at
+        reached = start + at
       }
-
-      if marked.nodes[id].is_struck { continue }
-      marked.nodes[id].number = next
-      last = next
-      next += 1
     }
   }
 }
 
-// Checks for harm without asking what the rule is. As far as a list starts as it did, it keeps its
-// numbers, and the next of its own provisions doesn't get a number that it had skipped.
-pub fn expect_start_kept(law: Law, amended: Law, parent: Size = 0) {
+// Checks for harm without asking how blocks are numbered. No list starts lower than it did. A block
+// that the marks left as it was keeps its numbers, unless the provision before it has reached them.
+pub fn expect_no_needless_change(law: Law, marked: Law, enacted: Law, parent: Size = 0) {
   before = law.nodes.get(parent)?.children else return
-  after = amended.nodes[parent].children
-  for id in after { expect_start_kept(law, amended, id) }
-  for at, id in after {
-    if not before.has(id) { break }
-    expect amended.nodes[id].number == law.nodes[before[at]].number
-    if id != before[at] { break }
+  after = enacted.nodes[parent].children
+  for id in after {
+    expect enacted.nodes[id].number >= law.nodes[before[0]].number
+    expect_no_needless_change(law, marked, enacted, id)
+  }
+
+  for block in blocks_in(law, parent) {
+    if left_in(marked, parent, block) != block { continue }
+    at = after.find(block[0]) else panic("it's still in its list")
+    if at > 0 and enacted.nodes[after[at - 1]].number >= law.nodes[block[0]].number { continue }
+    expect block.all(id => not enacted.nodes[id].is_redesignated)
   }
 }

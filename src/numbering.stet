@@ -22,6 +22,13 @@ pub fn Draft.numbering(self) -> Map<Id, Designation> {
 
   claim is_in_order(@rows, result)
 
+  // No list starts lower than it did.
+  claim every _, given in result {
+    any was in @outline.provisions {
+      was.designation.parent == given.parent and was.designation.number <= given.number
+    }
+  }
+
   // Each number follows on from the one before it, as `follows_on` spells out.
   claim every id, given in result {
     every last: Size {

@@ -221,7 +221,7 @@ fn expect_carried_out(law: Law, amended: Draft, take intended: Law) {
   var enacted = copy law
   enacted.carry_out(shown.instructions)
   expect_shown(shown, law.listing(), enacted.listing())
-  drafter.expect_start_kept(law, enacted)
+  drafter.expect_no_needless_change(law, intended, enacted)
   drafter.renumber(edit intended, law)
   expect enacted.listing() == intended.listing()
 }
