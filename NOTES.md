@@ -1,10 +1,6 @@
 # Notes
 
 ## Open questions about the spec
-- **Should an insertion at a gap close it?** It does: between (1) and (7), the new provision is (2)
-  and (7) becomes (3). So in an excerpt that starts at (c), inserting before (c) renumbers from (a),
-  which clashes with the (a) and (b) that were left out. Leaving (7) alone would take fewer
-  instructions, and an outline could be made to list what's repealed, but the spec doesn't mention gaps.
 - **Should indentation be trusted where a designation fits two levels?** It is. After subsection (h),
   an (i) with a stray space before it is a clause of (h), and only its path on the screen shows that.
   The same goes for (v), (x), (aa) and later, and their capitals. A list that starts at subsection (i)
@@ -18,6 +14,10 @@
    two ranges could be merged, and no range names a provision that doesn't change.
 5. A provision that an instruction cites as the parent still has that designation at that step.
 6. Every provision whose designation changes is listed, with its heading and both designations.
+7. A provision is redesignated only if a mark changed its own block, or the provisions before its
+   block have grown into it. README.md says what a block is.
+8. No list starts lower than it did in the outline.
+9. A list that starts at its first designation and has no gaps is still like that after any marks.
 
 ## Other rules
 - The outline is the law as it stands. To insert a provision, the drafter chooses a neighbor and types
@@ -40,9 +40,6 @@
   leave no room for the headings beside them, each heading goes below its paths.
 - An insertion quotes only the designation and the heading. The drafter adds the text. It cites a
   neighbor by its new designation, with "(as so redesignated)" or "(as so inserted)" if that applies.
-- An outline may have gaps, as after a repeal. A gap stays unless the number before it changes, and
-  then it's closed. It lies just before the provision that followed it, even if that's struck, and
-  wherever the list now goes from a provision that was before it to one that was after it.
 - A list's first designation settles its level, as the one in whose sequence it comes earliest. So a
   list that starts at (i) has clauses, and one whose level isn't below its parent's is refused.
   Letters run (z), (aa), (bb). A tab indents to a multiple of 8.

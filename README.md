@@ -17,13 +17,28 @@ Type `rural`, Enter, `b`, `Qualified household`, Enter and Ctrl-D. instructions.
 It's a UTF-8 file with a designation and a heading on each line, indented below its parent. The first
 line may be a title. The levels are subsection (a), paragraph (1), subparagraph (A), clause (i),
 subclause (I), item (aa) and subitem (AA), and an outline may skip some. The file is never changed.
-Give the whole of each list that you'll amend, since a designation that's missing is taken to be free.
+An excerpt may start partway through a list. Give each list that you'll amend through to its end, since
+a designation that's missing after the start is taken to be free.
 
     SEC. 204. RURAL BROADBAND GRANTS.
     (a) Definitions
         (1) Broadband service
         (2) Eligible entity
     (b) Establishment of program
+
+## Gaps
+A mark doesn't close a gap, since every needless redesignation breaks citations to the law.
+
+- The gaps in the outline divide each list into blocks, such as (1)–(2) and (7)–(8). A list with no
+  gap is one block. Blocks keep their order.
+- A provision stays in its block unless it's moved. A new or moved one joins the block that its
+  neighbor is then in, even if that neighbor is struck, new or moved. So one that's inserted after (2)
+  is (3), and one that's inserted before (7) is (7).
+- Each block is numbered consecutively from the first number that it had in the outline. If the
+  provisions before it now reach that number, it starts just after them instead. A block with nothing
+  left in it takes no numbers.
+
+So a list never starts lower than it did. To close a gap, move provisions across it.
 
 ## Keys
 | Key | What it does |
@@ -43,17 +58,16 @@ These hold for any outline that loads, and any marks.
 
 **The marks** (src/draft.stet)
 - A mark strikes, restores, inserts or moves just the provision that it's made on. An inserted or
-  moved one ends up next to its neighbor, on the chosen side. All the others keep their headings,
-  their parents and their order in their lists.
+  moved one ends up next to its neighbor, on the chosen side and in its block. All the others keep
+  their headings, their parents, their blocks and their order in their lists.
 - A mark is refused exactly when its place is inside a struck provision, or it's a move next to
   itself or to another level. It then changes nothing. An insertion can always be taken back.
 
 **The new numbering** (src/numbering.stet)
 - Every provision that isn't struck, or inside one that is, gets a designation, and no other does.
   No two get the same one, and each list is numbered in the order marked.
-- A list skips numbers only where the outline had just that gap.
-- A provision that stays in its list keeps its number if the number before it is the same. One that
-  moves up behind a provision that keeps its number doesn't go into a gap.
+- Blocks keep their order, and each is numbered as "Gaps" says.
+- No list starts lower than it did.
 
 **The instructions** (`steps` in src/amendment.stet, and `compose` in src/plan.stet)
 - Carrying them out in order never gives two provisions the same designation after any instruction.
@@ -71,15 +85,15 @@ These hold for any outline that loads, and any marks.
 changes, with its heading and both paths. It's made from the same draft as the instructions.
 
 ### Where the proofs stop
-They start at a loaded outline, which is proved to be nested by level and to have no designation
-twice. They end at ranges of numbers, before those are put into words, except that there are proved
-to be as many sentences as instructions. They follow designations, and not where the text stands on
-the page. They don't rule out a panic: indexes, arithmetic and lookups are checked at run time.
+They start at a loaded outline, which is proved to be nested by level, to be divided into blocks just
+at its gaps, and to have no designation twice. They end at ranges of numbers, before those are put
+into words, except that there are proved to be as many sentences as instructions. They follow
+designations, and not where the text stands on the page. They don't rule out a panic: indexes,
+arithmetic and lookups are checked at run time.
 
 ## What's only tested
 - That the outline is read as it was written, and how numbers are spelled as labels and old paths.
 - The English wording, including the neighbor that an insertion cites and when a list is rearranged.
-- Whether a gap is kept, in the cases that the rules above leave open.
 - The search, which mark each key makes, undo, the screen, the printing and the exit codes.
 
 A separate "clerk" in the tests reads the printed words and carries them out. It checks each

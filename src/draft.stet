@@ -12,6 +12,8 @@ pub data Row {
   heading: Text,
   level: Level,
   parent: Id?,
+  // The block of its list that it's in, by the first number that the block had in the outline.
+  block: Number,
   is_struck: Bool = false,
   is_moved: Bool = false,
 }
@@ -20,9 +22,10 @@ pub data Row {
 pub type Draft { pub readonly outline: Frozen<Outline>, pub readonly rows: List<Row>, next_id: Id }
   // Each provision has one row, so none is ever lost or doubled.
   claim has_each_once(@rows, @outline.provisions.size, @next_id)
-  // It keeps its heading and its level, and its parent too unless it's moved.
+  // It keeps its heading and its level, and its parent and its block too unless it's moved.
   claim every row in @rows { is_true_to(row, @outline.provisions) }
   claim is_nested(@rows)
+  claim has_blocks_in_order(@rows)
 
 pub spec fn has_each_once(rows: [Row], existing: Int, next_id: Int) -> Bool {
   existing <= next_id
@@ -38,10 +41,11 @@ pub spec fn is_true_to(row: Row, provisions: [Provision]) -> Bool {
   (if row.parent is some(id) {
     id < provisions.size and row.level.is_below(provisions[id].designation.level)
   })
+    and outline.has_number(provisions, row.parent, row.block)
     and if provisions.get(row.id) is some(was) {
       row.heading == was.heading
         and row.level == was.designation.level
-        and (row.is_moved or row.parent == was.designation.parent)
+        and (row.is_moved or (row.parent == was.designation.parent and row.block == was.block))
     }
 }
 
@@ -55,6 +59,14 @@ pub spec fn is_nested(rows: [Row]) -> Bool {
         and if row.parent == other.id {
           i < at and every between in i + 1..at { not row.level.is_below(rows[between].level) }
         }
+    }
+  }
+}
+
+pub spec fn has_blocks_in_order(rows: [Row]) -> Bool {
+  every j, later in rows {
+    every i in 0..j {
+      rows[i].parent != later.parent or rows[i].block <= later.block
     }
   }
 }
@@ -74,7 +86,7 @@ pub fn Draft.new(take existing: Outline) -> Draft {
     invariant rows.size == id
 
     Designation { level, parent, .. } = provision.designation
-    rows.push(Row { id, heading: provision.heading, level, parent })
+    rows.push(Row { id, heading: provision.heading, level, parent, block: provision.block })
   }
 
   Draft { outline: Frozen.of(existing), next_id: rows.size, rows }
@@ -83,7 +95,7 @@ pub fn Draft.new(take existing: Outline) -> Draft {
 // Returns the provision as the law stands, or none if it's inserted.
 pub fn Draft.existing(self, id: Id) -> read Provision? { @outline.provisions.get(id) }
 
-// Adds a provision at the level of row `at`, and returns its row.
+// Adds a provision to the block of row `at`, and returns its row.
 pub fn Draft.insert(edit self, take heading: Text, side: Side, at: Size) -> Size {
   claim fails == has_struck_ancestor(old @rows, at)
   claim identical(@outline, old @outline) and if fails { identical(self, old self) }
@@ -91,12 +103,14 @@ pub fn Draft.insert(edit self, take heading: Text, side: Side, at: Size) -> Size
     @rows[result].heading == old heading
       and @rows[result].id >= @outline.provisions.size
       and not @rows[result].is_struck
+      and @rows[result].block == (old @rows)[at].block
       and is_next_to(@rows, result, side, (old @rows)[at].id)
       and @rows.without(result) == old @rows
   }
 
   if @is_in_struck(at) { fail Refusal.in_struck }
-  row = Row { id: @next_id, heading, level: @rows[at].level, parent: @rows[at].parent }
+  Row { level, parent, block, .. } = @rows[at]
+  row = Row { id: @next_id, heading, level, parent, block }
   position = @beside(side, at)
   @rows.insert(position, row)
   @next_id += 1
@@ -128,15 +142,21 @@ pub fn Draft.toggle_struck(edit self, at: Size) {
   }
 }
 
-// Moves row `from`, along with all that's in it, next to row `at`. Returns its new row.
+// Moves row `from`, along with all that's in it, next to row `at` and into its block. Returns its
+// new row.
 pub fn Draft.move(edit self, from: Size, side: Side, at: Size) -> Size {
   spec moved = (old @rows)[from]
   spec neighbor = (old @rows)[at]
   claim fails == (from == at or moved.level != neighbor.level or has_struck_ancestor(old @rows, at))
   claim identical(@outline, old @outline) and if fails { identical(self, old self) }
   claim if succeeds {
-    @rows[result] == Row { ..moved, parent: neighbor.parent, is_struck: false, is_moved: true }
-      and is_next_to(@rows, result, side, neighbor.id)
+    @rows[result] == Row {
+      ..moved,
+      parent: neighbor.parent,
+      block: neighbor.block,
+      is_struck: false,
+      is_moved: true,
+    } and is_next_to(@rows, result, side, neighbor.id)
   }
 
   // Every other row is as it was, and has the same order in its list.
@@ -145,16 +165,16 @@ pub fn Draft.move(edit self, from: Size, side: Side, at: Size) -> Size {
   }
 
   if @refusal_to_move(from, at) is some(refusal) { fail refusal }
-  parent = @rows[at].parent
+  Row { parent, block, .. } = @rows[at]
   end = @beside(:after, from)
   target = @beside(side, at)
-  var block = copy @rows[from..end]
-  block[0] = Row { ..block[0], parent, is_struck: false, is_moved: true }
+  var moving = copy @rows[from..end]
+  moving[0] = Row { ..moving[0], parent, block, is_struck: false, is_moved: true }
   @rows.remove_range(from, end)
 
-  position = if target <= from { target } else { target - block.size }
+  position = if target <= from { target } else { target - moving.size }
   rest = @rows.split_off(position)
-  @rows.append(block + rest)
+  @rows.append(moving + rest)
   proof move_is_sound(old self, @rows, from, end, side, at, target, position)
   position
 }

@@ -69,12 +69,12 @@ test "a mark that makes no sense is refused, and changes nothing" {
   expect draft.rows == before
 }
 
-test "a gap is closed only if the number before it changes" {
+test "a mark renumbers only its own block" {
   var draft = draft_of("(1) A\n(2) B\n(4) C\n(5) D")
   _ = draft.insert("Last", :after, row(draft, "D"))
   expect draft.amended() == "(1)A (2)B (4)C (5)D (6)Last"
   draft.toggle_struck(row(draft, "A"))
-  expect draft.amended() == "(1)B (2)C (3)D (4)Last"
+  expect draft.amended() == "(1)B (4)C (5)D (6)Last"
 }
 
 test "a gap stays when the provision after it is struck or replaced" {
@@ -93,15 +93,28 @@ test "a gap stays when the provision after it is moved" {
   expect draft.amended() == "(a)A (3)Two (4)Three (b)B (1)Four (2)One"
 }
 
-test "a gap stays if other provisions leave the same number before it" {
+test "a provision joins the block that its neighbor is then in, even one that's struck or new" {
   var draft = draft_of("(1) A\n(2) B\n(7) C\n(8) D")
-  draft.toggle_struck(row(draft, "B"))
   _ = draft.move(row(draft, "D"), :before, row(draft, "C"))
-  expect draft.amended() == "(1)A (2)D (7)C"
+  expect draft.amended() == "(1)A (2)B (7)D (8)C"
+  _ = draft.move(row(draft, "D"), :after, row(draft, "B"))
+  draft.toggle_struck(row(draft, "D"))
+  _ = draft.insert("New", :after, row(draft, "D"))
+  expect draft.amended() == "(1)A (2)B (3)New (7)C"
+  _ = draft.move(row(draft, "C"), :after, row(draft, "New"))
+  expect draft.amended() == "(1)A (2)B (3)New (4)C"
 }
 
-test "a provision that's inserted at a gap takes its first number, which closes it" {
+test "a block that's pushed along pushes the next, unless nothing is left in it" {
+  var draft = draft_of("(1) A\n(3) B\n(5) C")
+  for heading in ["Z", "Y", "X"] { _ = draft.insert(heading, :after, 0) }
+  expect draft.amended() == "(1)A (2)X (3)Y (4)Z (5)B (6)C"
+  draft.toggle_struck(row(draft, "B"))
+  expect draft.amended() == "(1)A (2)X (3)Y (4)Z (5)C"
+}
+
+test "a list whose first block is emptied starts at its second" {
   var draft = draft_of("(1) A\n(7) B")
-  _ = draft.insert("New", :before, row(draft, "B"))
-  expect draft.amended() == "(1)A (2)New (3)B"
+  draft.toggle_struck(row(draft, "A"))
+  expect draft.amended() == "(7)B"
 }

@@ -1,16 +1,8 @@
 // The new designations that a draft's marks call for, and the changes that lead to them.
 part of draft
 
-// How far the numbering of one list has come.
-type Tally {
-  last: Size = 0,
-  next: Number = 1,
-  // The old number of the latest row that was already in this list, even if it's struck.
-  passed: Size = 0,
-}
-
-// Returns the new designation of each provision that's left. Each list is numbered in order, but a
-// gap that it had is kept as long as the number before that gap stays the same.
+// Returns the new designation of each provision that's left. Each block is numbered from where it
+// started in the outline, or from just after the provisions before it if they've reached that.
 pub fn Draft.numbering(self) -> Map<Id, Designation> {
   claim has_no_clash(result)
 
@@ -30,15 +22,9 @@ pub fn Draft.numbering(self) -> Map<Id, Designation> {
   }
 
   // Each number follows on from the one before it, as `follows_on` spells out.
-  claim every id, given in result {
-    every last: Size {
-      if comes_next(result, given.parent, last, given.number) {
-        follows_on(@outline.provisions, result, id, given, last)
-      }
-    }
-  }
+  claim every at in 0..@rows.size { follows_on(@rows, at, result) }
 
-  var numbering = Map<Id, Designation>(), tallies = Map<Id?, Tally>()
+  var numbering = Map<Id, Designation>(), last_numbers = Map<Id?, Number>()
   for at, row in @rows {
     invariant has_no_clash(numbering)
     invariant every done in 0..at { is_numbered(@rows, done, numbering) }
@@ -47,46 +33,30 @@ pub fn Draft.numbering(self) -> Map<Id, Designation> {
     }
 
     invariant is_in_order(@rows, numbering)
-    invariant every id, given in numbering {
-      every last: Size {
-        if comes_next(numbering, given.parent, last, given.number) {
-          follows_on(@outline.provisions, numbering, id, given, last)
-        }
+    invariant every done in 0..at { follows_on(@rows, done, numbering) }
+    invariant every parent, last in last_numbers {
+      any done in 0..at {
+        numbering.get(@rows[done].id) is some(given)
+          and given.parent == parent
+          and given.number == last
       }
     }
 
-    invariant every parent, tally in tallies {
-      is_true_tally(@outline.provisions, numbering, parent, tally)
-    }
-
-    invariant every _, tally in tallies { tally.last < tally.next }
     invariant every _, given in numbering {
-      tallies.get(given.parent) is some(tally) and given.number <= tally.last
+      last_numbers.get(given.parent) is some(last) and given.number <= last
     }
 
     prove not numbering.has(row.id)
     prove survives(row.parent, numbering) == not has_struck_ancestor(@rows, at)
-    if not survives(row.parent, numbering) { continue }
-    var tally = tallies.get(row.parent) else Tally {}
-    if @existing(row.id) is some(was) and was.designation.parent == row.parent {
-      // A gap lies before the provision that followed it, and wherever the list now steps over it.
-      if was.follows == tally.last or tally.passed <= tally.last < was.designation.number {
-        tally.next = @outline.number_after(row.parent, tally.last)
-      }
-
-      tally.passed = was.designation.number
+    if row.is_struck or not survives(row.parent, numbering) { continue }
+    number = if last_numbers.get(row.parent) is some(last) {
+      max(row.block, last + 1)
+    } else {
+      row.block
     }
 
-    prove is_true_tally(@outline.provisions, numbering, row.parent, tally)
-    if not row.is_struck {
-      spec given = Designation { level: row.level, parent: row.parent, number: tally.next }
-      prove follows_on(@outline.provisions, numbering, row.id, given, tally.last)
-      numbering[row.id] = Designation { level: row.level, parent: row.parent, number: tally.next }
-      tally.last = tally.next
-      tally.next += 1
-    }
-
-    tallies[row.parent] = tally
+    numbering[row.id] = Designation { level: row.level, parent: row.parent, number }
+    last_numbers[row.parent] = number
   }
 
   numbering
@@ -116,57 +86,17 @@ pub spec fn is_in_order(rows: [Row], numbering: Map<Id, Designation>) -> Bool {
   }
 }
 
-pub spec fn gives_out(numbering: Map<Id, Designation>, parent: Id?, number: Int) -> Bool {
-  any _, given in numbering { given.parent == parent and given.number == number }
-}
-
-// Whether `last` is the number before `number` in its new list, or is 0 if there's none.
-pub spec fn comes_next(
-  numbering: Map<Id, Designation>,
-  parent: Id?,
-  last: Int,
-  number: Int,
-) -> Bool {
-  last < number
-    and (last == 0 or gives_out(numbering, parent, last))
-    and every _, given in numbering { given.parent != parent or not (last < given.number < number) }
-}
-
-// The number that a provision has in this list as the law stands, or 0 if it isn't there.
-pub spec fn old_number(provisions: [Provision], id: Id, parent: Id?) -> Int {
-  was = provisions.get(id) else return 0
-  if was.designation.parent == parent { was.designation.number } else { 0 }
-}
-
-// Whether `last` still belongs to the provision that had it, or is the start of the list.
-pub spec fn is_kept(
-  provisions: [Provision],
-  numbering: Map<Id, Designation>,
-  parent: Id?,
-  last: Int,
-) -> Bool {
-  last == 0 or any id, given in numbering {
-    given.parent == parent and given.number == last and old_number(provisions, id, parent) == last
+// Whether the row at `at`, if it's numbered, has the number that its block started at, or else
+// comes just after an earlier provision of its list that has reached that number.
+pub spec fn follows_on(rows: [Row], at: Int, numbering: Map<Id, Designation>) -> Bool {
+  row = rows.get(at) else return false
+  given = numbering.get(row.id) else return true
+  given.number == row.block or any i in 0..at {
+    numbering.get(rows[i].id) is some(before)
+      and before.parent == given.parent
+      and before.number >= row.block
+      and given.number == before.number + 1
   }
-}
-
-// Whether a provision can have this designation, when the number before it is `last`.
-pub spec fn follows_on(
-  provisions: [Provision],
-  numbering: Map<Id, Designation>,
-  id: Id,
-  given: Designation,
-  last: Int,
-) -> Bool {
-  was = old_number(provisions, id, given.parent)
-  fits_old_list = outline.are_adjacent(provisions, given.parent, last, given.number)
-
-  // It skips no numbers, unless the old list skipped just those.
-  (given.number == last + 1 or fits_old_list)
-    // It isn't redesignated if the number before it is the same as it was.
-    and (if outline.are_adjacent(provisions, given.parent, last, was) { given.number == was })
-    // If it moves up behind a provision that keeps its number, it doesn't go into a gap.
-    and (if was > last and is_kept(provisions, numbering, given.parent, last) { fits_old_list })
 }
 
 fn survives(parent: Id?, numbering: Map<Id, Designation>) -> Bool {

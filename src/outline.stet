@@ -8,33 +8,32 @@ import ./levels { Designation, Id, Level, Number }
 pub data Provision {
   heading: Text,
   designation: Designation,
-  // The number of the provision before it in its list, or 0. Repeals can leave a gap after that.
-  follows: Size,
-} where follows < designation.number
+  // The gaps in a list divide it into blocks, and each goes by its first number.
+  block: Number,
+} where block <= designation.number
 
 // The provisions are in reading order, and each one's position is its Id.
 pub type Outline {
   pub readonly title: Text = "",
   pub readonly provisions: List<Provision> = [],
-  last_numbers: Map<Id?, Number> = Map(),
-  // The number after each gap, by the list's parent and the number before that gap.
-  gap_ends: Map<(Id?, Size), Number> = Map(),
+  // The last provision of each list, by its parent.
+  last_ids: Map<Id?, Id> = Map(),
 }
-  // No two provisions have the same designation.
-  claim every i in 0..@provisions.size {
-    every j in 0..i { @provisions[i].designation != @provisions[j].designation }
+  // The numbers in each list go up, so no two provisions have the same designation.
+  claim every j, later in @provisions {
+    every i in 0..j { can_follow(@provisions[i], later) }
   }
-  claim every provision in @provisions {
-    @last_numbers.get(provision.designation.parent) is some(last)
-      and provision.designation.number <= last
-  }
-  // What's kept about the gaps agrees with the designations.
-  claim every parent, last in @last_numbers { has_number(@provisions, parent, last) }
-  claim every start, end in @gap_ends { are_adjacent(@provisions, start.0, start.1, end) }
+  // A block starts wherever the number before is missing.
   claim every provision in @provisions {
     Designation { parent, number, .. } = provision.designation
-    are_adjacent(@provisions, parent, provision.follows, number)
-      and (@gap_ends.get((parent, provision.follows)) else provision.follows + 1) == number
+    (provision.block == number) == not has_number(@provisions, parent, number - 1)
+      and has_number(@provisions, parent, provision.block)
+  }
+  claim every at, provision in @provisions {
+    @last_ids.get(provision.designation.parent) is some(last) and at <= last
+  }
+  claim every parent, last in @last_ids {
+    last < @provisions.size and @provisions[last].designation.parent == parent
   }
   // Each provision's parent is the last one before it that's of a higher level, and the
   // provisions of one list have one level.
@@ -46,14 +45,12 @@ pub spec fn has_number(provisions: [Provision], parent: Id?, number: Int) -> Boo
   }
 }
 
-// Whether a list goes straight from one number to the other. The start of a list counts as 0.
-pub spec fn are_adjacent(provisions: [Provision], parent: Id?, before: Int, after: Int) -> Bool {
-  before < after
-    and (before == 0 or has_number(provisions, parent, before))
-    and has_number(provisions, parent, after)
-    and every each in provisions {
-      each.designation.parent != parent or not (before < each.designation.number < after)
-    }
+// In one list, a later provision has a higher number, and is in the same block or one past a gap.
+pub spec fn can_follow(earlier: Provision, later: Provision) -> Bool {
+  if earlier.designation.parent == later.designation.parent {
+    earlier.designation.number < later.designation.number
+      and (earlier.block == later.block or earlier.designation.number + 1 < later.block)
+  }
 }
 
 // Whether a provision with this designation can come after the first `at` of these.
@@ -173,14 +170,15 @@ fn Outline.mentions(self, parent: Id?, label: Str) -> Bool {
 fn Outline.add(edit self, take heading: Text, designation: Designation) -> Id {
   proved require fits(@provisions, @provisions.size, designation)
 
-  follows: Size = @last_numbers.get(designation.parent) else 0
-  if designation.number <= follows { fail Problem.out_of_order }
-  if designation.number > follows + 1 {
-    @gap_ends[(designation.parent, follows)] = designation.number
+  var block = designation.number
+  if @last_ids.get(designation.parent) is some(id) {
+    last = @provisions[id]
+    if designation.number <= last.designation.number { fail Problem.out_of_order }
+    if designation.number - 1 == last.designation.number { block = last.block }
   }
 
-  @last_numbers[designation.parent] = designation.number
-  @provisions.push(Provision { heading, designation, follows })
+  @last_ids[designation.parent] = @provisions.size
+  @provisions.push(Provision { heading, designation, block })
   @provisions.size - 1
 }
 
@@ -216,26 +214,6 @@ fn indent_of(line: Str) -> Int {
   }
 
   columns
-}
-
-// Returns the number that comes after `last` in a list, which is the next one unless there's a gap.
-pub fn Outline.number_after(self, parent: Id?, last: Size) -> Number {
-  claim every later in @provisions {
-    if later.designation.parent == parent
-        and later.designation.number > last
-        and (last == 0 or has_number(@provisions, parent, last)) {
-      are_adjacent(@provisions, parent, last, result)
-    }
-  } by {
-    has_next(@provisions, parent, last, later.designation.number)
-  }
-
-  claim result == last + 1 or are_adjacent(@provisions, parent, last, result)
-  claim every after: Number {
-    if are_adjacent(@provisions, parent, last, after) { result == after }
-  }
-
-  @gap_ends.get((parent, last)) else last + 1
 }
 
 // Returns the labels from the section down to this designation, such as "(b)(2)(A)".

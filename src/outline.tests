@@ -42,8 +42,8 @@ test "a tab goes on to a multiple of 8" {
     == "subsection (a), paragraph (a)(1), paragraph (a)(2)"
 }
 
-test "a gap in a list is kept" {
-  expect parse("(2) A\n(3) B\n(7) C").provisions.map(each => each.follows) == [0, 2, 3]
+test "the gaps in a list divide it into blocks" {
+  expect parse("(2) A\n  (A) B\n(3) C\n(7) D").provisions.map(each => each.block) == [2, 1, 2, 7]
 }
 
 test "a file from a word processor is read" {

@@ -1,4 +1,4 @@
-// Why a move leaves the rows nested, and why each new number follows on from the last.
+// Why a move leaves the rows nested, and their blocks in order.
 part of draft
 
 spec fn is_beside(rows: [Row], side: Side, at: Int, position: Int) -> Bool {
@@ -24,7 +24,7 @@ spec fn is_moved_to(
   from: Int,
   end: Int,
   position: Int,
-  parent: Id?,
+  neighbor: Row,
 ) -> Bool {
   after.size == before.size
     and 0 <= from < end <= before.size
@@ -32,7 +32,13 @@ spec fn is_moved_to(
     and every at, row in after {
       row
         == if at == position {
-          Row { ..before[from], parent, is_struck: false, is_moved: true }
+          Row {
+            ..before[from],
+            parent: neighbor.parent,
+            block: neighbor.block,
+            is_struck: false,
+            is_moved: true,
+          }
         } else {
           before[source(at, from, end, position)]
         }
@@ -59,10 +65,11 @@ proof fn move_is_sound(
   require is_beside(before, :after, from, end) and is_beside(before, side, at, target)
   require from != at and before[from].level == before[at].level
   require position == if target <= from { target } else { target - (end - from) }
-  require is_moved_to(before, after, from, end, position, before[at].parent)
+  require is_moved_to(before, after, from, end, position, before[at])
 
   claim has_each_once(after, draft.outline.provisions.size, draft.next_id)
   claim is_nested(after)
+  claim has_blocks_in_order(after)
   claim is_next_to(after, position, side, before[at].id)
   claim keeps_others(before, after, before[from].id)
 
@@ -84,23 +91,8 @@ proof fn move_is_sound(
     after[i].level.is_below(before[at].level)
   }
 
-  // Of the rows in the block, all but the first have their whole list in it.
+  // Of the rows that move, all but the first take their whole list along.
   prove every i in from + 1..end {
     any j in from..i { before[i].parent == before[j].id }
   }
-}
-
-// What the numbering knows of a list that it has begun.
-spec fn is_true_tally(
-  provisions: [Provision],
-  numbering: Map<Id, Designation>,
-  parent: Id?,
-  tally: Tally,
-) -> Bool {
-  fits_old_list = outline.are_adjacent(provisions, parent, tally.last, tally.next)
-  (tally.last == 0 or gives_out(numbering, parent, tally.last))
-    and (tally.next == tally.last + 1 or fits_old_list)
-    and if is_kept(provisions, numbering, parent, tally.last) {
-      tally.passed <= tally.last or fits_old_list
-    }
 }

@@ -16,18 +16,3 @@ spec fn leads_down(open: [Open], provisions: [Provision]) -> Bool {
       }
   }
 }
-
-// If a list goes on after `last`, one of its numbers comes next.
-proof fn has_next(provisions: [Provision], parent: Id?, last: Int, later: Number) {
-  require last < later and has_number(provisions, parent, later)
-  require last == 0 or has_number(provisions, parent, last)
-  claim any next: Number { are_adjacent(provisions, parent, last, next) }
-  decreases later - last
-
-  between = provisions.first_where(
-    each => each.designation.parent == parent and last < each.designation.number < later
-  )
-  if between is some(nearer) {
-    has_next(provisions, parent, last, nearer.designation.number)
-  }
-}
