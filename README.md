@@ -67,7 +67,8 @@ These hold for any outline that loads, and any marks.
 - Every provision that isn't struck, or inside one that is, gets a designation, and no other does.
   No two get the same one, and each list is numbered in the order marked.
 - Blocks keep their order, and each is numbered as "Gaps" says.
-- No list starts lower than it did.
+- A provision is redesignated only if a mark changed its own block, or the provisions before its
+  block have grown into it. No list starts lower than it did.
 
 **The instructions** (`steps` in src/amendment.stet, and `compose` in src/plan.stet)
 - Carrying them out in order never gives two provisions the same designation after any instruction.

@@ -26,6 +26,7 @@ pub type Draft { pub readonly outline: Frozen<Outline>, pub readonly rows: List<
   claim every row in @rows { is_true_to(row, @outline.provisions) }
   claim is_nested(@rows)
   claim has_blocks_in_order(@rows)
+  claim keeps_unmoved_in_order(@rows, @outline.provisions.size)
 
 pub spec fn has_each_once(rows: [Row], existing: Int, next_id: Int) -> Bool {
   existing <= next_id
@@ -67,6 +68,19 @@ pub spec fn has_blocks_in_order(rows: [Row]) -> Bool {
   every j, later in rows {
     every i in 0..j {
       rows[i].parent != later.parent or rows[i].block <= later.block
+    }
+  }
+}
+
+// Whether this is a provision of the outline that hasn't been moved.
+pub spec fn stays(row: Row, existing: Int) -> Bool { row.id < existing and not row.is_moved }
+
+pub spec fn keeps_unmoved_in_order(rows: [Row], existing: Int) -> Bool {
+  every j, later in rows {
+    every i in 0..j {
+      if rows[i].parent == later.parent and stays(rows[i], existing) and stays(later, existing) {
+        rows[i].id < later.id
+      }
     }
   }
 }

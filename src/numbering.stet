@@ -21,6 +21,17 @@ pub fn Draft.numbering(self) -> Map<Id, Designation> {
     }
   }
 
+  // A provision is redesignated only if a mark changed its own block, or the provisions before that
+  // block have grown into it.
+  claim every id, was in @outline.provisions {
+    if result.get(id) is some(given) and given != was.designation {
+      is_marked(self, was.designation.parent, was.block)
+        or is_reached(@rows, result, was.designation.parent, was.block)
+    }
+  } by {
+    keeps_designation(self, result, id)
+  }
+
   // Each number follows on from the one before it, as `follows_on` spells out.
   claim every at in 0..@rows.size { follows_on(@rows, at, result) }
 
@@ -96,6 +107,36 @@ pub spec fn follows_on(rows: [Row], at: Int, numbering: Map<Id, Designation>) ->
       and before.parent == given.parent
       and before.number >= row.block
       and given.number == before.number + 1
+  }
+}
+
+// Whether a provision has been struck from this block, or moved into, out of or within it, or
+// inserted into it.
+pub spec fn is_marked(draft: Draft, parent: Id?, block: Number) -> Bool {
+  existing = draft.outline.provisions
+  any row in draft.rows {
+    if existing.get(row.id) is some(was)
+        and was.designation.parent == parent
+        and was.block == block {
+      row.is_struck or row.is_moved
+    } else {
+      row.parent == parent and row.block == block
+    }
+  }
+}
+
+// Whether a provision of an earlier block now has this block's first number, or a higher one.
+pub spec fn is_reached(
+  rows: [Row],
+  numbering: Map<Id, Designation>,
+  parent: Id?,
+  block: Number,
+) -> Bool {
+  any row in rows {
+    row.parent == parent
+      and row.block < block
+      and numbering.get(row.id) is some(given)
+      and given.number >= block
   }
 }
 

@@ -1,4 +1,4 @@
-// Why a move leaves the rows nested, and their blocks in order.
+// Why a move leaves the rows nested and in order, and why an unmarked block keeps its numbers.
 part of draft
 
 spec fn is_beside(rows: [Row], side: Side, at: Int, position: Int) -> Bool {
@@ -70,6 +70,7 @@ proof fn move_is_sound(
   claim has_each_once(after, draft.outline.provisions.size, draft.next_id)
   claim is_nested(after)
   claim has_blocks_in_order(after)
+  claim keeps_unmoved_in_order(after, draft.outline.provisions.size)
   claim is_next_to(after, position, side, before[at].id)
   claim keeps_others(before, after, before[from].id)
 
@@ -95,4 +96,54 @@ proof fn move_is_sound(
   prove every i in from + 1..end {
     any j in from..i { before[i].parent == before[j].id }
   }
+}
+
+// Going back through an unmarked block leads to its first provision, which has nothing to push it.
+proof fn keeps_designation(draft: Draft, numbering: Map<Id, Designation>, id: Id) {
+  spec rows = draft.rows
+  spec existing = draft.outline.provisions
+
+  require id < existing.size
+  require is_in_order(rows, numbering)
+  require every at in 0..rows.size {
+    is_numbered(rows, at, numbering) and follows_on(rows, at, numbering)
+  }
+
+  claim numbering.get(id) is none
+    or numbering.get(id) == existing[id].designation
+    or is_marked(draft, existing[id].designation.parent, existing[id].block)
+    or is_reached(rows, numbering, existing[id].designation.parent, existing[id].block)
+
+  decreases id
+
+  Designation { parent, number, .. } = existing[id].designation
+  block = existing[id].block
+  if not numbering.has(id)
+      or is_marked(draft, parent, block)
+      or is_reached(rows, numbering, parent, block) {
+    return
+  }
+
+  at = rows.find_where(row => row.id == id) else return
+  prove stays(rows[at], existing.size) and rows[at].parent == parent and rows[at].block == block
+  prove every i in 0..at {
+    if rows[i].parent == parent and rows[i].block >= block {
+      stays(rows[i], existing.size) and rows[i].id < id and existing[rows[i].id].block == block
+    }
+  }
+
+  if number == block { return }
+  previous = existing.find_where(
+    each => each.designation.parent == parent and each.designation.number == number - 1
+  ) else return
+  prove previous < id and existing[previous].block == block
+  keeps_designation(draft, numbering, previous)
+  before = rows.find_where(row => row.id == previous) else return
+  prove before < at
+    and rows[before].parent == parent
+    and rows[before].block == block
+    and not rows[before].is_struck
+  prove has_struck_ancestor(rows, before) == has_struck_ancestor(rows, at)
+  prove numbering.get(previous) == existing[previous].designation
+  prove every i in before + 1..at { rows[i].parent != parent }
 }
