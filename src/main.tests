@@ -91,6 +91,18 @@ test "it says what's wrong with an outline" {
   expect main() == 1 and has_logged(message)
 }
 
+test "a stray space that hides a provision from its list is refused, with no instructions" {
+  run_as_written()
+  text = each(
+    "(g) Alpha\n(h) Beta\n (i) Gamma\n(j) Delta\n",
+    "(G) Alpha\n(H) Beta\n (I) Gamma\n(J) Delta\n",
+  )
+  Fs.files["section.txt"] = copy text.bytes
+  Stdin.after(1s, "beta\rbNew\r\x04")
+  expect main() == 1 and Stdout.out.is_empty()
+  expect has_logged("line 3: ") and has_logged("check the indentation")
+}
+
 test "it says so if the outline is missing" {
   Fs.files.clear()
   expect main() == 1 and has_logged("can't read the outline")

@@ -149,6 +149,14 @@ test "nor does one before any other designation, unless that could well start a 
   }
 }
 
+test "(i) is a clause of (h) if another clause follows it, or there's a subsection (i) too" {
+  start = "(g) Alpha\n(h) Beta\n (i) Gamma\n"
+  expect read_as(start + " (ii) More\n(j) Delta")
+    == "subsection (g), subsection (h), clause (h)(i), clause (h)(ii), subsection (j)"
+  expect read_as(start + "(i) Delta")
+    == "subsection (g), subsection (h), clause (h)(i), subsection (i)"
+}
+
 test "an outline needs a provision" {
   expect parse(each("", "SEC. 1. SHORT TITLE.\n")) fails NoProvisions {}
 }
