@@ -136,16 +136,45 @@ test "a stray indent doesn't turn a provision into one of a lower level" {
   expect parse(text) fails InvalidLine { line_number: 3, .. }
 }
 
-test "nor does one before any other designation, unless that could well start a lower list" {
+fn expect_stray_at(line_number: Int, text: Str) {
+  _ = parse(text) catch InvalidLine(line) {
+    expect line.line_number == line_number
+    expect "{line.problem.message}".contains("check the indentation")
+    return
+  }
+
+  panic("it loads")
+}
+
+test "nor does one before any other designation, whatever is inside that provision" {
   level = each(clerk.level_names)
+  inside = each("", "\n\n    (1) Inner", "\n    (AA) Inner\n    (BB) Last")
   law = sections.flat_law(level, List.filled_by(60, at => at + 1))
   lines = sections.outline_text(law).lines().map(line => Text(line))
   for number in 2..=lines.size {
-    // These are (i), (v) and (x), and those from (aa) on.
-    if level is "subsection" | "subparagraph" and number is 9 | 22 | 24 | 27..=60 { continue }
     var slipped = copy lines
-    slipped[number - 1].insert(0, " ")
-    expect parse(slipped.join("\n")) fails InvalidLine { line_number: number, problem: :no_level }
+    slipped[number - 1] = " {lines[number - 1]}{inside}"
+    expect_stray_at(number, slipped.join("\n"))
+  }
+}
+
+test "a lower list is refused just if it has only the designation that's missing after its parent" {
+  depth = each(0..6)
+  level = clerk.level_names[depth]
+  lower = each(clerk.level_names[depth + 1..])
+  (first, count) = (each(1, 2, 5), each(1, 2))
+  inner = List.filled_by(count, at => "  {clerk.label(lower, first + at)} Inner\n\n").join("")
+
+  // The parent's list ends there, goes straight on, or skips one.
+  step = each(0..3)
+  for number in 2..36 {
+    next = if step == 0 { "" } else { "{clerk.label(level, number + step)} Next" }
+    text = "{clerk.label(level, 1)} First\n{clerk.label(level, number)} Parent\n{inner}{next}"
+    if count == 1 and step != 1 and clerk.label(lower, first) == clerk.label(level, number + 1) {
+      expect_stray_at(3, text)
+    } else {
+      expect parse(text).provisions[2].designation.level.name == lower
+    }
   }
 }
 
