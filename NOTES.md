@@ -1,11 +1,5 @@
 # Notes
 
-## Open questions about the spec
-- **Should indentation be trusted where a designation fits two levels?** It is. After subsection (h),
-  an (i) with a stray space before it is a clause of (h), and only its path on the screen shows that.
-  The same goes for (v), (x), (aa) and later, and their capitals. A list that starts at subsection (i)
-  can't be loaded as one. The outline could name its levels instead.
-
 ## Rules that must always hold
 1. Carrying out the instructions in order never gives two provisions the same designation.
 2. After the last instruction, every provision has exactly the designation that I intended.
@@ -40,9 +34,10 @@
   leave no room for the headings beside them, each heading goes below its paths.
 - An insertion quotes only the designation and the heading. The drafter adds the text. It cites a
   neighbor by its new designation, with "(as so redesignated)" or "(as so inserted)" if that applies.
-- A list's first designation settles its level, as the one in whose sequence it comes earliest. So a
-  list that starts at (i) has clauses, and one whose level isn't below its parent's is refused.
-  Letters run (z), (aa), (bb). A tab indents to a multiple of 8.
+- A list's first designation settles its level, as the one in whose sequence it comes earliest. A list
+  whose level isn't below its parent's is refused. Letters run (z), (aa), (bb). A tab indents to a
+  multiple of 8.
+- A line that's refused for a stray indent is reported ahead of any mistake in the lines inside it.
 - A designation that's in no sequence, such as (2A), or a paragraph number over 4,294,967,295, is
   refused with its line number. So is a line with no heading.
 - A page break, a lone carriage return and each of Unicode's other line breaks ends a line.

@@ -26,6 +26,14 @@ a designation that's missing after the start is taken to be free.
         (2) Eligible entity
     (b) Establishment of program
 
+A stray space could turn subsection (i) into a clause of (h). So a provision that's alone in its list
+is refused, with its line number, if its designation is also the one that would follow its parent's
+and the parent's list lacks it. That goes even for a real lone clause (i) of a last subsection (h).
+
+Otherwise indentation is trusted, and outlines don't name their levels. So a slip can go unnoticed:
+after (g), an indented (i) is a clause, and after (z), an indented (aa) and (bb) are items. A list that
+starts at (i) is read as clauses, so an excerpt can't start at subsection (i).
+
 ## Gaps
 A mark doesn't close a gap, since every needless redesignation breaks citations to the law.
 
@@ -93,7 +101,8 @@ designations, and not where the text stands on the page. They don't rule out a p
 arithmetic and lookups are checked at run time.
 
 ## What's only tested
-- That the outline is read as it was written, and how numbers are spelled as labels and old paths.
+- That the outline is read as it was written, that a stray indent is refused, and how numbers are
+  spelled as labels and old paths.
 - The English wording, including the neighbor that an insertion cites and when a list is rearranged.
 - The search, which mark each key makes, undo, the screen, the printing and the exit codes.
 

@@ -71,6 +71,7 @@ pub table Problem | message: LogLine {
   two_provisions  | "this line has two designations, and each needs a line and a heading of its own"
   run_in_above    | "the first provision of this list needs a line of its own"
   misaligned      | "this line doesn't line up with the provisions above it"
+  stray_indent    | "this designation would follow the one that it's under, so check the indentation"
   no_level        | "this isn't a designation of any level that can go here"
   mixed_levels    | "this designation isn't of the same level as the one it lines up with"
   out_of_order    | "this designation doesn't come after the one it lines up with"
@@ -99,8 +100,9 @@ const line_breaks: List<Text> = [
 // Reads a line for each provision, indented below its parent. The first line may be a title.
 pub fn parse(text: Str) -> Outline {
   plain = with_plain_breaks(text)
+  lines = plain.lines()
   var outline = Outline {}, open = List<Open>()
-  for index, line in plain.lines() {
+  for index, line in lines {
     // So a new provision can only go in a list that's still open, which keeps the outline nested.
     invariant is_open(open, outline.provisions)
 
@@ -109,6 +111,10 @@ pub fn parse(text: Str) -> Outline {
     if outline.title.is_empty() and outline.provisions.is_empty() and not content.starts_with("(") {
       outline.title = clean_heading(content)
       continue
+    }
+
+    if open.last() is some(above) and outline.is_stray(line, above, lines[index + 1..]) {
+      fail InvalidLine { line_number: index + 1, problem: :stray_indent }
     }
 
     outline.read_line(content, indent_of(line), edit open) catch problem {
@@ -130,6 +136,24 @@ fn with_plain_breaks(text: Str) -> Text {
 pub fn clean_heading(text: Str) -> Text {
   printf.replace_control_chars(unicode.trim(text).replace("\t", " "))
 }
+
+// Whether this line would be alone in a list under `above`, with the designation that comes after
+// that provision's, and which its list lacks. It looks ahead, so that the line is reported before
+// any that seem wrong only because they're inside it.
+fn Outline.is_stray(self, line: Str, above: Open, later: [Str]) -> Bool {
+  indent = indent_of(line)
+  if indent <= above.indent { return false }
+  label = above.level.label(@provisions[above.id].designation.number + 1)
+  if not has_label(line, label) { return false }
+
+  next = later.first_where(each => not unicode.trim(each).is_empty() and indent_of(each) <= indent)
+    else return true
+  is_alone = indent_of(next) <= above.indent
+  is_in_parents_list = indent_of(next) == above.indent and has_label(next, label)
+  is_alone and not is_in_parents_list
+}
+
+fn has_label(line: Str, label: Str) -> Bool { unicode.trim(line).starts_with(label) }
 
 fn Outline.read_line(edit self, content: Str, indent: Int, edit open: List<Open>) {
   proved require is_open(open, @provisions)

@@ -70,7 +70,8 @@ pub fn ladder(top: Size) -> Law {
   law
 }
 
-// Returns a section of up to 24 provisions. It may start at any level, and a list may skip levels.
+// Returns a section of a few dozen provisions at most. It may start at any level, and a list may
+// skip levels.
 pub fn random_law(has_gaps: Bool, edit rng: random.Rng) -> Law {
   var law = Law {}
   for _ in 0..1 + rng.below(24) {
@@ -99,7 +100,20 @@ pub fn random_law(has_gaps: Bool, edit rng: random.Rng) -> Law {
     _ = append(edit law, parent, level, skipped)
   }
 
+  for id in 1..law.nodes.size {
+    if has_stray(law, id) { _ = append(edit law, id, copy law.nodes[id].inner_level) }
+  }
+
   law
+}
+
+// Whether this provision has just one inside it, which would be refused as indented by mistake.
+fn has_stray(law: Law, id: Size) -> Bool {
+  Node { heading, level, number, children, inner_level, .. } = law.nodes[id]
+  [only] = children else return false
+  siblings = law.nodes[law.locate(heading).0].children
+  clerk.label(inner_level, law.nodes[only].number) == clerk.label(level, number + 1)
+    and siblings.all(sibling => law.nodes[sibling].number != number + 1)
 }
 
 // It's usually the next level, so that there are other lists for a provision to move to.
