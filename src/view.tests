@@ -57,6 +57,17 @@ test "accents don't matter, and a heading that has them is shown whole" {
   expect ui.highlighted_text(found).contains("(b) Régime générale")
 }
 
+test "a heading is found by its apostrophe or quotes, and is shown with its own" {
+  (typed, shown) = each(
+    ("secretary's", "(1) Secretary’s report"),
+    ("children’s", "(2) Children's “core” services"),
+    ("\"core\"", "(2) Children's “core” services"),
+  )
+  (app, frame) =
+    after([typed], "(1) Secretary’s report\n(2) Children's “core” services\n(3) Audits")
+  expect app.matches.value.size == 1 and ui.highlighted_text(frame).contains(shown)
+}
+
 test "a search doesn't look at designations" {
   expect screen([each("(b)", "2")]).contains("No heading matches.")
 }
