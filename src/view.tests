@@ -68,6 +68,27 @@ test "a heading is found by its apostrophe or quotes, and is shown with its own"
   expect app.matches.value.size == 1 and ui.highlighted_text(frame).contains(shown)
 }
 
+test "each quotation mark finds just those of its kind, and the letters that match are underlined" {
+  kinds: List<List<Str>> = [["'", "‘", "’"], ["\"", "“", "”"]]
+  marks = kinds.flat_map(kind => kind)
+  (typed, written) = (each(marks), each(marks))
+  heading = "Café {written}x{written} or {written}yz"
+  frame = after(["{typed}x{typed}{typed}z"], "(a) Other\n(b) {heading}").1
+  if kinds.any(kind => kind.has(typed) and kind.has(written)) {
+    expect ui.highlighted_text(frame).contains("(b) {heading}")
+    underlined = frame.runs().flat_map(row => row.filter(run => run.style.underline))
+    expect underlined.map(run => run.text).join("|") == "{written}x{written}|{written}|z"
+  } else {
+    expect frame.text().contains("No heading matches.")
+  }
+}
+
+test "a typed heading keeps its own quotation marks too" {
+  keys: List<Str> = ["fund\ra", "State’s \"share\"\r"]
+  expect selection(keys + ["state's “"]).contains("State’s \"share\"")
+  expect instructions_after(keys)[0].ends_with("“(d) State’s \"share\"”.")
+}
+
 test "a search doesn't look at designations" {
   expect screen([each("(b)", "2")]).contains("No heading matches.")
 }
