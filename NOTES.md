@@ -44,6 +44,7 @@
 - Each provision needs a line of its own. So a heading can't start with a designation, as in
   "(a)(1) Authority". A list that lacks its first designation is refused if that's in its parent's
   heading or the title, as in "SEC. 204. (a) Definitions".
-- Searching ignores case and accents, and looks only at headings.
+- Searching ignores case and accents, and looks only at headings. In a search, ', ‘ and ’ all match
+  each other, and so do ", “ and ”. Headings are shown and printed as they were written.
 - Marks aren't saved. The exit code is 0 after Ctrl-D, 130 after Ctrl-C, 1 if the outline or the
   terminal can't be used, 2 for a wrong command line, and 101 if the instructions can't be written.

@@ -38,7 +38,7 @@ pub fn App.new(take existing: Outline) -> App {
 
 pub fn App.search(edit self, take query: Text) {
   @query = query
-  headings = @review.lines.map(line => line.heading)
+  headings = @review.lines.map(line => with_straight_quotes(line.heading))
   var rows = @pattern().best_match_indexes(headings, headings.size)
   if @mode is :moving(from) {
     rows.retain(row => @review.draft.refusal_to_move(from, row) is none)
@@ -49,7 +49,21 @@ pub fn App.search(edit self, take query: Text) {
 }
 
 // Headings are often in capitals, and a capital in the query would make case matter.
-pub fn App.pattern(self) -> fuzzy.Query { fuzzy.query(unicode.lower(@query)) }
+fn App.pattern(self) -> fuzzy.Query { fuzzy.query(unicode.lower(with_straight_quotes(@query))) }
+
+// Returns the byte offsets of the characters in this heading that match the search.
+pub fn App.matched_offsets(self, heading: Str) -> List<Size> {
+  searched = with_straight_quotes(heading)
+
+  // A curly mark takes more bytes than a straight one, so only the characters' positions agree.
+  starts = unicode.char_indices(heading).map(((start, _)) => start)
+  @pattern().match_offsets(searched).map(offset => starts[searched[..offset].char_count()])
+}
+
+fn with_straight_quotes(text: Str) -> Text {
+  if text.is_ascii() { return text }
+  text.replace("‘", "'").replace("’", "'").replace("“", "\"").replace("”", "\"")
+}
 
 // Returns the selected row, or none if nothing matches.
 pub fn App.selected_row(self) -> Size? { @matches.value.get(@selected) }

@@ -1,5 +1,4 @@
 // What the screen shows, and what each key does.
-import extra/fuzzy
 import extra/term_ui as ui
 import extra/tui { Run, Style, StyledRange }
 import ./app { App }
@@ -102,13 +101,13 @@ fn matching_lines(edit app: App) {
   }
 
   app.selected = ui.list("outline", count, app.selected, takes_focus: false, at => {
-    outline_line(app.review.lines[app.matches.value[at]], app.pattern())
+    line = app.review.lines[app.matches.value[at]]
+    outline_line(line, app.matched_offsets(line.heading))
   })
 }
 
-fn outline_line(line: Line, pattern: fuzzy.Query) {
+fn outline_line(line: Line, letters: [Size]) {
   (sign, style) = look(line.fate)
-  letters = pattern.match_offsets(line.heading)
   matched = Style { ..style, bold: true, underline: true }
   highlights = letters.map(start => StyledRange { start, end: start + 1, style: matched })
   whole = StyledRange { start: 0, end: line.heading.size, style }

@@ -83,6 +83,16 @@ test "each quotation mark finds just those of its kind, and the letters that mat
   }
 }
 
+test "no heading and no search make the screen panic" (heading: Text, typed: Text) {
+  var app = App.new(outline.parse("(a) ‘e\u{301}İß’")), session = ui.Session.new((100, 24))
+  app.heading = "“{heading}”"
+  app.insert(:after, 0)
+  for query in [typed, heading, "'eis'"] {
+    app.search(query)
+    _ = render(edit session, edit app)
+  }
+}
+
 test "a typed heading keeps its own quotation marks too" {
   keys: List<Str> = ["fund\ra", "State’s \"share\"\r"]
   expect selection(keys + ["state's “"]).contains("State’s \"share\"")
