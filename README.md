@@ -35,7 +35,8 @@ after (g), an indented (i) is a clause, and after (z), an indented (aa) and (bb)
 starts at (i) is read as clauses, so an excerpt can't start at subsection (i).
 
 ## Gaps
-A mark doesn't close a gap, since every needless redesignation breaks citations to the law.
+A list may have gaps, as after a repeal. Nothing is renumbered just to close one, since every needless
+redesignation breaks citations to the law.
 
 - The gaps in the outline divide each list into blocks, such as (1)–(2) and (7)–(8). A list with no
   gap is one block. Blocks keep their order.
