@@ -1,5 +1,11 @@
 # Notes
 
+## Open questions
+- If the paragraph that "paragraph (2) of subsection (b)" names is moved to subsection (c), may the
+  reference become "paragraph (3) of subsection (c)"? The ticket says that each path must name the same
+  provision, and (b) is a path. So for now it becomes the full citation, "subsection (c)(3)", and
+  "paragraphs (1) and (2) of subsection (b)" is flagged if both are moved.
+
 ## Rules that must always hold
 1. Carrying out the instructions in order never gives two provisions the same designation.
 2. After the last instruction, every provision has exactly the designation that I intended.
@@ -12,6 +18,10 @@
    block have grown into it. README.md says what a block is.
 8. No list starts lower than it did in the outline.
 9. A list that starts at its first designation and has no gaps is still like that after any marks.
+10. With `--conform`, once the instructions are carried out in order, just as they're worded, every
+    reference that isn't flagged or ignored names the same provisions as before.
+11. No other text changes, and a reference that's still right gets no instruction.
+12. `--conform` doesn't change the words or the order of the strikes, redesignations and insertions.
 
 ## Other rules
 - The outline is the law as it stands. To insert a provision, the drafter chooses a neighbor and types
@@ -43,8 +53,28 @@
 - A page break, a lone carriage return and each of Unicode's other line breaks ends a line.
 - Each provision needs a line of its own. So a heading can't start with a designation, as in
   "(a)(1) Authority". A list that lacks its first designation is refused if that's in its parent's
-  heading or the title, as in "SEC. 204. (a) Definitions".
+  heading or the title, as in "SEC. 204. (a) Definitions". With `--conform`, it's also refused if that's
+  in the parent's text, unless it's part of a reference or of a citation such as "section 5(1)".
 - Searching ignores case and accents, and looks only at headings. In a search, ', ‘ and ’ all match
   each other, and so do ", “ and ”. Headings are shown and printed as they were written.
 - Marks aren't saved. The exit code is 0 after Ctrl-D, 130 after Ctrl-C, 1 if the outline or the
   terminal can't be used, 2 for a wrong command line, and 101 if the instructions can't be written.
+
+### With `--conform`
+- A heading ends at its line's first `.—`. The title and the heading of a new provision are kept whole.
+- A reference may be all in capitals, and its full citation then is too. Any kind of space separates
+  its words. A word in parentheses, such as "(optional)", isn't a path, but "(2A)" is, and is flagged.
+- "Paragraph (2) of subsection (b)" names only the paragraph. So it isn't flagged just because the
+  subsection is struck, and it's still right as long as those words lead to that paragraph.
+- The last "of" in a chain settles whether the whole phrase is ignored or flagged.
+- In "paragraph (1) of subsections (a) and (b)", and in "paragraph (1) of this subsection (b)",
+  "paragraph (1)" is flagged, and the subsections are a reference of their own.
+- "Through" names the provisions that are there, so it may span a gap. It isn't affected by their order
+  between its ends, or by marks inside them. If its ends are in different lists, it names each whole
+  provision between them in reading order.
+- A "through" that runs backward, or has one end inside the other, is flagged, and none is ever written.
+- A full citation doesn't fit if the words after it would be read as part of it, as they would after
+  "paragraph (1) of this subsection" in "paragraph (1) of this subsection, and (2) the State".
+- The places where struck words appear are counted in the heading and the text together, and capitals
+  matter. They're spelled out up to "ninety-ninth", and then go on as "100th".
+- Flags are printed only after Ctrl-D.
