@@ -1,4 +1,4 @@
-// redesignate OUTLINE
+// redesignate [--conform] OUTLINE
 //
 // Loads a section's outline, lets the drafter mark it on the terminal, and prints the instructions.
 must be proved
@@ -14,7 +14,10 @@ import ./view
 
 // Composes the redesignation instructions for an amendment to the section in OUTLINE. That file has
 // a line for each provision, such as "(a) In general", indented below its parent.
-data Options { file: cli.File }
+data Options {
+  file: cli.File,
+  conform: Bool,  // amend the cross-references too, in headings and in text that follows ".—"
+}
 
 Options is cli.Cli { file as "OUTLINE" }
 
@@ -23,9 +26,9 @@ const time_to_stop = 5s
 
 type Failure { message: LogLine }
 
-fn load(path: Path) -> Outline {
+fn load(path: Path, conforms: Bool) -> Outline {
   text = io.read_text(path) catch e { fail Failure { message: "can't read the outline: {e}" } }
-  outline.parse(text) catch e {
+  outline.parse(text, conforms) catch e {
     message: LogLine = match e {
       outline.InvalidLine(line) => "line {line.line_number}: {line.problem.message}"
       outline.NoProvisions(_) => "the outline has no provisions"
@@ -53,8 +56,8 @@ fn run_on_screen(edit app: App) -> ui.Ending {
   ending
 }
 
-fn run(path: Path) -> u8 {
-  var app = App.new(load(path))
+fn run(options: Options) -> u8 {
+  var app = App.new(load(options.file.path(), options.conform))
   if run_on_screen(edit app) is :interrupted { return 130 }  // as a shell reports Ctrl-C
   for instruction in app.review.instructions { Console.print(instruction) }
   0
@@ -62,5 +65,5 @@ fn run(path: Path) -> u8 {
 
 fn main() -> u8 {
   options = cli.read<Options>("redesignate") catch e { return cli.report(e) }
-  run(options.file.path()) catch failure { io.report(1, "redesignate: {failure.message}") }
+  run(options) catch failure { io.report(1, "redesignate: {failure.message}") }
 }

@@ -7,6 +7,8 @@ import ./levels { Designation, Id, Level, Number }
 
 pub data Provision {
   heading: Text,
+  // What follows the heading on its line, if the outline is read for conforming.
+  text: Text,
   designation: Designation,
   // The gaps in a list divide it into blocks, and each goes by its first number.
   block: Number,
@@ -15,6 +17,8 @@ pub data Provision {
 // The provisions are in reading order, and each one's position is its Id.
 pub type Outline {
   pub readonly title: Text = "",
+  // Whether its cross-references are to be amended too.
+  pub readonly conforms: Bool = false,
   pub readonly provisions: List<Provision> = [],
   // The last provision of each list, by its parent.
   last_ids: Map<Id?, Id> = Map(),
@@ -84,6 +88,7 @@ pub data NoProvisions {}
 type Open { id: Id, indent: Int, level: Level }
 
 const tab_width = 8
+const heading_end = ".—"
 
 // The longer ones come first, so that each counts once. "\x0c" is a page break.
 const line_breaks: List<Text> = [
@@ -98,10 +103,11 @@ const line_breaks: List<Text> = [
 ]
 
 // Reads a line for each provision, indented below its parent. The first line may be a title.
-pub fn parse(text: Str) -> Outline {
+// If it `conforms`, a provision's text may follow its heading.
+pub fn parse(text: Str, conforms: Bool = false) -> Outline {
   plain = with_plain_breaks(text)
   lines = plain.lines()
-  var outline = Outline {}, open = List<Open>()
+  var outline = Outline { conforms }, open = List<Open>()
   for index, line in lines {
     // So a new provision can only go in a list that's still open, which keeps the outline nested.
     invariant is_open(open, outline.provisions)
@@ -159,7 +165,8 @@ fn Outline.read_line(edit self, content: Str, indent: Int, edit open: List<Open>
   proved require is_open(open, @provisions)
   claim if succeeds { is_open(open, @provisions) }
 
-  (label, heading) = split_label(content)
+  (start, text) = if @conforms { content.cut_text(heading_end) } else { (content, none) }
+  (label, heading) = split_label(start)
 
   var sibling: Open? = none
   while open.last() is some(last) and last.indent >= indent {
@@ -180,18 +187,18 @@ fn Outline.read_line(edit self, content: Str, indent: Int, edit open: List<Open>
   }
 
   prove every each in open { level.is_below(each.level) }
-  id = @add(heading, Designation { level, parent: parent?.id, number })
+  id = @add(heading, clean_heading(text else ""), Designation { level, parent: parent?.id, number })
   open.push(Open { id, indent, level })
 }
 
 // Whether the line that a list is under has this label in it. Statutes often start a list on that
 // line, as in "SEC. 204. (a) Definitions", and its first number then only looks free.
 fn Outline.mentions(self, parent: Id?, label: Str) -> Bool {
-  above = if parent is some(id) { @provisions[id].heading } else { @title }
-  above.contains(label)
+  above = @provisions[parent else return @title.contains(label)]
+  above.heading.contains(label) or above.text.contains(label)
 }
 
-fn Outline.add(edit self, take heading: Text, designation: Designation) -> Id {
+fn Outline.add(edit self, take heading: Text, take text: Text, designation: Designation) -> Id {
   proved require fits(@provisions, @provisions.size, designation)
 
   var block = designation.number
@@ -202,7 +209,7 @@ fn Outline.add(edit self, take heading: Text, designation: Designation) -> Id {
   }
 
   @last_ids[designation.parent] = @provisions.size
-  @provisions.push(Provision { heading, designation, block })
+  @provisions.push(Provision { heading, text, designation, block })
   @provisions.size - 1
 }
 

@@ -197,3 +197,21 @@ test "no text makes the reader panic" (lines: List<(Bool, Text, Text)>) {
 
   _ = parse(text.join("\n")) catch _ { return }
 }
+
+test "when conforming, a heading ends where its text begins" {
+  text = "SEC. 1.—GRANTS\n(a) U.S. rules .— One.—Two\x1b\n(b) Plain\n(c) Empty.—"
+  outline = parse(text, conforms: true)
+  expect outline.title == "SEC. 1.—GRANTS"
+  expect outline.provisions.map(each => "{each.heading}|{each.text}")
+    == ["U.S. rules|One.—Two\u{fffd}", "Plain|", "Empty|"]
+  expect parse(text).provisions[2].heading == "Empty.—"
+}
+
+test "text doesn't stand in for a heading, or hide a provision that's run into it" {
+  (text, problem) = each(
+    ("(a) A\n(b) .—Text", Problem.no_heading),
+    ("(a) IN GENERAL.—(1) Authority\n  (2) Limits", Problem.run_in_above),
+    ("(a) A.—The Secretary shall—(1) report; and\n  (2) Limits", Problem.run_in_above),
+  )
+  expect parse(text, conforms: true) fails InvalidLine { line_number: 2, problem }
+}

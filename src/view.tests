@@ -1,4 +1,5 @@
 // A Session runs the view with no terminal.
+import ./helpers { section_9 }
 import ./outline
 
 const down = "\x1b[B"
@@ -22,8 +23,13 @@ fn render(edit session: ui.Session, edit app: App) -> tui.Frame {
 }
 
 // Returns the state and the screen after each group of keys has been typed.
-fn after(groups: [Str], text: Str = section, columns: Size = 100) -> (App, tui.Frame) {
-  var app = App.new(outline.parse(text)), session = ui.Session.new((columns, 24))
+fn after(
+  groups: [Str],
+  text: Str = section,
+  columns: Size = 100,
+  conforms: Bool = false,
+) -> (App, tui.Frame) {
+  var app = App.new(outline.parse(text, conforms)), session = ui.Session.new((columns, 24))
   var frame = render(edit session, edit app)
   for keys in groups {
     session.send_keys(keys)
@@ -282,4 +288,14 @@ test "no keys cause a panic, and undo goes back to the start" (
 
   for _ in presses { app.undo() }
   expect app.review.lines == start and app.review.instructions.is_empty()
+}
+
+fn conforming(groups: [Str]) -> (App, tui.Frame) { after(groups, section_9(), conforms: true) }
+
+test "when conforming, a provision's text isn't searched or shown as its heading" {
+  expect conforming(["map"]).1.text().contains("No heading matches.")
+  expect ui.highlighted_text(after(["map"], section_9()).1).contains("(b)(2) Contents.—Each")
+
+  shown = conforming(["filing\raFees\r"]).1.text()
+  expect shown.contains("(b)(2) (b)(3) Contents ") and not shown.contains("Each")
 }
