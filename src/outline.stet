@@ -4,6 +4,7 @@ part proofs/outline
 import printf
 import unicode
 import ./levels { Designation, Id, Level, Number }
+import ./references
 
 pub data Provision {
   heading: Text,
@@ -195,7 +196,7 @@ fn Outline.read_line(edit self, content: Str, indent: Int, edit open: List<Open>
 // line, as in "SEC. 204. (a) Definitions", and its first number then only looks free.
 fn Outline.mentions(self, parent: Id?, label: Str) -> Bool {
   above = @provisions[parent else return @title.contains(label)]
-  above.heading.contains(label) or above.text.contains(label)
+  above.heading.contains(label) or references.has_bare_label(above.text, label)
 }
 
 fn Outline.add(edit self, take heading: Text, take text: Text, designation: Designation) -> Id {

@@ -215,3 +215,9 @@ test "text doesn't stand in for a heading, or hide a provision that's run into i
   )
   expect parse(text, conforms: true) fails InvalidLine { line_number: 2, problem }
 }
+
+test "text may cite the designation that an excerpt's list lacks" {
+  cited = each("paragraph (1)", "paragraphs (3) and (1) of section 5", "section 5(1) or 6(a)(1)")
+  outline = parse("(a) A.—Except under {cited}:\n  (2) Limits", conforms: true)
+  expect outline.provisions.size == 2
+}

@@ -1,0 +1,164 @@
+// Finds the cross-references in a provision's words.
+import unicode
+import ./levels { Level }
+
+pub data Path {
+  // The words that lead up to it, as they're written, such as "Paragraphs " or ", and ".
+  lead: Text,
+  level: Level,
+  // Such as "(c)" and "(2)".
+  labels: List<Text>,
+  // Whether it comes after "through".
+  ends_range: Bool = false,
+}
+
+// What comes after a reference's last path.
+pub type Ending =
+  | plain
+  | of_this(words: Text, runs_on: Bool)  // `runs_on` if a path here would take in what follows
+  | of_section
+  | of_other
+
+// In "clauses (i) and (ii) of subparagraph (A) of paragraph (2)", the first two are `paths`, and
+// the others are `holders`.
+pub data Reference {
+  // Its byte offset in the words that it was found in.
+  start: Size,
+  paths: List<Path>,
+  holders: List<Path> = [],
+  ending: Ending = :plain,
+}
+
+pub fn Reference.words(self) -> Text {
+  var words = ""
+  for path in @paths { words.add(path.words()) }
+  for path in @holders { words.add(path.words()) }
+  if @ending is :of_this(these, _) { words.add(these) }
+  words
+}
+
+fn Path.words(self) -> Text { @lead + @labels.join("") }
+
+// Returns the references in order, including those to other sections. No two overlap.
+pub fn find_all(text: Str) -> List<Reference> {
+  var found = List<Reference>(), rest = text
+  loop {
+    rest = unicode.split_prefix_where(rest, char => not is_in_word(char)).1
+    if rest.is_empty() { return found }
+    if read(rest, text.size - rest.size) is some(reference) {
+      rest = rest[reference.words().size..]
+      found.push(reference)
+    } else {
+      rest = next_word(rest).1
+    }
+  }
+}
+
+// Whether the text has this label by itself, and not in a reference or in the likes of "5(1)".
+pub fn has_bare_label(text: Str, label: Str) -> Bool {
+  var outside = "", from: Size = 0
+  for reference in find_all(text) {
+    outside.add("{text[from..reference.start]} ")
+    from = reference.start + reference.words().size
+  }
+
+  outside.add(text[from..])
+  pieces = outside.split_text(label)
+  pieces[..pieces.size - 1].any(before => {
+    unicode.split_suffix_where(before, char => is_in_word(char) or char == ')').1.is_empty()
+  })
+}
+
+// Reads the reference that the text starts with.
+fn read(text: Str, start: Size) -> Reference? {
+  (paths, after_paths) = try read_paths(text, text)
+  var holders = List<Path>(), rest = after_paths
+  while after_word(rest, "of") is some(object) {
+    some(([holder], after)) = read_paths(rest, object)
+      else return Reference { start, paths, holders, ending: read_ending(rest, object) }
+    holders.push(holder)
+    rest = after
+  }
+
+  Reference { start, paths, holders }
+}
+
+// `object` is what's left of the text after its "of".
+fn read_ending(text: Str, object: Str) -> Ending {
+  if after_word(object, "section") is not none { return :of_section }
+  noun = after_word(object, "this") else return :of_other
+  (name, rest) = next_word(noun)
+  is_division = name == "section" or Level.from_name(name) is not none
+
+  // In "this subsection (b)", the last two words are a reference of their own.
+  if not is_division or read_paths(noun, noun) is not none { return :of_other }
+  runs_on =
+    after_word(rest, "of") is not none or read_labels(read_link(rest)?.1 else rest) is not none
+  :of_this(up_to(text, rest), runs_on)
+}
+
+// Reads a level's name and its paths from `named`, which is the end of `text`. Returns them with
+// what's left.
+fn read_paths(text: Str, named: Str) -> (List<Path>, Str)? {
+  (name, after_name) = next_word(named)
+  level = try Level.from_name(name.trim_suffix("s"))
+
+  // Without a space, it's more likely to be "subsection(s)".
+  first = after_spaces(after_name)
+  if first.size == after_name.size { return none }
+  (labels, after_first) = try read_labels(first)
+
+  var paths: List<Path> = [Path { lead: up_to(text, first), level, labels }], rest = after_first
+  while read_link(rest) is some((ends_range, next)) and read_labels(next) is some((more, after)) {
+    paths.push(Path { lead: up_to(rest, next), level, labels: more, ends_range })
+    rest = after
+  }
+
+  (paths, rest)
+}
+
+// Reads what may join two paths. Returns whether it's "through", and what's left.
+fn read_link(text: Str) -> (Bool, Str)? {
+  after_comma = after_spaces(text).strip_prefix(",")
+  (word, rest) = next_word(after_comma else text)
+  if word is "and" | "or" | "through" { return (word == "through", after_spaces(rest)) }
+  (false, after_spaces(try after_comma))
+}
+
+fn read_labels(text: Str) -> (List<Text>, Str)? {
+  var labels = List<Text>(), rest = text
+  while leading_label(rest) is some(label) {
+    labels.push(label)
+    rest = rest[label.size..]
+  }
+
+  if labels.is_empty() { none } else { (labels, rest) }
+}
+
+// The likes of (2A) count, so that they're flagged, but a word such as (optional) doesn't.
+fn leading_label(text: Str) -> Str? {
+  opened = try text.strip_prefix("(")
+  (inside, after) = unicode.split_prefix_where(opened, char => is_in_word(char) or char == '-')
+  label = up_to(text, try after.strip_prefix(")"))
+  is_label = inside.bytes.any(byte => byte.is_digit())
+    or Level.all.any(level => level.number_of(label) is not none)
+  if is_label { label } else { none }
+}
+
+// Returns the word after any spaces, in lower case, and what's left. It's empty if there's none.
+fn next_word(text: Str) -> (Text, Str) {
+  (word, rest) = unicode.split_prefix_where(after_spaces(text), is_in_word)
+  (word.lower_ascii(), rest)
+}
+
+fn after_word(text: Str, expected: Str) -> Str? {
+  (word, rest) = next_word(text)
+  if word == expected { rest } else { none }
+}
+
+fn after_spaces(text: Str) -> Str { unicode.split_prefix_where(text, char => char.is_space()).1 }
+
+fn is_in_word(char: Char) -> Bool { unicode.is_letter(char) or char.is_digit() }
+
+// Returns all of the text that comes before `rest`, which is its end.
+fn up_to(text: Str, rest: Str) -> Str { text[..text.size - rest.size] }

@@ -1,0 +1,105 @@
+fn words_in(text: Str) -> List<Text> { find_all(text).map(reference => reference.words()) }
+
+fn only(text: Str) -> Reference {
+  [reference] = find_all(text) else panic("it doesn't have just one reference")
+  reference
+}
+
+test "a reference is a level's name and its paths" {
+  words = each(
+    "Paragraph (3)",
+    "subsection (c)(2)",
+    "subitems (AA) and (BB)",
+    "paragraph (1), (2), or (3)",
+    "Clauses (i) through (iv), and (vi),(ix)",
+    "PARAGRAPHS (1) THROUGH (3) OF SUBSECTION (b)",
+    "paragraph\u{a0}(2A)  or (2-b)",
+    "clause (i) of subparagraph (A) of paragraph (2) of this subsection",
+  )
+  (before, after) = each(("", ""), ("“See—", ", and (as amended) more"), ("(", ")."))
+  reference = only(before + words + after)
+  expect reference.words() == words and reference.start == before.size
+}
+
+test "each path has its level and its labels" {
+  reference = only("subparagraphs (A)(i) through (C), or (E) of subsection (b)(2)")
+  expect reference.paths.map(path => "{path.level.name} {path.labels.join("|")} {path.ends_range}")
+    == ["subparagraph (A)|(i) false", "subparagraph (C) true", "subparagraph (E) false"]
+  expect reference.holders
+    == [Path { lead: " of subsection ", level: :subsection, labels: ["(b)", "(2)"] }]
+}
+
+test "other words aren't references" {
+  text = each(
+    "the preceding paragraph",
+    "section 5(b)",
+    "each subsection(s)",
+    "an item (optional)",
+    "this paragraph (as amended)",
+    "a nonparagraph (1)",
+    "éitem (aa)",
+    "paragraph (1",
+    "paragraph ()",
+  )
+  expect find_all(text).is_empty()
+}
+
+test "a path that names its level again starts another reference" {
+  expect words_in("paragraph (1), then (2), and paragraph (3) or subparagraph (A) offers")
+    == ["paragraph (1)", "paragraph (3)", "subparagraph (A)"]
+}
+
+test "the last of settles how a reference ends" {
+  start = each("paragraph (1)", "clause (i) of paragraph (1)")
+  (rest, ending) = each(
+    (" offers", Ending.plain),
+    (" of section 5(b)", Ending.of_section),
+    (" of Section 5 of this title", Ending.of_section),
+    (" of this section.", Ending.of_this(" of this section", false)),
+    (" of this subsection, and then", Ending.of_this(" of this subsection", false)),
+    (" of this subsection, and (2)", Ending.of_this(" of this subsection", true)),
+    (" of this section of the Act", Ending.of_this(" of this section", true)),
+    (" of this section(a)", Ending.of_this(" of this section", true)),
+    (" of the decision", Ending.of_other),
+    (" of this Act", Ending.of_other),
+    (" of such section", Ending.of_other),
+    (" of sectional plans", Ending.of_other),
+    (" of", Ending.of_other),
+  )
+  expect only(start + rest).ending == ending
+}
+
+test "what follows an unclear of may be a reference of its own" {
+  (rest, second) = each(
+    ("subsections (a) and (b)", "subsections (a) and (b)"),
+    ("this subsection (b)", "subsection (b)"),
+  )
+  text = "paragraph (1) of {rest}"
+  expect words_in(text) == ["paragraph (1)", second] and find_all(text)[0].ending is :of_other
+}
+
+const some_words = [
+  "paragraph ",
+  "Subsections ",
+  "section",
+  "(1)",
+  "(b)",
+  "(",
+  ")",
+  " of ",
+  "this ",
+  ", ",
+  " and ",
+  " through ",
+  "é",
+  "\u{a0}",
+]
+
+test "in any text, each reference is where it's said to be" (picks: List<u8>, other: Text) {
+  text = picks.map(pick => some_words[pick % some_words.size]).join("") + other
+  var end = 0
+  for reference in find_all(text) {
+    expect reference.start >= end and text[reference.start..].starts_with(reference.words())
+    end = reference.start + reference.words().size
+  }
+}
