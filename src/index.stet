@@ -1,0 +1,107 @@
+// Looks up what a reference names, in the section as the law stands or as it's amended.
+import ./levels { Designation, Id, Level }
+import ./outline { Outline }
+import ./references { Path, Reference }
+
+pub type Index {
+  places: Map<Id, Designation>,
+  // Each parent's provisions, in order.
+  lists: Map<Id?, List<Id>>,
+}
+
+pub data Meaning {
+  // One for each of the reference's paths.
+  named: List<Id>,
+  // What's between the ends of each "through", by Id. It's none if they don't run forward.
+  between: List<List<Id>?>,
+  // One for each of its holders, which only show the way.
+  holders: List<Id>,
+}
+
+// The provisions of each list have to be in order.
+pub fn Index.new(take places: Map<Id, Designation>) -> Index {
+  var lists = Map<Id?, List<Id>>()
+  for id, place in places { lists.get_or_insert(place.parent, []).push(id) }
+  Index { places, lists }
+}
+
+pub fn Index.of(existing: Outline) -> Index {
+  var places = Map<Id, Designation>()
+  for id, provision in existing.provisions { places[id] = provision.designation }
+  Index(places)
+}
+
+pub fn Index.has(self, id: Id) -> Bool { @places.has(id) }
+
+// Reads a reference that's in `citing`. Returns none if one of its paths leads nowhere.
+pub fn Index.read(self, reference: Reference, citing: Id) -> Meaning? {
+  var holders = List<Id>(), named = List<Id>(), between = List<List<Id>?>()
+  for _, path in reverse reference.holders {
+    holders.insert(0, try @follow(path, holders.first(), citing))
+  }
+
+  for path in reference.paths {
+    id = try @follow(path, holders.first(), citing)
+    if path.ends_range and named.last() is some(first) { between.push(@between(first, id)) }
+    named.push(id)
+  }
+
+  Meaning { named, between, holders }
+}
+
+// A path starts directly under its holder, if it has one.
+fn Index.follow(self, path: Path, holder: Id?, citing: Id) -> Id? {
+  var parent = holder
+  if holder is none {
+    parent = citing
+    while parent is some(id) and @level_under(id) != path.level { parent = @place(id).parent }
+  }
+
+  if @level_under(parent) != path.level { return none }
+  for label in path.labels { parent = try @find(parent, label) }
+  parent
+}
+
+fn Index.find(self, parent: Id?, label: Str) -> Id? {
+  number = try (try @level_under(parent)).number_of(label)
+  id = try @list(parent).get(@position(parent, number))
+  if @place(id).number == number { id } else { none }
+}
+
+// Returns the provisions that come whole between these two, or none if `first` doesn't end before
+// `last` starts. A provision may be both.
+fn Index.between(self, first: Id, last: Id) -> List<Id>? {
+  if first == last { return List<Id>() }
+  (from, to) = (@lineage(first), @lineage(last))
+  var depth: Size = 0
+  while (try from.get(depth)) == (try to.get(depth)) { depth += 1 }
+  if from[depth].number > to[depth].number { return none }
+
+  var ids = List<Id>()
+  for _, place in reverse from[depth + 1..] { ids.extend(@list(place.parent)[@at(place) + 1..]) }
+  ids.extend(@list(from[depth].parent)[@at(from[depth]) + 1..@at(to[depth])])
+  for place in to[depth + 1..] { ids.extend(@list(place.parent)[..@at(place)]) }
+  ids.sort()
+  ids
+}
+
+// Returns the designations from the section down to this provision.
+pub fn Index.lineage(self, id: Id) -> List<Designation> {
+  place = @place(id)
+  var lineage = if place.parent is some(parent) { @lineage(parent) } else { List<Designation>() }
+  lineage.push(place)
+  lineage
+}
+
+fn Index.place(self, id: Id) -> Designation { @places.get(id) else panic("it's in the section") }
+
+fn Index.list(self, parent: Id?) -> [Id] { @lists.get(parent) else panic("it has a list") }
+
+fn Index.level_under(self, parent: Id?) -> Level? { @place((try @lists.get(parent))[0]).level }
+
+// Returns how many provisions of this list have a lower number.
+fn Index.position(self, parent: Id?, number: Int) -> Size {
+  @list(parent).partition_point(id => @place(id).number < number)
+}
+
+fn Index.at(self, place: Designation) -> Size { @position(place.parent, place.number) }
