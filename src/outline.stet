@@ -4,16 +4,21 @@ part proofs/outline
 import printf
 import unicode
 import ./levels { Designation, Id, Level, Number }
-import ./references
+import ./references { Reference }
 
 pub data Provision {
   heading: Text,
   // What follows the heading on its line, if the outline is read for conforming.
   text: Text,
+  // Those that are in its `words`, if the outline is read for conforming.
+  references: List<Reference> = [],
   designation: Designation,
   // The gaps in a list divide it into blocks, and each goes by its first number.
   block: Number,
 } where block <= designation.number
+
+// Returns all of its line that follows the designation.
+pub fn Provision.words(self) -> Text { @heading + heading_end + @text }
 
 // The provisions are in reading order, and each one's position is its Id.
 pub type Outline {
@@ -209,8 +214,13 @@ fn Outline.add(edit self, take heading: Text, take text: Text, designation: Desi
     if designation.number - 1 == last.designation.number { block = last.block }
   }
 
+  var provision = Provision { heading, text, designation, block }
+  if @conforms {
+    provision.references = references.find_all(provision.words())
+  }
+
   @last_ids[designation.parent] = @provisions.size
-  @provisions.push(Provision { heading, text, designation, block })
+  @provisions.push(provision)
   @provisions.size - 1
 }
 

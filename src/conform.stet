@@ -1,0 +1,130 @@
+// Decides which cross-references the marks leave wrong, and what each should say instead.
+import ./draft { Draft }
+import ./index { Index, Meaning }
+import ./levels { Id }
+import ./references { Path, Reference }
+
+// Why a reference is left to the drafter.
+pub table Reason | message: Str {
+  unclear_of     | "is followed by an \"of\" that leaves it unclear"
+  not_in_outline | "names what is not in the outline"
+  backward       | "has a \"through\" that doesn't run forward"
+  struck         | "names what is struck"
+  no_words_fit   | "can't be reworded to name the same provisions"
+}
+
+type Verdict = keep | reword(Reference) | flag(Reason)
+
+// `place` says which of several in the line is struck, counting from 1 after the earlier edits.
+pub data Edit { citing: Id, struck: Text, inserted: Text, place: Size? }
+
+pub data Flag { citing: Id, words: Text, reason: Reason }
+
+// Both are in the outline's order.
+pub data Findings { edits: List<Edit> = [], flags: List<Flag> = [] }
+
+pub fn check(amended: Draft) -> Findings {
+  var found = Findings {}
+  if not amended.outline.conforms { return found }
+  (before, after) = (Index.of(amended.outline.value), Index(amended.numbering()))
+  for citing, provision in amended.outline.provisions {
+    if not after.has(citing) { continue }
+
+    // The line as the edits so far leave it, and how much longer they've made it.
+    var line = provision.words(), growth = 0
+    for reference in provision.references {
+      match decide(reference, citing, before, after) {
+        :keep => {}
+        :flag(reason) => found.flags.push(Flag { citing, words: reference.words(), reason })
+        :reword(new) => {
+          (struck, inserted, at) = (reference.words(), new.words(), reference.start + growth)
+          found.edits.push(Edit { citing, struck, inserted, place: place_of(struck, at, line) })
+          line = "{line[..at]}{inserted}{line[at + struck.size..]}"
+          growth += inserted.size - struck.size
+        }
+      }
+    }
+  }
+
+  found
+}
+
+// New words are only proposed. They're used if they name the same provisions when they're read
+// back.
+fn decide(reference: Reference, citing: Id, before: Index, after: Index) -> Verdict {
+  if reference.ending is :of_section { return :keep }
+  if reference.ending is :of_other { return :flag(:unclear_of) }
+  meant = before.read(reference, citing) else return :flag(:not_in_outline)
+  if meant.between.has(none) { return :flag(:backward) }
+  if names_same(after.read(reference, citing), meant) { return :keep }
+  if is_struck(meant, after) { return :flag(:struck) }
+
+  if with_new_paths(reference, meant, after) is some(new) and after.read(new, citing) == meant {
+    return :reword(new)
+  }
+
+  if in_full(reference, meant, after) is some(new) and names_same(after.read(new, citing), meant) {
+    return :reword(new)
+  }
+
+  :flag(:no_words_fit)
+}
+
+fn names_same(read_back: Meaning?, meant: Meaning) -> Bool {
+  read_back is some(now) and now.named == meant.named and now.between == meant.between
+}
+
+fn is_struck(meant: Meaning, after: Index) -> Bool {
+  not meant.named.all(id => after.has(id))
+    or meant.between.any(range => range is some(ids) and not ids.all(id => after.has(id)))
+}
+
+fn with_new_paths(reference: Reference, meant: Meaning, after: Index) -> Reference? {
+  Reference {
+    ..reference,
+    paths: try redirected(reference.paths, meant.named, after),
+    holders: try redirected(reference.holders, meant.holders, after),
+  }
+}
+
+// Returns each path as it would now lead to its provision, from the level that it names.
+fn redirected(paths: [Path], ids: [Id], after: Index) -> List<Path>? {
+  var new_paths = List<Path>()
+  for at, path in paths {
+    if not after.has(ids[at]) { return none }
+    lineage = after.lineage(ids[at])
+    start = try lineage.find_where(place => place.level == path.level)
+    new_paths.push(Path { ..path, labels: lineage[start..].map(place => place.label()) })
+  }
+
+  new_paths
+}
+
+// Returns the full citation, if it's a reference to one provision.
+fn in_full(reference: Reference, meant: Meaning, after: Index) -> Reference? {
+  [id] = meant.named else return none
+  if reference.ending is :of_this(_, true) { return none }
+  lineage = after.lineage(id)
+  level = lineage[0].level
+  lead = "{with_capitals_of(reference.paths[0].lead, level.name)} "
+  labels = lineage.map(place => place.label())
+  Reference { start: reference.start, paths: [Path { lead, level, labels }] }
+}
+
+fn with_capitals_of(written: Str, name: Str) -> Text {
+  if written == written.upper_ascii() { return name.upper_ascii() }
+  if written[0] is 'A'..='Z' { name[..1].upper_ascii() + name[1..] } else { name }
+}
+
+// Returns which of the places where these words appear is the one at `at`, or none if it's the only
+// one.
+fn place_of(words: Str, at: Size, line: Str) -> Size? {
+  var place: Size = 1, from: Size = 0
+  while line.bytes[from..].find_bytes(words) is some(offset) {
+    if from + offset > at { return place }
+    if from + offset < at { place += 1 }
+    from += offset + 1
+  }
+
+  if place > 1 { place } else { none }
+}

@@ -1,0 +1,130 @@
+import ./draft { Side }
+import ./helpers { row }
+import ./outline
+
+const section = """
+  (a) A
+    (1) A1
+      (A) A1A
+      (B) A1B
+    (2) A2
+    (3) A3
+    (4) A4
+  (b) B
+    (1) B1
+      (A) B1A
+    (2) B2
+  """
+
+// Puts this text in the provision that's headed `citing`, and makes the marks, which are written as
+// in "strike A1", "insert after A1" and "move A1 before B1".
+fn checked(citing: Str, text: Str, marks: [Str]) -> Findings {
+  written = "{section}\n".replace(") {citing}\n", ") {citing}.—{text}\n")
+  var amended = Draft.new(outline.parse(written, conforms: true))
+  for mark in marks {
+    side: Side = if mark.contains("after") { :after } else { :before }
+    match mark.words().list() {
+      ["strike", heading] => amended.toggle_struck(row(amended, heading))
+      ["insert", _, neighbor] => _ = amended.insert("New", side, row(amended, neighbor))
+      ["move", heading, _, neighbor] =>
+        _ = amended.move(row(amended, heading), side, row(amended, neighbor))
+      else => panic("no such mark")
+    }
+  }
+
+  check(amended)
+}
+
+// Returns the new words or the reason for the flag, for a text that has one reference.
+fn outcome(citing: Str, text: Str, marks: [Str]) -> Text {
+  found = checked(citing, text, marks)
+  (found.edits.map(each => each.inserted) + found.flags.map(each => Text(each.reason.name))).join(
+    "|"
+  )
+}
+
+test "a reference that's still right is left alone" {
+  expect outcome("A4", "paragraph (1)", ["insert before A", "insert after A1", "strike A1A"]) == ""
+  expect outcome("B", "paragraph (2) of section 5", ["strike B1"]) == ""
+
+  // Both paths lead elsewhere now, but together they still lead to A1.
+  marks: List<Str> = ["move A1 before B1", "move B before A"]
+  expect outcome("B2", "paragraph (1) of subsection (a)", marks) == ""
+}
+
+test "only the paths change, if that's enough" {
+  expect outcome("B", "Paragraphs (1),(2)  OR (4) of subsection\u{a0}(a)", ["move A1 after A2"])
+    == "Paragraphs (2),(1)  OR (4) of subsection\u{a0}(a)"
+  expect outcome("B", "paragraph (1)(B) of subsection (a)", ["move A1 after A2", "strike A1A"])
+    == "paragraph (2)(A) of subsection (a)"
+  expect outcome("B", "subsection (a)(1)(B)", ["move A1B after B1A"]) == "subsection (b)(1)(B)"
+}
+
+test "a reference is read from where its provision ends up" {
+  expect outcome("A4", "paragraph (1)", ["move A4 after B2"]) == "subsection (a)(1)"
+  expect outcome("A4", "paragraph (1)", ["move A4 after B2", "move A1 after B2"]) == "paragraph (3)"
+  expect outcome("A4", "paragraph (1) or (2)", ["move A4 after B2"]) == "no_words_fit"
+}
+
+test "a full citation keeps the capitals, and replaces the whole phrase" {
+  (words, new) = each(
+    ("paragraphs (2) of this subsection", "subsection (b)(3)"),
+    ("Paragraph (2) of subsection (a)", "Subsection (b)(3)"),
+    ("PARAGRAPH (2)", "SUBSECTION (b)(3)"),
+  )
+  expect outcome("A", words, ["move A2 after B2"]) == new
+}
+
+test "it doesn't fit if the words after it would be read as part of it" {
+  text = "paragraph (2) of this subsection" + each(", and (1) the State", " of the Act")
+  expect outcome("A", text, ["move A2 after B2"]) == "no_words_fit"
+  expect outcome("A", text, ["strike A1"]) == "paragraph (1) of this subsection"
+}
+
+test "a provision that's moved out of a struck one can still be cited" {
+  words = each("subsection (a)(2)", "paragraph (2) of subsection (a)")
+  expect outcome("B", words, ["move A2 after B2", "strike A"]) == "subsection (a)(3)"
+}
+
+test "a range has to keep exactly its provisions" {
+  (mark, expected) = each(
+    ("move A2 after A3", ""),
+    ("strike A1A", ""),
+    ("insert after A4", ""),
+    ("insert before A1", "paragraphs (2) through (5)"),
+    ("insert after A2", "no_words_fit"),
+    ("move A2 after B2", "no_words_fit"),
+    ("move A1 after A2", "no_words_fit"),
+    ("strike A2", "struck"),
+  )
+  expect outcome("A", "paragraphs (1) through (4)", [mark]) == expected
+}
+
+test "even if its ends keep their designations" {
+  words = "paragraphs (1) through (3)"
+  expect outcome("A", words, ["move A2 after A4", "move A4 after A1"]) == "no_words_fit"
+  expect outcome("A", words, ["strike A2", "insert after A2"]) == "struck"
+}
+
+test "a range is never written backward" {
+  expect outcome("A", "paragraphs (1) through (2)", ["move A1 after A2"]) == "no_words_fit"
+  expect outcome("A", "paragraphs (2) through (1)", []) == "backward"
+}
+
+test "a reference is flagged if it names what's gone, or was never there" {
+  expect outcome("B", "subsection (a)(1)(A)", [each("strike A1A", "strike A")]) == "struck"
+  expect outcome("A", "paragraph (2)", ["move A2 after B1", "strike B"]) == "struck"
+  expect outcome("B", "paragraph (2) or (3)", ["insert before B1"]) == "not_in_outline"
+}
+
+test "the references in a struck provision go with it" {
+  text = "subsection (b) and paragraph (9)"
+  expect outcome("A1A", text, ["insert before B", each("strike A1A", "strike A")]) == ""
+}
+
+test "the places are counted as the earlier edits leave the line, and within longer words" {
+  text = "subparagraph (1), paragraph (1)(A), paragraph (1), paragraph (2), Paragraph (1)"
+  edits = checked("A", text, ["insert before A1"]).edits
+  expect edits.map(each => "{each.struck} {each.place else 0}")
+    == ["paragraph (1)(A) 0", "paragraph (1) 2", "paragraph (2) 3", "Paragraph (1) 0"]
+}
