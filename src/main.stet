@@ -60,6 +60,7 @@ fn run(options: Options) -> u8 {
   var app = App.new(load(options.file.path(), options.conform))
   if run_on_screen(edit app) is :interrupted { return 130 }  // as a shell reports Ctrl-C
   for instruction in app.review.instructions { Console.print(instruction) }
+  for flag in app.review.flags { io.print_error(flag) }
   0
 }
 

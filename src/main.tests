@@ -1,7 +1,8 @@
 // These tests run the real main on a fake terminal. Time is simulated, so waiting takes no time.
 import sockets { FakeSignals }
 import system { FakeDisk, FakeEnv, FakeLog, FakeStdin, FakeStdout }
-import unix { FakeTerminal }
+import unix { FakeStderr, FakeTerminal }
+import ./helpers { section_9 }
 
 fn disk_with_outline() -> FakeDisk {
   var disk = FakeDisk.new()
@@ -13,6 +14,7 @@ with Env = FakeEnv { vars: Map(), arguments: ["section.txt"] },
   Fs, Disk = disk_with_outline(),
   Log = FakeLog.new(),
   Signals = FakeSignals.new(),
+  Stderr = FakeStderr {},
   Stdin = FakeStdin { input: [], stays_open: true },
   Stdout, Console = FakeStdout.new(),
   Terminal = FakeTerminal.new()
@@ -106,4 +108,135 @@ test "a stray space that hides a provision from its list is refused, with no ins
 test "it says so if the outline is missing" {
   Fs.files.clear()
   expect main() == 1 and has_logged("can't read the outline")
+}
+
+// Types these keys and Ctrl-D. Returns the lines that are printed after the screen is put back.
+fn printed_after(keys: Str, text: Str, conforms: Bool = true) -> List<Text> {
+  run_as_written()
+  if conforms { Env.arguments = ["--conform", "section.txt"] }
+  Fs.files["section.txt"] = copy text.bytes
+  Stdin.after(1s, "{keys}\x04")
+  expect main() == 0 and Log.lines.is_empty()
+
+  // The screen's output ends with an escape sequence, and that ends with a letter.
+  last = Stdout.out.utf8_lossy().cut_last('\x1b').1 else panic("nothing was drawn")
+  end = last.bytes.find_where(byte => byte.is_letter()) else panic("the sequence doesn't end")
+  last[end + 1..].lines().map(line => Text(line))
+}
+
+fn flags() -> List<Text> { Stderr.bytes.utf8_lossy().lines().map(line => Text(line)) }
+
+test "references are conformed ahead of an insertion" {
+  expect printed_after("filing\raFees\r", section_9()).join("\n") == """
+    (1) in subsection (a), by striking “subsection (b)(2)” and inserting “subsection (b)(3)”;
+    (2) in subsection (b), in the matter preceding paragraph (1), by striking “paragraph (3)” and inserting “paragraph (4)”;
+    (3) in subsection (b)(3), by striking “Paragraph (2)” and inserting “Paragraph (3)”;
+    (4) in subsection (c)(1), by striking “paragraph (2) of subsection (b)” and inserting “paragraph (3) of subsection (b)”;
+    (5) in subsection (b), by redesignating paragraphs (2) and (3) as paragraphs (3) and (4), respectively; and
+    (6) in subsection (b), by inserting after paragraph (1) the following:
+        “(2) Fees”.
+    """
+  expect flags().is_empty()
+}
+
+test "without --conform they aren't, and nothing is flagged" {
+  text = section_9() + each("", "(d) Other.—See paragraph (9).")
+  expect printed_after("filing\raFees\r", text, conforms: false).join("\n") == """
+    (1) in subsection (b), by redesignating paragraphs (2) and (3) as paragraphs (3) and (4), respectively; and
+    (2) in subsection (b), by inserting after paragraph (1) the following:
+        “(2) Fees”.
+    """
+  expect flags().is_empty()
+}
+
+test "references to a struck provision are flagged on standard error" {
+  expect printed_after("contents\rs\x1acontents\rs", section_9()).join("\n") == """
+    (1) in subsection (b), in the matter preceding paragraph (1), by striking “paragraph (3)” and inserting “paragraph (2)”;
+    (2) in subsection (b), by striking paragraph (2); and
+    (3) in subsection (b), by redesignating paragraph (3) as paragraph (2).
+    """
+  expect flags() == [
+    "in subsection (a), “subsection (b)(2)” names what is struck",
+    "in subsection (b)(3), “Paragraph (2)” names what is struck",
+    "in subsection (c)(1), “paragraph (2) of subsection (b)” names what is struck",
+  ]
+}
+
+test "Ctrl-C prints no flags" {
+  run_as_written()
+  Env.arguments = ["section.txt", "--conform"]
+  Fs.files["section.txt"] = copy section_9().bytes
+  Stdin.after(1s, "contents\rs\x03")
+  expect main() == 130 and flags().is_empty()
+}
+
+test "references to and from a transferred provision become full citations" {
+  expect printed_after("waiver\rmaudits\ra", section_9()).join("\n") == """
+    (1) in subsection (b), in the matter preceding paragraph (1), by striking “paragraph (3)” and inserting “subsection (c)(3)”;
+    (2) in subsection (b)(3), by striking “Paragraph (2)” and inserting “Subsection (b)(2)”; and
+    (3) by redesignating paragraph (3) of subsection (b) as paragraph (3) of subsection (c), transferring it accordingly, and arranging the paragraphs of subsection (c) in order.
+    """
+  expect flags().is_empty()
+}
+
+test "references that are struck or still right get no instruction" {
+  expect printed_after("program\rs", section_9()).join("\n") == """
+    (1) in subsection (c)(1), by striking “paragraph (2) of subsection (b)” and inserting “paragraph (2) of subsection (a)”;
+    (2) by striking subsection (a); and
+    (3) by redesignating subsections (b) and (c) as subsections (a) and (b), respectively.
+    """
+  expect flags().is_empty()
+}
+
+fn with_delta(text: Str) -> Text { "(1) Alpha\n(2) Beta\n(3) Gamma\n(4) Delta.—{text}\n" }
+
+test "words that appear more than once at that step are struck by their place" {
+  text = with_delta("Apply paragraph (1), then paragraph (2), then paragraph (1) of this section.")
+  expect printed_after("alpha\rbNew\r", text).join("\n") == """
+    (1) in paragraph (4), by striking “paragraph (1)” the first place it appears and inserting “paragraph (2)”;
+    (2) in paragraph (4), by striking “paragraph (2)” the second place it appears and inserting “paragraph (3)”;
+    (3) in paragraph (4), by striking “paragraph (1) of this section” and inserting “paragraph (2) of this section”;
+    (4) by redesignating paragraphs (1) through (4) as paragraphs (2) through (5), respectively; and
+    (5) by inserting before paragraph (2) (as so redesignated) the following:
+        “(1) New”.
+    """
+  expect flags().is_empty()
+}
+
+const range_and_list = "See paragraphs (1) through (3), and paragraph (1), (2), or (3)."
+
+test "a range and a list are each reworded whole" {
+  expect printed_after("alpha\rbNew\r", with_delta(range_and_list))[..2].join("\n") == """
+    (1) in paragraph (4), by striking “paragraphs (1) through (3)” and inserting “paragraphs (2) through (4)”;
+    (2) in paragraph (4), by striking “paragraph (1), (2), or (3)” and inserting “paragraph (2), (3), or (4)”;
+    """
+  expect flags().is_empty()
+}
+
+test "a range that would take in a new provision is flagged" {
+  expect printed_after("alpha\raNew\r", with_delta(range_and_list))[..2].join("\n") == """
+    (1) in paragraph (4), by striking “paragraph (1), (2), or (3)” and inserting “paragraph (1), (3), or (4)”;
+    (2) by redesignating paragraphs (2) through (4) as paragraphs (3) through (5), respectively; and
+    """
+  expect flags() == [
+    "in paragraph (4), “paragraphs (1) through (3)” can't be reworded to name the same provisions",
+  ]
+}
+
+test "a reference that can't be read is flagged, with or without marks" {
+  text = with_delta("Give notice under paragraph (1) of the decision, subject to paragraph (9).")
+  if each(false, true) {
+    expect printed_after("", text).is_empty()
+  } else {
+    expect printed_after("alpha\rbNew\r", text).join("\n") == """
+      (1) by redesignating paragraphs (1) through (4) as paragraphs (2) through (5), respectively; and
+      (2) by inserting before paragraph (2) (as so redesignated) the following:
+          “(1) New”.
+      """
+  }
+
+  expect flags() == [
+    "in paragraph (4), “paragraph (1)” is followed by an \"of\" that leaves it unclear",
+    "in paragraph (4), “paragraph (9)” names what is not in the outline",
+  ]
 }

@@ -1,5 +1,6 @@
-// What the drafter checks before pasting: each provision's old and new designation, and the
-// instructions.
+// What the drafter checks before pasting: each provision's old and new designation, the
+// instructions and the flags.
+import ./conform
 import ./draft { Draft }
 import ./levels { Designation, Id }
 import ./wording
@@ -24,11 +25,13 @@ pub type Review {
   // The length of the longest path in those lines.
   pub readonly path_width: Size,
   pub readonly instructions: List<Text>,
+  // A line for each reference that's left to the drafter.
+  pub readonly flags: List<Text>,
 }
 
 pub fn Review.new(take amended: Draft) -> Review {
   claim identical(result.draft, old amended)
-  claim result.instructions == wording.instructions(old amended)
+  claim result.instructions == wording.instructions(old amended, conform.check(old amended).edits)
   claim result.lines.size == result.draft.rows.size
   claim every at in 0..result.lines.size {
     shows(result.lines, result.affected, result.draft, (old amended).numbering(), at)
@@ -76,8 +79,10 @@ pub fn Review.new(take amended: Draft) -> Review {
     lines.push(Line { heading: row.heading, old_path, new_path, fate })
   }
 
+  findings = conform.check(amended)
   Review {
-    instructions: wording.instructions(amended),
+    instructions: wording.instructions(amended, findings.edits),
+    flags: findings.flags.map(flag => wording.word_flag(flag, amended.outline.value)),
     draft: amended,
     lines,
     affected,

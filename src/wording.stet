@@ -1,5 +1,6 @@
 // Spells out a draft's instructions in the style of a federal bill.
 import ./amendment
+import ./conform { Edit, Flag }
 import ./draft { Draft, Row }
 import ./levels { Designation, Id }
 import ./order { Instruction }
@@ -12,21 +13,62 @@ type Member { heading: Text, from: Designation?, to: Designation }
 // The provisions that each parent ends up with, in order.
 type Lists = Map<Id?, List<Member>>
 
-// Returns the instructions, numbered and punctuated as one list.
-pub fn instructions(amended: Draft) -> List<Text> {
-  claim result.size == amendment.steps(amended).size
+const first_ordinals: List<Text> = [
+  "first", "second", "third", "fourth", "fifth", "sixth", "seventh", "eighth", "ninth", "tenth",
+  "eleventh", "twelfth", "thirteenth", "fourteenth", "fifteenth", "sixteenth", "seventeenth",
+  "eighteenth", "nineteenth",
+]
+
+const stems_of_tens: List<Text> = [
+  "twent", "thirt", "fort", "fift", "sixt", "sevent", "eight", "ninet",
+]
+
+// Returns the instructions, numbered and punctuated as one list. The edits to references come
+// first, while every provision still has its old designation.
+pub fn instructions(amended: Draft, edits: [Edit] = []) -> List<Text> {
+  claim result.size == edits.size + amendment.steps(amended).size
 
   steps = amendment.steps(amended)
   lists = lists_of(amended)
   rearranged = last_steps_of_shuffled_lists(steps, lists)
-  var worded = List<Text>()
+  var sentences = edits.map(each => word_edit(each, amended.outline.value)), worded = List<Text>()
   for at, step in steps {
-    sentence = word(step, amended.outline.value, lists, rearranged.get(at) else [])
-    left = steps.size - at - 1
+    sentences.push(word(step, amended.outline.value, lists, rearranged.get(at) else []))
+  }
+
+  for at, sentence in sentences {
+    left = sentences.size - at - 1
     worded.push("({at + 1}) {sentence}{match left { 0 => "."; 1 => "; and"; else => ";" }}")
   }
 
   worded
+}
+
+pub fn word_flag(flag: Flag, existing: Outline) -> Text {
+  "in {citation(existing, flag.citing)}, “{flag.words}” {flag.reason.message}"
+}
+
+fn word_edit(change: Edit, existing: Outline) -> Text {
+  var sentence = "in {citation(existing, change.citing)}, "
+  next = existing.provisions.get(change.citing + 1)?.designation
+  if next is some(first) and first.parent == change.citing {
+    sentence.add("in the matter preceding {span(first, 1)}, ")
+  }
+
+  sentence.add("by striking “{change.struck}” ")
+  if change.place is some(place) { sentence.add("the {ordinal(place)} place it appears ") }
+  sentence + "and inserting “{change.inserted}”"
+}
+
+fn ordinal(number: Int) -> Text {
+  (tens, units) = (number / 10 % 10, number % 10)
+  if number < 20 { return first_ordinals[number - 1] }
+  if number < 100 {
+    return stems_of_tens[tens - 2] + if units == 0 { "ieth" } else { "y-{ordinal(units)}" }
+  }
+
+  suffix = if tens != 1 and 1 <= units <= 3 { ["st", "nd", "rd"][units - 1] } else { "th" }
+  "{number}{suffix}"
 }
 
 fn lists_of(amended: Draft) -> Lists {

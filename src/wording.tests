@@ -297,3 +297,9 @@ test "an insertion can push a list past (z)" {
     == "(1) by redesignating subparagraphs (Y) and (Z)"
       + " as subparagraphs (Z) and (AA), respectively; and"
 }
+
+test "each place has its ordinal" {
+  expect [1, 3, 12, 19, 20, 21, 48, 80, 99, 100, 101, 112, 1023].map(ordinal).join(" ")
+    == "first third twelfth nineteenth twentieth twenty-first forty-eighth eightieth ninety-ninth"
+      + " 100th 101st 112th 1023rd"
+}
