@@ -22,7 +22,7 @@ table look(fate: Fate) -> (Str, Style) {
 }
 
 pub fn show(edit app: App) {
-  ui.row(height: :fill, () => {
+  ui.row(height: :weighted(3), () => {
     picker(edit app)
     ui.column(width: :weighted(4), () => {
       changes(app.review.value)
@@ -30,6 +30,7 @@ pub fn show(edit app: App) {
     })
   })
 
+  flags(app.review.flags)
   shortcuts(edit app)
   match app.mode {
     :finding | :moving(_) => {}
@@ -37,6 +38,8 @@ pub fn show(edit app: App) {
     :marking(row) => mark_menu(edit app, row)
     :naming(side, row) => heading_prompt(edit app, side, row)
   }
+
+  if app.review.draft.outline.conforms { flag_count(app.review.flags.size) }
 }
 
 // The help is written out, as `key_help` leaves out Enter and Tab, which widgets take.
@@ -151,6 +154,20 @@ fn instructions(worded: [Text]) {
     if worded.is_empty() { ui.text("Choose a provision, and mark it.", style: faint) }
     ui.scroll_list("instructions", worded.size, at => ui.text(worded[at]))
   })
+}
+
+fn flags(worded: [Text]) {
+  if worded.is_empty() { return }
+  ui.panel("Flags ({worded.size})", height: :fill, () => {
+    ui.scroll_list("flags", worded.size, at => ui.text(worded[at]))
+  })
+}
+
+// The count has the last row to itself, and floats there so that not even a dialog can hide it.
+fn flag_count(count: Size) {
+  style = if count == 0 { faint } else { Style { ..bold, color: :red } }
+  ui.label("")
+  ui.overlay(:bottom_left, () => ui.label(count.with_noun("flag", "flags"), style: style))
 }
 
 fn mark_menu(edit app: App, row: Size) {

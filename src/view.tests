@@ -28,8 +28,9 @@ fn after(
   text: Str = section,
   columns: Size = 100,
   conforms: Bool = false,
+  rows: Size = 24,
 ) -> (App, tui.Frame) {
-  var app = App.new(outline.parse(text, conforms)), session = ui.Session.new((columns, 24))
+  var app = App.new(outline.parse(text, conforms)), session = ui.Session.new((columns, rows))
   var frame = render(edit session, edit app)
   for keys in groups {
     session.send_keys(keys)
@@ -298,4 +299,35 @@ test "when conforming, a provision's text isn't searched or shown as its heading
 
   shown = conforming(["filing\raFees\r"]).1.text()
   expect shown.contains("(b)(2) (b)(3) Contents ") and not shown.contains("Each")
+}
+
+test "the instructions and the flags follow the marks and undo" {
+  struck = conforming(["contents\rs"]).1.text()
+  expect struck.contains("3 flags") and struck.contains("(1) in subsection (b), in the matter")
+  for flagged in [
+    "(a), “subsection (b)(2)”",
+    "(b)(3), “Paragraph (2)”",
+    "(c)(1), “paragraph (2) of",
+  ] {
+    expect struck.contains("in subsection {flagged}")
+  }
+
+  undone = conforming(["contents\rs", undo]).1.text()
+  expect undone.contains("0 flags") and undone.contains("Instructions (0)")
+  expect not undone.contains("is struck")
+  expect not after(["contents\rs"], section_9()).1.text().lower_ascii().contains("flag")
+}
+
+test "the number of flags is in sight, whatever else is" {
+  (columns, rows) = each((100, 24), (60, 12), (40, 8), (20, 5))
+  keys = each("", "zzz", "\t\t\t", "audits\r", "audits\ra", "audits\rm", "audits\rmfiling\r")
+  expect after(["contents\rs", keys], section_9(), columns, true, rows).1.text().contains("3 flags")
+}
+
+test "every flag can be scrolled to, and Escape goes back to the search once they're all gone" {
+  text = "(1) Alpha\n(2) Beta.—{"paragraph (1); ".repeat(20)}Paragraph (1)"
+  keys: List<Str> = ["alpha\rs", "\t\t\t", down.repeat(30), undo, escape, "beta"]
+  expect not after(keys[..2], text, conforms: true).1.text().contains("“Paragraph (1)”")
+  expect after(keys[..3], text, conforms: true).1.text().contains("“Paragraph (1)”")
+  expect after(keys, text, conforms: true).0.query == "beta"
 }
