@@ -2,6 +2,8 @@ import random
 import ./clerk { Law }
 import ./drafter { Mark }
 import ./helpers { draft_of, row }
+import ./outline
+import ./proofreader { Section }
 import ./review { Review }
 import ./sections
 
@@ -302,4 +304,86 @@ test "each place has its ordinal" {
   expect [1, 3, 12, 19, 20, 21, 48, 80, 99, 100, 101, 112, 1023].map(ordinal).join(" ")
     == "first third twelfth nineteenth twentieth twenty-first forty-eighth eightieth ninety-ninth"
       + " 100th 101st 112th 1023rd"
+}
+
+// Returns the instructions without their numbers and their final punctuation, which it checks.
+fn sentences_of(worded: [Text]) -> List<Text> {
+  List.filled_by(worded.size, at => {
+    ending = match worded.size - at {
+      1 => "."
+      2 => "; and"
+      else => ";"
+    }
+
+    expect worded[at].starts_with("({at + 1}) ") and worded[at].ends_with(ending)
+    Text(worded[at].trim_prefix("({at + 1}) ").trim_suffix(ending))
+  })
+}
+
+fn expect_conformed(law: Law, marks: Int, edit rng: random.Rng) {
+  before = Section(law)
+  texts = before.random_texts(edit rng)
+  var intended = copy law, plain = draft_of(sections.outline_text(law))
+  var amended = Draft.new(outline.parse(before.outline_text(texts), conforms: true))
+  for _ in 0..marks {
+    mark = drafter.random_mark(intended, edit rng)
+    if not drafter.make(edit intended, mark) { continue }
+    make(edit plain, mark)
+    make(edit amended, mark)
+  }
+
+  // The other instructions come last, just as they are without --conform.
+  shown = Review(amended)
+  (sentences, others) = (sentences_of(shown.instructions), instructions(plain))
+  edit_count = sentences.size - others.size
+  expect sentences[edit_count..] == sentences_of(others)
+
+  var new_texts = copy texts, enacted = copy law
+  edited = sentences[..edit_count].map(sentence => before.follow(sentence, edit new_texts))
+  enacted.carry_out(others)
+  after = Section(enacted)
+
+  var flags = List<Text>(), changed = List<Size>()
+  for id, phrases in texts {
+    new_phrases = new_texts.get(id) else panic("each has a text")
+    expect new_phrases.size == phrases.size and (after.has(id) or new_phrases == phrases)
+    if not after.has(id) { continue }
+    for at, phrase in phrases {
+      expected = proofreader.conformed(phrase, id, before, after)
+      expect new_phrases[at] == (expected else phrase)
+      if new_phrases[at] != phrase { changed.push(id) }
+      if expected is none {
+        flags.push("in {before.citation(id)}, “{phrase.trim_suffix(" of the plan")}")
+      } else if not phrase.ends_with(" of section 5") {
+        expect after.meaning(new_phrases[at], id) == before.meaning(phrase, id)
+      }
+    }
+  }
+
+  expect edited == changed
+  expect shown.flags.map(flag => Text(flag.cut_text("”").0)) == flags
+}
+
+type FewMarks = Int where 0 <= it <= 6
+
+test "once the words are followed, each reference names what it did or is flagged" (
+  seed: u64,
+  marks: FewMarks,
+  has_gaps: Bool,
+  is_sample: Bool,
+) {
+  var rng = random.new(seed)
+  law = if is_sample {
+    sections.sample_law(if has_gaps { 2 } else { 1 })
+  } else {
+    sections.random_law(has_gaps, edit rng)
+  }
+
+  expect_conformed(law, marks, edit rng)
+}
+
+test "so does each in a section that starts at any level, and has all that are below it" {
+  top = each(0..7)
+  var rng = random.new(u64(top))
+  for marks in 1..=4 { expect_conformed(sections.ladder(top), marks, edit rng) }
 }
