@@ -24,6 +24,8 @@ pub data Flag { citing: Id, words: Text, reason: Reason }
 pub data Findings { edits: List<Edit> = [], flags: List<Flag> = [] }
 
 pub fn check(amended: Draft) -> Findings {
+  claim amended.outline.conforms or (result.edits.is_empty() and result.flags.is_empty())
+
   var found = Findings {}
   if not amended.outline.conforms { return found }
   (before, after) = (Index.of(amended.outline.value), Index(amended.numbering()))
@@ -52,6 +54,24 @@ pub fn check(amended: Draft) -> Findings {
 // New words are only proposed. They're used if they name the same provisions when they're read
 // back.
 fn decide(reference: Reference, citing: Id, before: Index, after: Index) -> Verdict {
+  // Unless it's flagged or ignored, the words that it's left with name what it named before.
+  claim match result {
+    :keep => reference.ending is :of_section
+      or is_faithful(before.read(reference, citing), after.read(reference, citing))
+    :reword(new) => is_faithful(before.read(reference, citing), after.read(new, citing))
+    :flag(_) => true
+  }
+
+  // One that's still right is neither reworded nor flagged, unless its "of" is unclear.
+  claim if is_faithful(before.read(reference, citing), after.read(reference, citing)) {
+    (result is :keep) == (reference.ending is not :of_other)
+  }
+
+  // No path is left pointing at a provision that's gone, unless it's flagged or ignored.
+  claim result is :flag(_)
+    or reference.ending is :of_section
+    or (before.read(reference, citing) is some(meant) and every id in meant.named { after.has(id) })
+
   if reference.ending is :of_section { return :keep }
   if reference.ending is :of_other { return :flag(:unclear_of) }
   meant = before.read(reference, citing) else return :flag(:not_in_outline)
@@ -68,6 +88,11 @@ fn decide(reference: Reference, citing: Id, before: Index, after: Index) -> Verd
   }
 
   :flag(:no_words_fit)
+}
+
+spec fn is_faithful(before: Meaning?, after: Meaning?) -> Bool {
+  (some(was), some(now)) = (before, after) else return false
+  was.named == now.named and was.between == now.between and not was.between.has(none)
 }
 
 fn names_same(read_back: Meaning?, meant: Meaning) -> Bool {
@@ -119,12 +144,37 @@ fn with_capitals_of(written: Str, name: Str) -> Text {
 // Returns which of the places where these words appear is the one at `at`, or none if it's the only
 // one.
 fn place_of(words: Str, at: Size, line: Str) -> Size? {
+  claim if result is some(place) { place == places_before(at, words, line) + 1 }
+  claim (result is none) == every other in 0..=line.size {
+    other == at or not appears_at(line.bytes, words.bytes, other)
+  }
+
   var place: Size = 1, from: Size = 0
   while line.bytes[from..].find_bytes(words) is some(offset) {
+    invariant from <= at + 1 and place == places_before(min(from, at), words, line) + 1
+    invariant (place == 1) == every other in 0..from {
+      other == at or not appears_at(line.bytes, words.bytes, other)
+    }
+
+    proof none_between(min(from, at), min(from + offset, at), words, line)
     if from + offset > at { return place }
     if from + offset < at { place += 1 }
     from += offset + 1
   }
 
+  proof none_between(min(from, at), at, words, line)
   if place > 1 { place } else { none }
+}
+
+spec fn places_before(end: Int, words: Str, line: Str) -> Int {
+  if end <= 0 { return 0 }
+  places_before(end - 1, words, line) + Int(appears_at(line.bytes, words.bytes, end - 1))
+}
+
+proof fn none_between(start: Int, end: Int, words: Str, line: Str) {
+  require 0 <= start <= end
+  require every at in start..end { not appears_at(line.bytes, words.bytes, at) }
+  claim places_before(end, words, line) == places_before(start, words, line)
+
+  if start < end { none_between(start, end - 1, words, line) }
 }

@@ -35,6 +35,10 @@ pub fn Index.has(self, id: Id) -> Bool { @places.has(id) }
 
 // Reads a reference that's in `citing`. Returns none if one of its paths leads nowhere.
 pub fn Index.read(self, reference: Reference, citing: Id) -> Meaning? {
+  claim if result is some(meaning) {
+    meaning.named.size == reference.paths.size and every id in meaning.named { @has(id) }
+  }
+
   var holders = List<Id>(), named = List<Id>(), between = List<List<Id>?>()
   for _, path in reverse reference.holders {
     holders.insert(0, try @follow(path, holders.first(), citing))
@@ -51,6 +55,8 @@ pub fn Index.read(self, reference: Reference, citing: Id) -> Meaning? {
 
 // A path starts directly under its holder, if it has one.
 fn Index.follow(self, path: Path, holder: Id?, citing: Id) -> Id? {
+  claim if result is some(id) { @has(id) }
+
   var parent = holder
   if holder is none {
     parent = citing

@@ -10,7 +10,7 @@ pub data Path {
   labels: List<Text>,
   // Whether it comes after "through".
   ends_range: Bool = false,
-}
+} where labels.size > 0
 
 // What comes after a reference's last path.
 pub type Ending =
