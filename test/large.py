@@ -1,40 +1,48 @@
 #!/usr/bin/env python3
-"""Marks a very large outline in the built program, $PROGRAM, whose output goes to a file."""
+"""Marks very large outlines in the built program, $PROGRAM, whose output goes to files."""
 import fcntl
 import os
 import pty
 import struct
 import termios
 
-with open("large.txt", "w") as outline:
-    outline.write("(a) Opening\n")
-    for number in range(1, 20_001):
-        heading = {1: "First", 3: "Third", 20_000: "Last"}.get(number, f"Rule {number}")
-        outline.write(f"  ({number}) {heading}\n    (i) Scope\n    (ii) Terms\n")
-    outline.write("(b) Closing\n")
 
-child, keyboard = pty.fork()
-if child == 0:
-    fcntl.ioctl(0, termios.TIOCSWINSZ, struct.pack("4H", 24, 80, 0, 0))
-    os.dup2(os.open("instructions.txt", os.O_WRONLY | os.O_CREAT | os.O_TRUNC), 1)
-    os.execv(os.environ["PROGRAM"], ["redesignate", "large.txt"])
+def printed_after(keys, options, text_of):
+    """Types the keys and Ctrl-D, and returns what's written to standard output and error."""
+    with open("large.txt", "w", encoding="utf-8") as outline:
+        outline.write("(a) Opening\n")
+        for number in range(1, 20_001):
+            heading = {1: "First", 3: "Third", 20_000: "Last"}.get(number, f"Rule {number}")
+            outline.write(f"  ({number}) {heading}{text_of(number)}\n")
+            outline.write("    (i) Scope\n    (ii) Terms\n")
+        outline.write("(b) Closing\n")
 
-screen = b""
-while b"Opening" not in screen:
-    screen += os.read(keyboard, 4096)
+    child, keyboard = pty.fork()
+    if child == 0:
+        fcntl.ioctl(0, termios.TIOCSWINSZ, struct.pack("4H", 24, 80, 0, 0))
+        os.dup2(os.open("instructions.txt", os.O_WRONLY | os.O_CREAT | os.O_TRUNC), 1)
+        os.dup2(os.open("flags.txt", os.O_WRONLY | os.O_CREAT | os.O_TRUNC), 2)
+        os.execv(os.environ["PROGRAM"], ["redesignate", *options, "large.txt"])
 
-# Move the last paragraph before the first, strike the third, insert a subsection, and finish.
-os.write(keyboard, b"last\rmfirst\rb" b"third\rs" b"closing\rbMiddle\r" b"\x04")
-try:
-    while os.read(keyboard, 4096):
-        pass
-except OSError:
-    pass  # On Linux, this is how a read says that the program has closed the terminal.
+    screen = b""
+    while b"Opening" not in screen:
+        screen += os.read(keyboard, 4096)
 
-assert os.waitpid(child, 0)[1] == 0
-with open("instructions.txt", encoding="utf-8") as file:
-    printed = file.read()
+    os.write(keyboard, keys + b"\x04")
+    try:
+        while os.read(keyboard, 4096):
+            pass
+    except OSError:
+        pass  # On Linux, this is how a read says that the program has closed the terminal.
 
+    assert os.waitpid(child, 0)[1] == 0
+    with open("instructions.txt", encoding="utf-8") as out, open("flags.txt", encoding="utf-8") as err:
+        return out.read(), err.read()
+
+
+# Move the last paragraph before the first, strike the third, and insert a subsection.
+keys = b"last\rmfirst\rb" b"third\rs" b"closing\rbMiddle\r"
+printed, flags = printed_after(keys, [], lambda number: "")
 assert printed == """\
 (1) in subsection (a), by striking paragraph (3);
 (2) in subsection (a), by redesignating paragraphs (1) and (2) as paragraphs (2) and (3), respectively;
@@ -43,3 +51,22 @@ assert printed == """\
 (5) by inserting after subsection (a) the following:
     “(b) Middle”.
 """, printed
+assert flags == "", flags
+
+# Every paragraph has a reference to reword, one to flag and one that stays right.
+text = ".—See paragraphs (4) through (99), paragraph (3) of subsection (a), and clause (ii)."
+printed, flags = printed_after(b"third\rs", ["--conform"], lambda number: text)
+left = [number for number in range(1, 20_001) if number != 3]
+assert printed.splitlines() == [
+    f"({step}) in subsection (a)({number}), in the matter preceding clause (i),"
+    " by striking “paragraphs (4) through (99)” and inserting “paragraphs (3) through (98)”;"
+    for step, number in enumerate(left, 1)
+] + [
+    "(20000) in subsection (a), by striking paragraph (3); and",
+    "(20001) in subsection (a), by redesignating paragraphs (4) through (20000)"
+    " as paragraphs (3) through (19999), respectively.",
+], printed[:1000]
+assert flags.splitlines() == [
+    f"in subsection (a)({number}), “paragraph (3) of subsection (a)” names what is struck"
+    for number in left
+], flags[:1000]
