@@ -49,6 +49,58 @@ redesignation breaks citations to the law.
 
 So a list never starts lower than it did. To close a gap, move provisions across it.
 
+## Cross-references
+With `--conform`, the section's references to its own provisions are amended too. A line may then go on
+past its heading, with `.—` and the provision's text, which isn't searched or shown.
+
+    (a) Program.—Grants are made under subsection (b)(2).
+    (b) Applications.—Except as paragraph (3) provides:
+        (1) Filing.—An entity shall apply.
+
+That's the start of examples/references.txt.
+
+    ./redesignate --conform examples/references.txt > instructions.txt
+
+Type `filing`, Enter, `a`, `Fees`, Enter and Ctrl-D. The references come first, by the old designations:
+
+    (1) in subsection (a), by striking “subsection (b)(2)” and inserting “subsection (b)(3)”;
+    (2) in subsection (b), in the matter preceding paragraph (1), by striking “paragraph (3)” and inserting “paragraph (4)”;
+    (3) in subsection (b)(3), by striking “Paragraph (2)” and inserting “Paragraph (3)”;
+    (4) in subsection (c)(1), by striking “paragraph (2) of subsection (b)” and inserting “paragraph (3) of subsection (b)”;
+    (5) in subsection (b), by redesignating paragraphs (2) and (3) as paragraphs (3) and (4), respectively; and
+    (6) in subsection (b), by inserting after paragraph (1) the following:
+        “(2) Fees”.
+
+**A reference** is a level's name and a path, as in "Paragraph (3)" or "subsection (c)(2)". More paths
+may follow, joined by commas, "and", "or" or "through". Each starts in the list of that level that's
+directly under the citing provision, one of its ancestors or the section. References are sought in
+headings and text, but not in the title, in new provisions, or in or inside struck ones.
+
+| If it goes on with | Then |
+|-|-|
+| "of" and a reference to one provision | Its paths start directly under that one |
+| "of this section", "of this paragraph" and so on | It's read as usual, and those words are part of it |
+| "of section" | It's another section's, and is ignored |
+| "of" and anything else | It's flagged |
+
+**New words.** Each path has to name the same provision afterward, and each "through" exactly the same
+provisions, read from where the citing provision ends up. If that isn't so already, only the paths are
+changed. If that isn't enough, a reference to one provision becomes its full citation.
+
+**Flags.** A reference is also flagged if it names what's struck, inside a struck provision or not in
+the outline, or if no new words fit. It's then left as it is, for you to deal with. The screen lists the
+flags, and its last row counts them. After Ctrl-D they go to standard error, and the exit code is still 0.
+If you strike Contents in the example, the first is:
+
+    in subsection (a), “subsection (b)(2)” names what is struck
+
+**Limits.** These are left to the drafter, and aren't flagged:
+- Other phrasings, such as "the preceding paragraph". Only the first path is seen in "paragraphs (1) to
+  (3)". And "paragraph (2) thereof" is taken for one of this section's own, as is the first reference in
+  "paragraph (1) and paragraph (2) of section 5", so check the instructions for those.
+- Text that follows a list, which has no line in the outline.
+- References from other sections.
+
 ## Keys
 | Key | What it does |
 |-|-|
@@ -57,7 +109,7 @@ So a list never starts lower than it did. To close a gap, move provisions across
 | Enter, then `b` or `a` | Insert a new provision before or after it |
 | Enter, then `m` | Move it: find its new neighbor, then Enter, and `b` or `a` |
 | Ctrl-Z | Undo the last mark |
-| Tab | Go to the changes or the instructions, to scroll them |
+| Tab | Go to the changes, the instructions or the flags, to scroll them |
 | Ctrl-D | Print the instructions and quit. Ctrl-C quits without printing |
 
 The outline shows `+` for inserted, `-` for struck, `>` for moved and `~` for redesignated.
@@ -94,10 +146,21 @@ These hold for any outline that loads, and any marks.
 **The list of changes** (src/review.stet) has a provision exactly when its designation or its path
 changes, with its heading and both paths. It's made from the same draft as the instructions.
 
+**The references** (src/conform.stet)
+- The words that are chosen for a reference name the same provisions as before, unless it's flagged or
+  ignored. None of its paths then points at a provision that's gone. The first of these is checked on
+  every call: new words are looked up in the amended section before they're used.
+- A reference that's still right is neither reworded nor flagged, unless its "of" is unclear.
+- An edit has a place just if its words also appear elsewhere in the line that they're sought in, and
+  the places are counted exactly.
+- Without `--conform`, no reference is edited or flagged.
+
+"Names" here is what src/index.stet looks up, which is only tested.
+
 ### Where the proofs stop
 They start at a loaded outline, which is proved to be nested by level, to be divided into blocks just
 at its gaps, and to have no designation twice. They end at ranges of numbers, before those are put
-into words, except that there are proved to be as many sentences as instructions. They follow
+into words, except that there are proved to be as many sentences as instructions and edits. They follow
 designations, and not where the text stands on the page. They don't rule out a panic: indexes,
 arithmetic and lookups are checked at run time.
 
@@ -105,6 +168,9 @@ arithmetic and lookups are checked at run time.
 - That the outline is read as it was written, that a stray indent is refused, and how numbers are
   spelled as labels and old paths.
 - The English wording, including the neighbor that an insertion cites and when a list is rearranged.
+- Finding the references, looking up what they name, finding new words whenever some fit, and that
+  those read the same way in their line. So is carrying each edit over to the line that the next one
+  sees, and that no other text or instruction changes.
 - The search, which mark each key makes, undo, the screen, the printing and the exit codes.
 
 A separate "clerk" in the tests reads the printed words and carries them out. It checks each
@@ -112,3 +178,7 @@ citation, each "(as so redesignated)" and that no two printed ranges could be me
 to match a model of the marks exactly, gaps included. It's given random marks on sections of all seven
 levels, with skipped levels, gaps and lists that run past (z), and every pair of marks on a few small
 ones.
+
+A "proofreader" writes random references into such sections, and carries out the conforming instructions
+as they're worded. It reads each reference before and after, and works out for itself which should be
+kept, reworded or flagged.
