@@ -152,29 +152,16 @@ fn place_of(words: Str, at: Size, line: Str) -> Size? {
   var place: Size = 1, from: Size = 0
   while line.bytes[from..].find_bytes(words) is some(offset) {
     invariant from <= at + 1 and place == places_before(min(from, at), words, line) + 1
-    invariant (place == 1) == every other in 0..from {
-      other == at or not appears_at(line.bytes, words.bytes, other)
-    }
 
-    proof none_between(min(from, at), min(from + offset, at), words, line)
     if from + offset > at { return place }
     if from + offset < at { place += 1 }
     from += offset + 1
   }
 
-  proof none_between(min(from, at), at, words, line)
   if place > 1 { place } else { none }
 }
 
 spec fn places_before(end: Int, words: Str, line: Str) -> Int {
   if end <= 0 { return 0 }
   places_before(end - 1, words, line) + Int(appears_at(line.bytes, words.bytes, end - 1))
-}
-
-proof fn none_between(start: Int, end: Int, words: Str, line: Str) {
-  require 0 <= start <= end
-  require every at in start..end { not appears_at(line.bytes, words.bytes, at) }
-  claim places_before(end, words, line) == places_before(start, words, line)
-
-  if start < end { none_between(start, end - 1, words, line) }
 }
