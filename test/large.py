@@ -3,8 +3,14 @@
 import fcntl
 import os
 import pty
+import re
 import struct
 import termios
+
+# Scripts get a development build, whose runtime reports any step that takes over 100 ms.
+SLOW_STEP = re.compile(
+    r"^(A task has held its core .*|in a task whose parent is at|  .*|It kept that core .*)\n", re.M
+)
 
 
 def printed_after(keys, options, text_of):
@@ -37,7 +43,7 @@ def printed_after(keys, options, text_of):
 
     assert os.waitpid(child, 0)[1] == 0
     with open("instructions.txt", encoding="utf-8") as out, open("flags.txt", encoding="utf-8") as err:
-        return out.read(), err.read()
+        return out.read(), SLOW_STEP.sub("", err.read())
 
 
 # Move the last paragraph before the first, strike the third, and insert a subsection.
