@@ -150,7 +150,8 @@ changes, with its heading and both paths. It's made from the same draft as the i
 - The words that are chosen for a reference name the same provisions as before, unless it's flagged or
   ignored. None of its paths then points at a provision that's gone. The first of these is checked on
   every call: new words are looked up in the amended section before they're used.
-- A reference that's still right is neither reworded nor flagged, unless its "of" is unclear.
+- A reference that's still right is neither reworded nor flagged, unless its "of" is unclear or its
+  "through" doesn't run forward.
 - An edit has a place just if its words also appear elsewhere in the line that they're sought in, and
   the places are counted exactly.
 - Without `--conform`, no reference is edited or flagged.
@@ -168,9 +169,9 @@ arithmetic and lookups are checked at run time.
 - That the outline is read as it was written, that a stray indent is refused, and how numbers are
   spelled as labels and old paths.
 - The English wording, including the neighbor that an insertion cites and when a list is rearranged.
-- Finding the references, looking up what they name, finding new words whenever some fit, and that
-  those read the same way in their line. So is carrying each edit over to the line that the next one
-  sees, and that no other text or instruction changes.
+- Finding the references, looking up what they name, and finding new words whenever some fit.
+- That the edits, made one after another, put those words in the right places, where they read as
+  they were meant to, and that no other text or instruction changes.
 - The search, which mark each key makes, undo, the screen, the printing and the exit codes.
 
 A separate "clerk" in the tests reads the printed words and carries them out. It checks each
