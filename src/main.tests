@@ -240,3 +240,39 @@ test "a reference that can't be read is flagged, with or without marks" {
     "in paragraph (4), “paragraph (9)” names what is not in the outline",
   ]
 }
+
+// Inserts New before Alpha, and returns the instructions that come ahead of the two for that.
+fn edits_for(text: Str) -> List<Text> {
+  printed = printed_after("alpha\rbNew\r", with_delta(text))
+  count = printed.size - 3
+  expect printed[count..].join("\n") == """
+    ({count + 1}) by redesignating paragraphs (1) through (4) as paragraphs (2) through (5), respectively; and
+    ({count + 2}) by inserting before paragraph (2) (as so redesignated) the following:
+        “(1) New”.
+    """
+  printed[..count]
+}
+
+const other_links =
+  "Neither paragraph (1) nor (2) limits paragraphs (1) to (3), inclusive, or paragraphs (2)–(3)."
+
+test "paths that are joined by nor, to or a dash are all renumbered" {
+  expect edits_for(other_links).join("\n") == """
+    (1) in paragraph (4), by striking “paragraph (1) nor (2)” and inserting “paragraph (2) nor (3)”;
+    (2) in paragraph (4), by striking “paragraphs (1) to (3)” and inserting “paragraphs (2) to (4)”;
+    (3) in paragraph (4), by striking “paragraphs (2)–(3)” and inserting “paragraphs (3)–(4)”;
+    """
+  expect flags().is_empty()
+}
+
+test "a range with to is flagged if it would take in a new provision" {
+  expect printed_after("alpha\raNew\r", with_delta(other_links)).join("\n") == """
+    (1) in paragraph (4), by striking “paragraph (1) nor (2)” and inserting “paragraph (1) nor (3)”;
+    (2) in paragraph (4), by striking “paragraphs (2)–(3)” and inserting “paragraphs (3)–(4)”;
+    (3) by redesignating paragraphs (2) through (4) as paragraphs (3) through (5), respectively; and
+    (4) by inserting after paragraph (1) the following:
+        “(2) New”.
+    """
+  expect flags()
+    == ["in paragraph (4), “paragraphs (1) to (3)” can't be reworded to name the same provisions"]
+}
