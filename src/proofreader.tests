@@ -43,7 +43,9 @@ pub fn Section.random_texts(self, edit rng: random.Rng) -> Texts {
   texts
 }
 
-const links: List<Text> = [", ", " and ", ", or ", " through ", " through "]
+const list_links: List<Text> = [", ", " and ", ", or ", " nor ", ", nor ", " and/or "]
+const range_links: List<Text> = [" through ", " to ", "–", "-"]
+const links: List<Text> = list_links + range_links
 const endings: List<Text> = [" of this section", " of this clause", " of section 5", " of the plan"]
 
 fn Section.random_phrase(self, citing: Size, edit rng: random.Rng) -> Text {
@@ -106,9 +108,11 @@ pub fn Section.follow(self, sentence: Str, edit texts: Texts) -> Size {
   id
 }
 
-// Returns the words of a phrase that lead to provisions, divided at each "of".
+// Returns the words of a phrase that lead to provisions, divided at each "of". A dash is a word.
 fn parts_of(phrase: Str) -> List<List<Text>> {
   phrase.cut_text(" of this").0
+    .replace("–", " – ")
+    .replace("-", " - ")
     .split_text(" of ")
     .map(part => part.split(' ').map(word => Text(word)))
 }
@@ -140,7 +144,7 @@ fn Section.find(self, words: Str, owners: [Size]) -> Size? {
   none
 }
 
-// Returns what each path of a phrase names, with all that it adds by "through".
+// Returns what each path of a phrase names, with all that it adds as the end of a range.
 pub fn Section.meaning(self, phrase: Str, citing: Size) -> List<List<Size>>? {
   ids = (try @targets(phrase, citing))[0]
   var named = List<List<Size>>(), is_range = false
@@ -150,7 +154,7 @@ pub fn Section.meaning(self, phrase: Str, citing: Size) -> List<List<Size>>? {
       named.push([id] + if is_range { try @between(ids[named.size - 1], id) } else { [] })
     }
 
-    is_range = word == "through"
+    is_range = range_links.any(link => link.trim() == word)
   }
 
   named
@@ -202,5 +206,5 @@ fn Section.with_new_paths(self, phrase: Str, citing: Size, targets: [List<Size>]
   }
 
   ending = phrase[phrase.cut_text(" of this").0.size..]
-  parts.map(part => part.join(" ")).join(" of ") + ending
+  parts.map(part => part.join(" ")).join(" of ").replace(" – ", "–").replace(" - ", "-") + ending
 }
