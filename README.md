@@ -72,8 +72,9 @@ Type `filing`, Enter, `a`, `Fees`, Enter and Ctrl-D. The references come first, 
         “(2) Fees”.
 
 **A reference** is a level's name and a path, as in "Paragraph (3)" or "subsection (c)(2)". More paths
-may follow, joined by commas, "and", "or" or "through". Each starts in the list of that level that's
-directly under the citing provision, one of its ancestors or the section. References are sought in
+may follow, joined by commas, "and", "or", "nor", "and/or" or "through". "To", an en dash and a single
+hyphen are read as "through" is, but an em dash joins nothing. Each path starts in the list of that level
+that's directly under the citing provision, one of its ancestors or the section. References are sought in
 headings and text, but not in the title, in new provisions, or in or inside struck ones.
 
 | If it goes on with | Then |
@@ -95,9 +96,9 @@ If you strike Contents in the example, the first is:
     in subsection (a), “subsection (b)(2)” names what is struck
 
 **Limits.** These are left to the drafter, and aren't flagged:
-- Other phrasings, such as "the preceding paragraph". Only the first path is seen in "paragraphs (1) to
-  (3)". And "paragraph (2) thereof" is taken for one of this section's own, as is the first reference in
-  "paragraph (1) and paragraph (2) of section 5", so check the instructions for those.
+- Other phrasings, such as "the preceding paragraph". And "paragraph (2) thereof" is taken for one of
+  this section's own, as is the first reference in "paragraph (1) and paragraph (2) of section 5", so
+  check the instructions for those.
 - Text that follows a list, which has no line in the outline.
 - References from other sections.
 

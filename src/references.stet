@@ -8,7 +8,7 @@ pub data Path {
   level: Level,
   // Such as "(c)" and "(2)".
   labels: List<Text>,
-  // Whether it comes after "through".
+  // Whether it comes after "through", or what's read as that.
   ends_range: Bool = false,
 } where labels.size > 0
 
@@ -117,12 +117,24 @@ fn read_paths(text: Str, named: Str) -> (List<Path>, Str)? {
   (paths, rest)
 }
 
-// Reads what may join two paths. Returns whether it's "through", and what's left.
+// An en dash, and the plain, typographic and non-breaking hyphens.
+const range_dashes: List<Text> = ["–", "-", "\u{2010}", "\u{2011}"]
+
+// Reads what may join two paths. Returns whether it makes them a range, and what's left.
 fn read_link(text: Str) -> (Bool, Str)? {
   after_comma = after_spaces(text).strip_prefix(",")
-  (word, rest) = next_word(after_comma else text)
-  if word is "and" | "or" | "through" { return (word == "through", after_spaces(rest)) }
-  (false, after_spaces(try after_comma))
+  link = after_spaces(after_comma else text)
+  for dash in range_dashes {
+    if link.strip_prefix(dash) is some(rest) { return (true, after_spaces(rest)) }
+  }
+
+  (word, rest) = next_word(link)
+  match word {
+    "through" | "to" => (true, after_spaces(rest))
+    "and" if rest.starts_with("/") => (false, after_spaces(try after_word(rest[1..], "or")))
+    "and" | "or" | "nor" => (false, after_spaces(rest))
+    else => (false, after_spaces(try after_comma))
+  }
 }
 
 fn read_labels(text: Str) -> (List<Text>, Str)? {

@@ -29,6 +29,29 @@ test "each path has its level and its labels" {
     == [Path { lead: " of subsection ", level: :subsection, labels: ["(b)", "(2)"] }]
 }
 
+test "other words and dashes join paths as or and through do" {
+  (link, ends_range) = each(
+    (" nor ", false),
+    (", NOR ", false),
+    (" and/or ", false),
+    (", And/Or ", false),
+    (" to ", true),
+    ("–", true),
+    (" – ", true),
+    ("-", true),
+    (" - ", true),
+    ("\u{2010}", true),
+    ("\u{2011}", true),
+  )
+  expect only("paragraphs (1){link}(3)").paths[1..]
+    == [Path { lead: link, level: :paragraph, labels: ["(3)"], ends_range }]
+}
+
+test "an em dash joins nothing, and nor does what only starts like a link" {
+  between = each("—", " — ", "--", " -- ", "––", " into ", " north ", " and/", " and/order ", "/")
+  expect only("paragraph (1){between}(3)").words() == "paragraph (1)"
+}
+
 test "other words aren't references" {
   text = each(
     "the preceding paragraph",
@@ -58,6 +81,7 @@ test "the last of settles how a reference ends" {
     (" of this section.", Ending.of_this(" of this section", false)),
     (" of this subsection, and then", Ending.of_this(" of this subsection", false)),
     (" of this subsection, and (2)", Ending.of_this(" of this subsection", true)),
+    (" of this subsection to (2)", Ending.of_this(" of this subsection", true)),
     (" of this section of the Act", Ending.of_this(" of this section", true)),
     (" of this section(a)", Ending.of_this(" of this section", true)),
     (" of the decision", Ending.of_other),
@@ -91,6 +115,10 @@ const some_words = [
   ", ",
   " and ",
   " through ",
+  " and/",
+  "or",
+  "–",
+  "-",
   "é",
   "\u{a0}",
 ]
