@@ -276,3 +276,66 @@ test "a range with to is flagged if it would take in a new provision" {
   expect flags()
     == ["in paragraph (4), “paragraphs (1) to (3)” can't be reworded to name the same provisions"]
 }
+
+// Returns the flags that these references get for what comes after them in Delta's text.
+fn unclear(quoted: [Str]) -> List<Text> {
+  quoted.map(words => "in paragraph (4), “{words}” is followed by words that leave it unclear")
+}
+
+test "a paragraph that may be another section's is flagged and left alone" {
+  (text, quoted) = each(
+    ("Section 45(b) applies without regard to paragraph (2) thereof.", "paragraph (2)"),
+    ("See paragraph (1) or paragraph (2) of section 5.", "paragraph (1)"),
+    ("See paragraph (1) or (2), as applicable, of section 5.", "paragraph (1) or (2)"),
+    ("See paragraph (1) (relating to fees) of section 5.", "paragraph (1)"),
+  )
+  expect edits_for(text).is_empty() and flags() == unclear([quoted])
+}
+
+test "thereof flags just its own reference, with or without marks" {
+  text = "Section 45(b) applies without regard to paragraph (2) thereof, subject to paragraph (3)."
+  if each(false, true) {
+    expect printed_after("", with_delta(text)).is_empty()
+  } else {
+    expect edits_for(text)
+      == ["(1) in paragraph (4), by striking “paragraph (3)” and inserting “paragraph (4)”;"]
+  }
+
+  expect flags() == unclear(["paragraph (2)"])
+}
+
+test "each reference of a series may share the last one's of" {
+  expect edits_for("See paragraph (1), paragraph (2), or paragraph (3) of section 5(b).").is_empty()
+  expect flags() == unclear(["paragraph (1)", "paragraph (2)"])
+}
+
+test "but not one that has an of already, or names another level" {
+  text = "See paragraph (1) of this section or paragraph (2) of section 5,"
+    + " and paragraph (3) or subsection (b) of section 6."
+  expect edits_for(text).join("\n") == """
+    (1) in paragraph (4), by striking “paragraph (1) of this section” and inserting “paragraph (2) of this section”;
+    (2) in paragraph (4), by striking “paragraph (3)” and inserting “paragraph (4)”;
+    """
+  expect flags().is_empty()
+}
+
+test "a reference is flagged if an aside parts it from an of" {
+  text = "See paragraph (1) or (2), as applicable, of section 5,"
+    + " and paragraph (3) (relating to section 7(a)) of such section."
+  expect edits_for(text).is_empty()
+  expect flags() == unclear(["paragraph (1) or (2)", "paragraph (3)"])
+}
+
+test "or from a further path" {
+  text = "See paragraphs (1) (relating to fees), (2) (relating to maps), and (3)."
+  expect edits_for(text).is_empty() and flags() == unclear(["paragraphs (1)"])
+}
+
+test "an aside that leads to neither is harmless" {
+  text = "Under paragraph (1), the Secretary, after notice, shall apply paragraph (3) (relating to fees)."
+  expect edits_for(text).join("\n") == """
+    (1) in paragraph (4), by striking “paragraph (1)” and inserting “paragraph (2)”;
+    (2) in paragraph (4), by striking “paragraph (3)” and inserting “paragraph (4)”;
+    """
+  expect flags().is_empty()
+}
