@@ -1,6 +1,7 @@
 import ./draft { Side }
 import ./helpers { row }
 import ./outline
+import ./sentences { Mention }
 
 const section = """
   (a) A
@@ -127,4 +128,21 @@ test "the places are counted as the earlier edits leave the line, and within lon
   edits = checked("A", text, ["insert before A1"]).edits
   expect edits.map(each => "{each.struck} {each.place else 0}")
     == ["paragraph (1)(A) 0", "paragraph (1) 2", "paragraph (2) 3", "Paragraph (1) 0"]
+}
+
+test "in any sentence, just the references that are clear get instructions" (
+  mentions: List<Mention>,
+) {
+  var edits = List<(Text, Text)>(), flags = List<(Text, Text)>()
+  for at, mention in mentions {
+    match sentences.outcome(mentions[at..]) {
+      :ignored => {}
+      :flagged(reason) => flags.push((mention.quoted(), reason))
+      :reworded(new) => edits.push((mention.quoted(), new))
+    }
+  }
+
+  found = checked("A4", sentences.text_of(mentions), ["insert before A1"])
+  expect found.edits.map(each => (each.struck, each.inserted)) == edits
+  expect found.flags.map(each => (each.words, Text(each.reason.name))) == flags
 }
