@@ -23,6 +23,7 @@
     paths.
 11. No other text changes, and a reference that's still right gets no instruction.
 12. `--conform` doesn't change the words or the order of the strikes, redesignations and insertions.
+13. A reference that's flagged as unclear never gets an instruction.
 
 ## Other rules
 - The outline is the law as it stands. To insert a provision, the drafter chooses a neighbor and types
@@ -70,6 +71,9 @@
 - The last "of" in a chain settles whether the whole phrase is ignored or flagged.
 - In "paragraph (1) of subsections (a) and (b)", and in "paragraph (1) of this subsection (b)",
   "paragraph (1)" is flagged, and the subsections are a reference of their own.
+- The "further path" after an aside is a bare one, such as "(2)", and not a reference with a level's name.
+  An aside between commas has no comma inside it, but may have any other punctuation.
+- A reference inside an aside is read by itself.
 - "Through" names the provisions that are there, so it may span a gap. It isn't affected by their order
   between its ends, or by marks inside them. If its ends are in different lists, it names each whole
   provision between them in reading order.

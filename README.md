@@ -84,6 +84,17 @@ headings and text, but not in the title, in new provisions, or in or inside stru
 | "of section" | It's another section's, and is ignored |
 | "of" and anything else | It's flagged |
 
+**Unclear references.** A reference may be another section's, or have more paths than were read. So it's
+flagged as unclear, with or without marks, if what comes next is any of these. That doesn't apply to one
+that ends with "of this section" or the like, or that's ignored.
+- "Thereof" or "therein".
+- One aside, and then "of" or a further path, as in "paragraph (1), as applicable, of section 5" or
+  "paragraphs (1) (relating to fees) and (2)". An aside is in parentheses, which may nest, or is words
+  with no parentheses between two commas.
+- Something that may join two paths, and then a reference to the same level that has an "of" or is
+  unclear itself, as in "paragraph (1) or paragraph (2) of section 5". This applies only if the first has
+  no "of" of its own, and the second's "of this section" or the like doesn't count.
+
 **New words.** Each path has to name the same provision afterward, and each "through" exactly the same
 provisions, read from where the citing provision ends up. If that isn't so already, only the paths are
 changed. If that isn't enough, a reference to one provision becomes its full citation.
@@ -95,10 +106,12 @@ If you strike Contents in the example, the first is:
 
     in subsection (a), “subsection (b)(2)” names what is struck
 
-**Limits.** These are left to the drafter, and aren't flagged:
-- Other phrasings, such as "the preceding paragraph". And "paragraph (2) thereof" is taken for one of
-  this section's own, as is the first reference in "paragraph (1) and paragraph (2) of section 5", so
-  check the instructions for those.
+**Limits.** No rule can settle every wording, so **read each conforming instruction against the text**
+before you paste it. In "section 5(b) (other than paragraph (2))", the paragraph is still taken for this
+section's own, and may get a wrong instruction with no flag.
+
+These are left to the drafter, and aren't flagged:
+- Other phrasings, such as "the preceding paragraph".
 - Text that follows a list, which has no line in the outline.
 - References from other sections.
 
@@ -151,13 +164,15 @@ changes, with its heading and both paths. It's made from the same draft as the i
 - The words that are chosen for a reference name the same provisions as before, unless it's flagged or
   ignored. None of its paths then points at a provision that's gone. The first of these is checked on
   every call: new words are looked up in the amended section before they're used.
-- A reference that's still right is neither reworded nor flagged, unless its "of" is unclear or its
-  "through" doesn't run forward.
+- A reference that was found to be unclear is always flagged as that, and never reworded.
+- A reference that's still right is neither reworded nor flagged, unless it's unclear or its "through"
+  doesn't run forward.
 - An edit has a place just if its words also appear elsewhere in the line that they're sought in, and
   the places are counted exactly.
 - Without `--conform`, no reference is edited or flagged.
 
-"Names" here is what src/index.stet looks up, which is only tested.
+"Names" here is what src/index.stet looks up. That's only tested, and so is telling which wordings are
+unclear.
 
 ### Where the proofs stop
 They start at a loaded outline, which is proved to be nested by level, to be divided into blocks just
@@ -170,7 +185,8 @@ arithmetic and lookups are checked at run time.
 - That the outline is read as it was written, that a stray indent is refused, and how numbers are
   spelled as labels and old paths.
 - The English wording, including the neighbor that an insertion cites and when a list is rearranged.
-- Finding the references, looking up what they name, and finding new words whenever some fit.
+- Finding the references, telling which are unclear, looking up what they name, and finding new words
+  whenever some fit.
 - That the edits, made one after another, put those words in the right places, where they read as
   they were meant to, and that no other text or instruction changes.
 - The search, which mark each key makes, undo, the screen, the printing and the exit codes.
@@ -183,4 +199,5 @@ ones.
 
 A "proofreader" writes random references into such sections, and carries out the conforming instructions
 as they're worded. It reads each reference before and after, and works out for itself which should be
-kept, reworded or flagged.
+kept, reworded or flagged. Another test builds random sentences from references, asides and joining
+words, and knows from those parts which references are unclear.

@@ -7,6 +7,7 @@ import ./references { Path, Reference }
 // Why a reference is left to the drafter.
 pub table Reason | message: Str {
   unclear_of     | "is followed by an \"of\" that leaves it unclear"
+  unclear        | "is followed by words that leave it unclear"
   not_in_outline | "names what is not in the outline"
   backward       | "has a \"through\" that doesn't run forward"
   struck         | "names what is struck"
@@ -62,9 +63,12 @@ fn decide(reference: Reference, citing: Id, before: Index, after: Index) -> Verd
     :flag(_) => true
   }
 
-  // One that's still right is neither reworded nor flagged, unless its "of" is unclear.
+  // One that's unclear is flagged as that, whatever the marks, and so is never reworded.
+  claim reference.is_unclear() == (result is :flag(:unclear_of | :unclear))
+
+  // One that's still right is neither reworded nor flagged, unless it's unclear.
   claim if is_faithful(before.read(reference, citing), after.read(reference, citing)) {
-    (result is :keep) == (reference.ending is not :of_other)
+    (result is :keep) == not reference.is_unclear()
   }
 
   // No path is left pointing at a provision that's gone, unless it's flagged or ignored.
@@ -74,6 +78,7 @@ fn decide(reference: Reference, citing: Id, before: Index, after: Index) -> Verd
 
   if reference.ending is :of_section { return :keep }
   if reference.ending is :of_other { return :flag(:unclear_of) }
+  if reference.is_unclear() { return :flag(:unclear) }
   meant = before.read(reference, citing) else return :flag(:not_in_outline)
   if meant.between.has(none) { return :flag(:backward) }
   if names_same(after.read(reference, citing), meant) { return :keep }

@@ -19,6 +19,12 @@ pub type Ending =
   | of_section
   | of_other
 
+// How the words after a reference may bear on it.
+pub type Sequel =
+  | harmless
+  | runs_on           // "thereof", or an aside and then "of" or a further path
+  | shared_of(Level)  // a joined reference to this level, whose "of" may be meant for both
+
 // In "clauses (i) and (ii) of subparagraph (A) of paragraph (2)", the first two are `paths`, and
 // the others are `holders`.
 pub data Reference {
@@ -27,6 +33,20 @@ pub data Reference {
   paths: List<Path>,
   holders: List<Path> = [],
   ending: Ending = :plain,
+  sequel: Sequel = :harmless,
+}
+
+// Whether it may name provisions other than those that its own words lead to.
+pub fn Reference.is_unclear(self) -> Bool {
+  match @ending {
+    :of_this(_, _) | :of_section => false
+    :of_other => true
+    :plain => match @sequel {
+      :harmless => false
+      :runs_on => true
+      :shared_of(level) => @holders.is_empty() and level == @paths[0].level
+    }
+  }
 }
 
 pub fn Reference.words(self) -> Text {
@@ -44,7 +64,7 @@ pub fn find_all(text: Str) -> List<Reference> {
   var found = List<Reference>(), rest = text
   loop {
     rest = unicode.split_prefix_where(rest, char => not is_in_word(char)).1
-    if rest.is_empty() { return found }
+    if rest.is_empty() { break }
     if read(rest, text.size - rest.size) is some(reference) {
       rest = rest[reference.words().size..]
       found.push(reference)
@@ -52,6 +72,14 @@ pub fn find_all(text: Str) -> List<Reference> {
       rest = next_word(rest).1
     }
   }
+
+  // The last goes first, since an unclear reference may leave the one before it unclear too.
+  for at in reverse 0..found.size {
+    end = found[at].start + found[at].words().size
+    found[at].sequel = read_sequel(text, end, found.get(at + 1))
+  }
+
+  found
 }
 
 // Whether the text has this label by itself, and not in a reference or in the likes of "5(1)".
@@ -92,9 +120,48 @@ fn read_ending(text: Str, object: Str) -> Ending {
 
   // In "this subsection (b)", the last two words are a reference of their own.
   if not is_division or read_paths(noun, noun) is not none { return :of_other }
-  runs_on =
-    after_word(rest, "of") is not none or read_labels(read_link(rest)?.1 else rest) is not none
-  :of_this(up_to(text, rest), runs_on)
+  :of_this(up_to(text, rest), starts_with_of_or_path(rest))
+}
+
+// Reads what comes after the reference that stops at `end`. `next` is the one after it in the text.
+fn read_sequel(text: Str, end: Size, next: read Reference?) -> Sequel {
+  rest = text[end..]
+  if next_word(rest).0 is "thereof" | "therein" { return :runs_on }
+  if after_aside(rest) is some(after) and starts_with_of_or_path(after_spaces(after)) {
+    return :runs_on
+  }
+
+  second = next else return :harmless
+  is_joined = read_link(rest) is some((_, after)) and second.start == text.size - after.size
+  has_of = not second.holders.is_empty() or second.ending is :of_section
+  if is_joined and (has_of or second.is_unclear()) {
+    :shared_of(second.paths[0].level)
+  } else {
+    :harmless
+  }
+}
+
+fn starts_with_of_or_path(text: Str) -> Bool {
+  after_word(text, "of") is not none or read_labels(read_link(text)?.1 else text) is not none
+}
+
+// An aside is in parentheses, which may nest, or is words with no parentheses between two commas.
+fn after_aside(text: Str) -> Str? {
+  aside = after_spaces(text)
+  if aside.strip_prefix(",") is some(opened) {
+    (words, rest) = unicode.split_prefix_where(opened, char => char is not ',' | '(' | ')')
+    return if after_spaces(words).is_empty() { none } else { rest.strip_prefix(",") }
+  }
+
+  if not aside.starts_with("(") { return none }
+  var depth = 0
+  for at, byte in aside.bytes {
+    if byte == '(' { depth += 1 }
+    if byte == ')' { depth -= 1 }
+    if depth == 0 { return aside[at + 1..] }
+  }
+
+  none
 }
 
 // Reads a level's name and its paths from `named`, which is the end of `text`. Returns them with

@@ -102,6 +102,38 @@ test "what follows an unclear of may be a reference of its own" {
   expect words_in(text) == ["paragraph (1)", second] and find_all(text)[0].ending is :of_other
 }
 
+fn unclear_in(text: Str) -> List<Text> {
+  find_all(text).filter(each => each.is_unclear()).map(each => each.words())
+}
+
+test "an aside may have any words and spaces" {
+  aside = each("(fees)", " (“é”; or, ((x)))", "\u{a0}, as of Jan. 1 ,", " (A)")
+  expect unclear_in("paragraph (1){aside}\u{a0}of section 5") == ["paragraph (1)"]
+}
+
+test "a reference in an aside is read by itself" {
+  expect unclear_in("paragraph (1) (but not clause (i)) of section 5") == ["paragraph (1)"]
+  expect unclear_in("paragraph (1) (but not clause (i) thereof)") == ["clause (i)"]
+}
+
+test "wordings that aren't on the list leave a reference clear" {
+  text = each(
+    "section 5(b) (other than paragraph (2))",
+    "paragraph (1) (relating to fees) thereof",
+    "paragraph (1) (relating to fees), of section 5",
+    "paragraph (1) (relating to fees) (as amended) of section 5",
+    "paragraph (1) (relating to fees) or paragraph (2) of section 5",
+    "paragraph (1), , of section 5",
+    "paragraph (1) or such paragraph (2) of section 5",
+    "paragraph (1), as applicable",
+  )
+  expect not find_all(text)[0].is_unclear()
+}
+
+test "an of may be shared by a series of any length" {
+  expect unclear_in("paragraph (1), ".repeat(2000) + "or paragraph (2) of section 5").size == 2000
+}
+
 const some_words = [
   "paragraph ",
   "Subsections ",
@@ -111,6 +143,7 @@ const some_words = [
   "(",
   ")",
   " of ",
+  " thereof",
   "this ",
   ", ",
   " and ",
