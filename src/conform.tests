@@ -82,6 +82,16 @@ test "it doesn't fit if the words after it would be read as part of it" {
   expect outcome("A", text, ["strike A1"]) == "paragraph (1) of this subsection"
 }
 
+test "or if they would leave it unclear" {
+  (words, rest) = each(
+    ("paragraph (2)", " or subsection (b) of section 6"),
+    ("paragraph (2) of subsection (a)", " or subsection (b) of section 6"),
+    ("paragraph (2) of this subsection", " (relating to fees), and (1) the State"),
+  )
+  expect outcome("A", words + rest, ["move A2 after B2"]) == "no_words_fit"
+  expect outcome("A", words + rest, ["strike A1"]) == words.replace("(2)", "(1)")
+}
+
 test "a provision that's moved out of a struck one can still be cited" {
   words = each("subsection (a)(2)", "paragraph (2) of subsection (a)")
   expect outcome("B", words, ["move A2 after B2", "strike A"]) == "subsection (a)(3)"
