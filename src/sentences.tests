@@ -97,8 +97,9 @@ pub fn Mention.quoted(self) -> Text { @name.words + @quoted_owner() }
 
 pub type Outcome = ignored | flagged(reason: Text) | reworded(Text)
 
-// Returns what should come of the first reference when a paragraph is inserted before (a)(1).
-pub fn outcome(mentions: [Mention]) -> Outcome {
+// Returns what should come of the first reference when a paragraph is inserted before (a)(1). If
+// `is_moved`, (a)(2) also becomes (b)(3), and a new paragraph takes its place.
+pub fn outcome(mentions: [Mention], is_moved: Bool) -> Outcome {
   first = mentions[0]
   if first.owner == :other_section { return :ignored }
   if first.owner == :unknown { return :flagged("unclear_of") }
@@ -106,6 +107,15 @@ pub fn outcome(mentions: [Mention]) -> Outcome {
   has_holder = first.owner is some(:holder | :holder_here)
   if first.name is :missing or (first.name is :in_full and has_holder) {
     return :flagged("not_in_outline")
+  }
+
+  if is_moved and first.name is :single {
+    amended = [Mention { ..first, name: :in_full, owner: none }] + mentions[1..]
+    return if is_unclear(amended) {
+      :flagged("no_words_fit")
+    } else {
+      :reworded("subsection (b)(3)")
+    }
   }
 
   :reworded(first.name.shifted + first.quoted_owner())
