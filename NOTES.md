@@ -1,6 +1,12 @@
 # Notes
 
 ## Open questions
+- In "paragraph (2) or subsection (b) of section 6", the paragraph is this section's. If it's moved to
+  another subsection, its full citation would make that "subsection (b)(3) or subsection (b) of section
+  6", which is unclear. Should that be written all the same, as it used to be? Text with none of the
+  unclear wordings is to get the same instructions as before, but rule 10 says that the reference has to
+  name the same provision afterward. For now rule 10 wins, and the reference is flagged. The same goes
+  for "paragraph (2) of this subsection (relating to fees), and (3)".
 - If the paragraph that "paragraph (2) of subsection (b)" names is moved to subsection (c), may the
   reference become "paragraph (3) of subsection (c)"? The ticket says that each path must name the same
   provision, and (b) is a path. So for now it becomes the full citation, "subsection (c)(3)", and
@@ -81,7 +87,8 @@
   The flag says "through" even if the range has "to" or a dash.
 - A dash between paths may have spaces around it. Unicode's hyphen and non-breaking hyphen are hyphens.
 - A full citation doesn't fit if the words after it would be read as part of it, as they would after
-  "paragraph (1) of this subsection" in "paragraph (1) of this subsection, and (2) the State".
+  "paragraph (1) of this subsection" in "paragraph (1) of this subsection, and (2) the State". Nor does it
+  fit if they would leave it unclear.
 - The places where struck words appear are counted in the heading and the text together, and capitals
   matter. They're spelled out up to "ninety-ninth", and then go on as "100th".
 - Flags are printed only after Ctrl-D.

@@ -97,7 +97,8 @@ that ends with "of this section" or the like, or that's ignored.
 
 **New words.** Each path has to name the same provision afterward, and each "through" exactly the same
 provisions, read from where the citing provision ends up. If that isn't so already, only the paths are
-changed. If that isn't enough, a reference to one provision becomes its full citation.
+changed. If that isn't enough, a reference to one provision becomes its full citation, unless the words
+after it would leave that unclear.
 
 **Flags.** A reference is also flagged if it names what's struck, inside a struck provision or not in
 the outline, or if no new words fit. It's then left as it is, for you to deal with. The screen lists the
@@ -164,7 +165,8 @@ changes, with its heading and both paths. It's made from the same draft as the i
 - The words that are chosen for a reference name the same provisions as before, unless it's flagged or
   ignored. None of its paths then points at a provision that's gone. The first of these is checked on
   every call: new words are looked up in the amended section before they're used.
-- A reference that was found to be unclear is always flagged as that, and never reworded.
+- A reference that was found to be unclear is always flagged as that, and never reworded. New words are
+  never unclear, going by what was found after the old ones. That's checked on every call too.
 - A reference that's still right is neither reworded nor flagged, unless it's unclear or its "through"
   doesn't run forward.
 - An edit has a place just if its words also appear elsewhere in the line that they're sought in, and

@@ -66,6 +66,9 @@ fn decide(reference: Reference, citing: Id, before: Index, after: Index) -> Verd
   // One that's unclear is flagged as that, whatever the marks, and so is never reworded.
   claim reference.is_unclear() == (result is :flag(:unclear_of | :unclear))
 
+  // Nor are new words unclear, given what comes after the old ones.
+  claim if result is :reword(new) { new.sequel == reference.sequel and not new.is_unclear() }
+
   // One that's still right is neither reworded nor flagged, unless it's unclear.
   claim if is_faithful(before.read(reference, citing), after.read(reference, citing)) {
     (result is :keep) == not reference.is_unclear()
@@ -130,15 +133,21 @@ fn redirected(paths: [Path], ids: [Id], after: Index) -> List<Path>? {
   new_paths
 }
 
-// Returns the full citation, if it's a reference to one provision.
+// Returns the full citation, if it's a reference to one provision and that would be clear there.
 fn in_full(reference: Reference, meant: Meaning, after: Index) -> Reference? {
   [id] = meant.named else return none
-  if reference.ending is :of_this(_, true) { return none }
   lineage = after.lineage(id)
   level = lineage[0].level
   lead = "{with_capitals_of(reference.paths[0].lead, level.name)} "
   labels = lineage.map(place => place.label())
-  Reference { start: reference.start, paths: [Path { lead, level, labels }] }
+  full = Reference {
+    ..reference,
+    paths: [Path { lead, level, labels }],
+    holders: [],
+    ending: :plain,
+  }
+
+  if full.is_unclear() { none } else { full }
 }
 
 fn with_capitals_of(written: Str, name: Str) -> Text {

@@ -13,16 +13,13 @@ pub data Path {
 } where labels.size > 0
 
 // What comes after a reference's last path.
-pub type Ending =
-  | plain
-  | of_this(words: Text, runs_on: Bool)  // `runs_on` if a path here would take in what follows
-  | of_section
-  | of_other
+pub type Ending = plain | of_this(words: Text) | of_section | of_other
 
-// How the words after a reference may bear on it.
+// How the words after a reference would bear on a path just before them. It's kept whatever the
+// ending, since a full citation may take the reference's place.
 pub type Sequel =
   | harmless
-  | runs_on           // "thereof", or an aside and then "of" or a further path
+  | runs_on           // "thereof", or else "of" or a further path, perhaps after an aside
   | shared_of(Level)  // a joined reference to this level, whose "of" may be meant for both
 
 // In "clauses (i) and (ii) of subparagraph (A) of paragraph (2)", the first two are `paths`, and
@@ -39,7 +36,7 @@ pub data Reference {
 // Whether it may name provisions other than those that its own words lead to.
 pub fn Reference.is_unclear(self) -> Bool {
   match @ending {
-    :of_this(_, _) | :of_section => false
+    :of_this(_) | :of_section => false
     :of_other => true
     :plain => match @sequel {
       :harmless => false
@@ -53,7 +50,7 @@ pub fn Reference.words(self) -> Text {
   var words = ""
   for path in @paths { words.add(path.words()) }
   for path in @holders { words.add(path.words()) }
-  if @ending is :of_this(these, _) { words.add(these) }
+  if @ending is :of_this(these) { words.add(these) }
   words
 }
 
@@ -120,13 +117,13 @@ fn read_ending(text: Str, object: Str) -> Ending {
 
   // In "this subsection (b)", the last two words are a reference of their own.
   if not is_division or read_paths(noun, noun) is not none { return :of_other }
-  :of_this(up_to(text, rest), starts_with_of_or_path(rest))
+  :of_this(up_to(text, rest))
 }
 
 // Reads what comes after the reference that stops at `end`. `next` is the one after it in the text.
 fn read_sequel(text: Str, end: Size, next: read Reference?) -> Sequel {
   rest = text[end..]
-  if next_word(rest).0 is "thereof" | "therein" { return :runs_on }
+  if next_word(rest).0 is "thereof" | "therein" or starts_with_of_or_path(rest) { return :runs_on }
   if after_aside(rest) is some(after) and starts_with_of_or_path(after_spaces(after)) {
     return :runs_on
   }

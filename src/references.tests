@@ -78,12 +78,6 @@ test "the last of settles how a reference ends" {
     (" offers", Ending.plain),
     (" of section 5(b)", Ending.of_section),
     (" of Section 5 of this title", Ending.of_section),
-    (" of this section.", Ending.of_this(" of this section", false)),
-    (" of this subsection, and then", Ending.of_this(" of this subsection", false)),
-    (" of this subsection, and (2)", Ending.of_this(" of this subsection", true)),
-    (" of this subsection to (2)", Ending.of_this(" of this subsection", true)),
-    (" of this section of the Act", Ending.of_this(" of this section", true)),
-    (" of this section(a)", Ending.of_this(" of this section", true)),
     (" of the decision", Ending.of_other),
     (" of this Act", Ending.of_other),
     (" of such section", Ending.of_other),
@@ -91,6 +85,20 @@ test "the last of settles how a reference ends" {
     (" of", Ending.of_other),
   )
   expect only(start + rest).ending == ending
+}
+
+test "one that ends with of this knows whether a path there would run on" {
+  start = each("paragraph (1)", "clause (i) of paragraph (1)")
+  (words, rest, sequel) = each(
+    (" of this section", ".", Sequel.harmless),
+    (" of this subsection", ", and then", Sequel.harmless),
+    (" of this subsection", ", and (2)", Sequel.runs_on),
+    (" of this subsection", " to (2)", Sequel.runs_on),
+    (" of this section", " of the Act", Sequel.runs_on),
+    (" of this section", "(a)", Sequel.runs_on),
+  )
+  reference = only(start + words + rest)
+  expect reference.ending == :of_this(words) and reference.sequel == sequel
 }
 
 test "what follows an unclear of may be a reference of its own" {
