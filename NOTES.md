@@ -7,10 +7,6 @@
   unclear wordings is to get the same instructions as before, but rule 10 says that the reference has to
   name the same provision afterward. For now rule 10 wins, and the reference is flagged. The same goes
   for "paragraph (2) of this subsection (relating to fees), and (3)".
-- If the paragraph that "paragraph (2) of subsection (b)" names is moved to subsection (c), may the
-  reference become "paragraph (3) of subsection (c)"? The ticket says that each path must name the same
-  provision, and (b) is a path. So for now it becomes the full citation, "subsection (c)(3)", and
-  "paragraphs (1) and (2) of subsection (b)" is flagged if both are moved.
 
 ## Rules that must always hold
 1. Carrying out the instructions in order never gives two provisions the same designation.
@@ -74,6 +70,8 @@
   its words. A word in parentheses, such as "(optional)", isn't a path, but "(2A)" is, and is flagged.
 - "Paragraph (2) of subsection (b)" names only the paragraph. So it isn't flagged just because the
   subsection is struck, and it's still right as long as those words lead to that paragraph.
+- When it's reworded, a path after "of" keeps naming the same provision. So a paragraph that leaves that
+  subsection gets its full citation, and several that leave it are flagged.
 - The last "of" in a chain settles whether the whole phrase is ignored or flagged.
 - In "paragraph (1) of subsections (a) and (b)", and in "paragraph (1) of this subsection (b)",
   "paragraph (1)" is flagged, and the subsections are a reference of their own.

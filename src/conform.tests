@@ -67,6 +67,12 @@ test "a reference is read from where its provision ends up" {
   expect outcome("A4", "paragraph (1) or (2)", ["move A4 after B2"]) == "no_words_fit"
 }
 
+test "a path after of keeps naming the same provision" {
+  marks: List<Str> = ["move A1 after B2", "move A2 after A1"]
+  expect outcome("B", "paragraph (2) of subsection (a)", marks) == "subsection (b)(4)"
+  expect outcome("B", "paragraphs (1) and (2) of subsection (a)", marks) == "no_words_fit"
+}
+
 test "a full citation keeps the capitals, and replaces the whole phrase" {
   (words, new) = each(
     ("paragraphs (2) of this subsection", "subsection (b)(3)"),
