@@ -60,7 +60,7 @@ assert printed == """\
 assert flags == "", flags
 
 # Every paragraph has a reference to reword, one to flag and one that stays right.
-text = ".—See paragraphs (4) through (99), paragraph (3) of subsection (a), and clause (ii)."
+text = ".—See paragraphs (4) through (99); paragraph (3) of subsection (a); and clause (ii)."
 printed, flags = printed_after(b"third\rs", ["--conform"], lambda number: text)
 left = [number for number in range(1, 20_001) if number != 3]
 assert printed.splitlines() == [
@@ -75,4 +75,15 @@ assert printed.splitlines() == [
 assert flags.splitlines() == [
     f"in subsection (a)({number}), “paragraph (3) of subsection (a)” names what is struck"
     for number in left
+], flags[:1000]
+
+# Each reference of a long series is left unclear by the one after it.
+series = ".—See " + "paragraph (4), " * 20_000 + "or paragraph (5) (relating to fees) of section 5."
+printed, flags = printed_after(
+    b"third\rs", ["--conform"], lambda number: series if number == 1 else ""
+)
+assert "inserting" not in printed and len(printed.splitlines()) == 2, printed[:1000]
+assert flags.splitlines() == [
+    f"in subsection (a)(1), “paragraph ({number})” is followed by words that leave it unclear"
+    for number in [4] * 20_000 + [5]
 ], flags[:1000]
