@@ -109,7 +109,8 @@ If you strike Contents in the example, the first is:
 
 **Limits.** No rule can settle every wording, so **read each conforming instruction against the text**
 before you paste it. In "section 5(b) (other than paragraph (2))", the paragraph is still taken for this
-section's own, and may get a wrong instruction with no flag.
+section's own, and may get a wrong instruction with no flag. So is the first in "paragraph (1) (relating
+to fees) or paragraph (2) of section 5".
 
 These are left to the drafter, and aren't flagged:
 - Other phrasings, such as "the preceding paragraph".
