@@ -1,12 +1,13 @@
 # Notes
 
 ## Open questions
-- In "paragraph (2) or subsection (b) of section 6", the paragraph is this section's. If it's moved to
-  another subsection, its full citation would make that "subsection (b)(3) or subsection (b) of section
-  6", which is unclear. Should that be written all the same, as it used to be? Text with none of the
-  unclear wordings is to get the same instructions as before, but rule 10 says that the reference has to
-  name the same provision afterward. For now rule 10 wins, and the reference is flagged. The same goes
-  for "paragraph (2) of this subsection (relating to fees), and (3)".
+- After a move, a strike and an insertion in the same place can't always be one instruction. Take (1) A,
+  (2) B and (3) C. Replace B with N, and move C before B. C can't become (2) until B is struck, and N can't
+  be (3) until C has left, so one instruction would break rule 1 wherever it went. Should that have some
+  wording with "simultaneously"? For now rule 1 wins, and they stay two instructions, as they were.
+- They also stay two if the new provisions, standing where the struck ones stood, would be left out of
+  order on the page, with no later redesignation to say to arrange the list. That too takes a move.
+  Should the one instruction say to arrange the list instead?
 
 ## Rules that must always hold
 1. Carrying out the instructions in order never gives two provisions the same designation.
@@ -26,28 +27,40 @@
 11. No other text changes, and a reference that's still right gets no instruction.
 12. `--conform` doesn't change the words or the order of the strikes, redesignations and insertions.
 13. A reference that's flagged as unclear never gets an instruction.
+14. A replacement, which is a strike and an insertion in one instruction, strikes and inserts exactly the
+    provisions that the two separate ones would.
+15. Marks with no strike and insertion in the same place get no replacement, and their instructions keep
+    their words and their order. README.md says what the same place is.
 
 ## Other rules
 - The outline is the law as it stands. To insert a provision, the drafter chooses a neighbor and types
   the new heading, which goes before or after it.
 - Ranges that wait for each other, as when (1) and (2) trade places, share one instruction, "by
-  simultaneously redesignating …", which counts as one step. Every other instruction has one range.
+  simultaneously redesignating …", which counts as one step. A replacement is one step too. Every other
+  instruction has one range.
 - Ordering hundreds of tangled ranges may take a noticeable time at each mark.
 - Strikes and insertions are instructions too, and consecutive ones are merged in the same way.
 - Lower levels come first, so a parent is always cited by its old designation. Within a level, lists
   go in the outline's order, each with its strikes, redesignations and insertions in turn, except that
-  a range goes ahead of any that waits for it.
+  a range goes ahead of any that waits for it. A replacement takes its strike's turn, so any step that
+  frees a designation for its new provisions goes ahead of that.
+- For a replacement, it doesn't matter whether the new provision was moved to its place. A struck one
+  that was moved doesn't count as next to anything, even if it was moved back, but it's still merged with
+  the strikes that it's consecutive with.
+- If the earlier of two choices can't be made one instruction, the later one is tried.
 - A range never spans two parents.
 - A provision keeps its level when it's moved. It can go next to any provision of that level, even
   under another parent, but not into a struck one. Moving a struck provision takes back its strike.
 - A new or moved provision needs a neighbor, so it can't start a list under a parent that has none.
-- If the order of a list changes, its last redesignation also says to arrange it in order.
+- If the order of a list changes, its last redesignation also says to arrange it in order. That
+  includes a provision that's moved past a replacement.
 - What's inside a struck provision goes with it and gets no instruction. If it had been moved there,
   it's struck where it was, and if it had been inserted there, it's dropped.
 - The changes also list each provision whose path changes only because a parent's does. If the paths
   leave no room for the headings beside them, each heading goes below its paths.
 - An insertion quotes only the designation and the heading. The drafter adds the text. It cites a
   neighbor by its new designation, with "(as so redesignated)" or "(as so inserted)" if that applies.
+  At the start of a list, that's the first provision that's there by then, which may be a replacement's.
 - A list's first designation settles its level, as the one in whose sequence it comes earliest. A list
   whose level isn't below its parent's is refused. Letters run (z), (aa), (bb). A tab indents to a
   multiple of 8.
