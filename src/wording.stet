@@ -1,17 +1,12 @@
 // Spells out a draft's instructions in the style of a federal bill.
 import ./amendment
 import ./conform { Edit, Flag }
-import ./draft { Draft, Row }
+import ./draft { Draft }
 import ./levels { Designation, Id }
 import ./order { Instruction }
 import ./outline { Outline }
+import ./page { Member, Page }
 import ./ranges { Range }
-
-// A provision of the amended section.
-type Member { heading: Text, from: Designation?, to: Designation }
-
-// The provisions that each parent ends up with, in order.
-type Lists = Map<Id?, List<Member>>
 
 const first_ordinals: List<Text> = [
   "first", "second", "third", "fourth", "fifth", "sixth", "seventh", "eighth", "ninth", "tenth",
@@ -29,11 +24,12 @@ pub fn instructions(amended: Draft, edits: [Edit] = []) -> List<Text> {
   claim result.size == edits.size + amendment.steps(amended).size
 
   steps = amendment.steps(amended)
-  lists = lists_of(amended)
-  rearranged = last_steps_of_shuffled_lists(steps, lists)
+  layout = Page(amended)
+  var rearranged = Map<Size, List<Id?>>()
+  for parent, at in layout.arranging_steps(steps) { rearranged.get_or_insert(at, []).push(parent) }
   var sentences = edits.map(each => word_edit(each, amended.outline.value)), worded = List<Text>()
   for at, step in steps {
-    sentences.push(word(step, amended.outline.value, lists, rearranged.get(at) else []))
+    sentences.push(word(step, amended.outline.value, layout, rearranged.get(at) else []))
   }
 
   for at, sentence in sentences {
@@ -71,51 +67,14 @@ fn ordinal(number: Int) -> Text {
   "{number}{suffix}"
 }
 
-fn lists_of(amended: Draft) -> Lists {
-  numbering = amended.numbering()
-  var lists: Lists = Map()
-  for row in amended.rows {
-    to = numbering.get(row.id) else continue
-    member = Member { heading: row.heading, from: amended.existing(row.id)?.designation, to }
-    lists.get_or_insert(to.parent, []).push(member)
-  }
-
-  lists
-}
-
-// A new designation doesn't move any text. So if a list's order changes, the last step that
-// redesignates into it also has it rearranged. Returns the parents of those lists, by step.
-fn last_steps_of_shuffled_lists(steps: [Instruction], lists: Lists) -> Map<Size, List<Id?>> {
-  var last_steps = Map<Id?, Size>()
-  for at, step in steps {
-    for range in step.ranges {
-      if range.first.from is not none and range.first.to is some(to) { last_steps[to.parent] = at }
-    }
-  }
-
-  var parents = Map<Size, List<Id?>>()
-  for parent, at in last_steps {
-    before = members(lists, parent).filter_map(member => member.from)
-    keeps_order =
-      before.all(from => from.parent == parent) and before.map(from => from.number).is_sorted()
-    if not keeps_order { parents.get_or_insert(at, []).push(parent) }
-  }
-
-  parents
-}
-
-fn members(lists: Lists, parent: Id?) -> [Member] {
-  lists.get(parent) else panic("a provision ends up in this list")
-}
-
-fn word(step: Instruction, existing: Outline, lists: Lists, rearranged: [Id?]) -> Text {
+fn word(step: Instruction, existing: Outline, layout: Page, rearranged: [Id?]) -> Text {
   range = step.ranges[0]
   place = range.first.place()
   is_local = step.ranges.all(each => stays_in(each, place.parent))
   action = if range.first.to is none {
     "striking {span(place, range.count)}"
   } else if range.first.from is none {
-    insertion(place, range.count, members(lists, place.parent))
+    insertion(place, range.count, layout.members(place.parent))
   } else {
     redesignation(step, existing, is_local, rearranged)
   }
