@@ -1,12 +1,18 @@
 // Where the provisions' text stands on the page. A new designation doesn't move any of it.
-import ./draft { Draft }
-import ./levels { Designation, Id }
+import ./draft { Draft, Row }
+import ./levels { Designation, Id, Number }
 import ./order { Instruction }
 
 // A provision of the amended section.
 pub data Member { heading: Text, from: Designation?, to: Designation }
 
+// A struck provision and a new one that are in the same place, by the old designation of the first
+// and the new one of the second.
+pub data Meeting { struck: Designation, inserted: Designation }
+
 pub type Page {
+  // Those of each list are in its order.
+  pub readonly meetings: List<Meeting> = [],
   // The provisions that each parent ends up with, in order.
   lists: Map<Id?, List<Member>> = Map(),
   // The parents whose old provisions change their order, or are joined by another parent's.
@@ -15,7 +21,7 @@ pub type Page {
 
 pub fn Page.new(amended: Draft) -> Page {
   numbering = amended.numbering()
-  var page = Page {}
+  var page = Page { meetings: meetings_in(amended, numbering) }
   for row in amended.rows {
     to = numbering.get(row.id) else continue
     from = amended.existing(row.id)?.designation
@@ -28,6 +34,32 @@ pub fn Page.new(amended: Draft) -> Page {
   }
 
   page
+}
+
+fn meetings_in(amended: Draft, numbering: Map<Id, Designation>) -> List<Meeting> {
+  var meetings = List<Meeting>()
+  for at, row in amended.rows {
+    if amended.existing(row.id) is not none { continue }
+    inserted = numbering.get(row.id) else continue
+    before = amended.rows[..at].last_where(other => other.parent == row.parent)
+    if struck_in_block(amended, before, row.block) is some(struck) {
+      meetings.push(Meeting { struck, inserted })
+    }
+
+    after = amended.rows[at + 1..].first_where(other => other.parent == row.parent)
+    if struck_in_block(amended, after, row.block) is some(struck) {
+      meetings.push(Meeting { struck, inserted })
+    }
+  }
+
+  meetings
+}
+
+// Returns this neighbor's designation if it's struck, and is in this block without being moved.
+fn struck_in_block(amended: Draft, neighbor: read Row?, block: Number) -> Designation? {
+  row = try neighbor
+  if not row.is_struck or row.is_moved or row.block != block { return none }
+  amended.existing(row.id)?.designation
 }
 
 fn comes_before_last(was: Designation, list: [Member]) -> Bool {
