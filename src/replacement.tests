@@ -1,0 +1,65 @@
+import ./helpers { marked }
+import ./plan
+
+const five = "(1) A\n(2) B\n(3) C\n(4) D\n(5) E"
+
+// Writes "-2" for a strike of (2), "+2..3" for an insertion and "4..5>3" for a redesignation.
+fn brief(range: Range) -> Text {
+  first = (range.first.from else range.first.place()).number
+  span = if range.count == 1 { "{first}" } else { "{first}..{first + range.count - 1}" }
+  match (range.first.from, range.first.to) {
+    (none, _) => "+{span}"
+    (_, some(to)) => "{span}>{to.number}"
+    else => "-{span}"
+  }
+}
+
+fn steps(marks: [Str], text: Str = five) -> Text {
+  amended = marked(text, marks)
+  combine(plan.compose(amended.changes()), Page(amended))
+    .map(step => step.ranges.map(brief).join(" "))
+    .join(", ")
+}
+
+test "a replacement comes before the range that closes its gap" {
+  expect steps(["strike B", "strike C", "insert N after C"]) == "-2..3 +2, 4..5>3"
+}
+
+test "and after the one that makes room for it" {
+  expect steps(["strike B", "insert M before B", "insert N after B"]) == "3..5>4, -2 +2..3"
+}
+
+test "it may come between two ranges, and ahead of an insertion that's earlier in the list" {
+  expect steps(["strike C", "insert N after C", "insert M before A"]) == "4..5>5, -3 +4, 1..2>2, +1"
+}
+
+test "one replacement may wait for another" {
+  marks: List<Str> = [
+    "strike A", "insert L after A", "insert M after L", "strike C", "insert N after C",
+  ]
+  expect steps(marks) == "4..5>5, -3 +4, 2>3, -1 +1..2"
+  expect steps(marks + ["insert K after M"], "(1) A\n(2) B\n(3) C") == "-3 +5, 2>4, -1 +1..3"
+}
+
+test "an insertion between two strikes goes with the earlier, whichever was marked first" {
+  marks: List<Str> = ["strike C", "insert N before C", "move B after E", "strike A"]
+  expect steps(marks) == "-1 +1, -3, 4..5>2 2>4"
+}
+
+test "so does a strike between two insertions" {
+  marks: List<Str> = [
+    "insert N after C", "insert M before B", "move E after B", "strike B", "strike C",
+  ]
+  expect steps(marks) == "-2..3 +2, 5>3, 4>5, +4"
+}
+
+test "they stay apart if a range has to come between them" {
+  expect steps(["strike B", "insert N after B", "move C before B"]) == "-2, 3>2, +3"
+}
+
+test "the later choice is then taken" {
+  marks: List<Str> = [
+    "strike A", "strike C", "insert N after A", "move B before A", "strike D", "strike E",
+  ]
+  expect steps(marks) == "-1, 2>1, -3..5 +2"
+}
