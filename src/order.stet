@@ -3,8 +3,14 @@ import ./plan
 import ./ranges { Range }
 
 // One step of an amendment. It has several ranges only if they wait for each other, as in a swap,
-// and then they're carried out at once.
+// or if it's a replacement. They're then carried out at once.
 pub data Instruction { ranges: List<Range> }
+
+// Returns the strike and the insertion, if this step is made of those two.
+pub fn Instruction.replacement(self) -> (Range, Range)? {
+  [strike, insertion] = @ranges else return none
+  if strike.first.to is none and insertion.first.from is none { (strike, insertion) } else { none }
+}
 
 // Whether `range` gives out a designation that `other` has to vacate.
 pub fn waits_for(range: Range, other: Range) -> Bool {

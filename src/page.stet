@@ -2,6 +2,7 @@
 import ./draft { Draft, Row }
 import ./levels { Designation, Id, Number }
 import ./order { Instruction }
+import ./ranges { Range }
 
 // A provision of the amended section.
 pub data Member { heading: Text, from: Designation?, to: Designation }
@@ -74,13 +75,45 @@ pub fn Page.members(self, parent: Id?) -> [Member] {
 // If a list's order changes, the last step that redesignates into it also has it arranged. Returns
 // those steps, by the list's parent.
 pub fn Page.arranging_steps(self, steps: [Instruction]) -> Map<Id?, Size> {
-  var last_steps = Map<Id?, Size>()
+  var last_steps = Map<Id?, Size>(), disordered = copy @shuffled
   for at, step in steps {
     for range in step.ranges {
       if range.first.from is not none and range.first.to is some(to) { last_steps[to.parent] = at }
     }
+
+    if step.replacement() is some((strike, insertion))
+        and not @is_in_place(strike, insertion, is_arranged: false) {
+      disordered.add(strike.first.place().parent)
+    }
   }
 
-  last_steps.retain((parent, _) => @shuffled.has(parent))
+  last_steps.retain((parent, _) => disordered.has(parent))
   last_steps
+}
+
+// Whether each replacement among these steps puts its new provisions where they belong, or has its
+// list arranged later.
+pub fn Page.ends_in_order(self, steps: [Instruction]) -> Bool {
+  arranging = @arranging_steps(steps)
+  for at, step in steps {
+    (strike, insertion) = step.replacement() else continue
+    arranged = arranging.get(strike.first.place().parent)
+    if arranged is some(later) and later > at { continue }
+    if not @is_in_place(strike, insertion, is_arranged: arranged is not none) { return false }
+  }
+
+  true
+}
+
+// Whether the struck provisions stand between the old ones that the new ones belong between. Those
+// stand by their old designations until the list is arranged, and then by their new ones.
+fn Page.is_in_place(self, strike: Range, insertion: Range, is_arranged: Bool) -> Bool {
+  (struck, inserted) = (strike.first.place(), insertion.first.place())
+  list = @members(inserted.parent)
+  at = list.partition_point(member => member.to.number < inserted.number)
+  before = list[..at].last_where(member => member.from is not none)
+  after = list[at..].first_where(member => member.from is not none)
+  (low, high) = if is_arranged { (before?.to, after?.to) } else { (before?.from, after?.from) }
+  not (low is some(last) and last.number > struck.number)
+    and not (high is some(next) and next.number < struck.number)
 }

@@ -5,13 +5,15 @@ import ./page { Page }
 import ./ranges { Range }
 
 // Combines the strike and the insertion of each meeting in turn, unless either is combined already,
-// or the two can't be carried out at once.
+// the two can't be carried out at once, or that would leave provisions out of order on the page.
 pub fn combine(separate: [Instruction], layout: Page) -> List<Instruction> {
   var steps = copy separate
   for meeting in layout.meetings {
     strike = steps.find_where(step => only_strikes(step, meeting.struck)) else continue
     insertion = steps.find_where(step => only_inserts(step, meeting.inserted)) else continue
-    if joined(steps, strike, insertion) is some(next) { steps = next }
+    if joined(steps, strike, insertion) is some(next) and layout.ends_in_order(next) {
+      steps = next
+    }
   }
 
   steps

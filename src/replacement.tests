@@ -63,3 +63,22 @@ test "the later choice is then taken" {
   ]
   expect steps(marks) == "-1, 2>1, -3..5 +2"
 }
+
+test "they stay apart if the new one would stand out of order, and nothing would arrange the list" {
+  marks: List<Str> = ["strike A", "insert N after A", "move B before A", "insert M before B"]
+  expect steps(marks, "(1) A\n(2) B") == "-1, +1, +3"
+}
+
+test "or if the list would be arranged too soon" {
+  marks: List<Str> = ["strike A", "insert N after A", "move B before A", "insert M before B"]
+  expect steps(marks, "(1) A\n(2) B\n(3) C") == "-1, 3>4, +1, +3"
+}
+
+test "but not if it's arranged afterward, or the struck one is in the right place by then" {
+  marks: List<Str> = [
+    "strike B", "insert N after B", "move C before B", "insert L before A", "insert M before A",
+  ]
+  expect steps(marks, "(1) A\n(2) B\n(3) C") == "-2 +5, 3>4, 1>3, +1..2"
+  expect steps(["strike A", "insert M after A", "insert N after M", "move E before D"])
+    == "4>6, 2..3>3, -1 +1..2"
+}
