@@ -2,16 +2,17 @@
 import ./draft { Draft }
 import ./levels { Designation }
 import ./order { Instruction }
+import ./page { Page }
 import ./plan { carry_out, place_of }
 import ./ranges { Change }
 
 // Returns the instructions that turn the outline into the section as it's marked.
-pub fn steps(amended: Draft) -> List<Instruction> {
+pub fn steps(amended: Draft, layout: Page) -> List<Instruction> {
   spec numbering = amended.numbering()
   spec changes = amended.changes()
 
   // So all that `compose` claims, it claims of every provision in the section.
-  claim result == plan.compose(changes)
+  claim result == plan.compose(changes, layout)
 
   // Each provision that survives ends up with its new designation, whether it's old or inserted.
   claim every id, given in numbering {
@@ -40,7 +41,7 @@ pub fn steps(amended: Draft) -> List<Instruction> {
     }
   }
 
-  instructions = plan.compose(amended.changes())
+  instructions = plan.compose(amended.changes(), layout)
   prove every id in 0..amended.outline.provisions.size {
     changes.has(changes[id]) and carry_out(instructions, changes[id]) == place_of(changes[id].to)
   }

@@ -124,9 +124,18 @@ fn Law.follow(edit self, sentence: Str) -> List<Printed> {
   expect skip(edit words, "by")
 
   printed: List<Printed> = if skip(edit words, "striking") {
-    [@strike(@read_span(edit words, parent))]
+    span = @read_span(edit words, parent)
+    at = @nodes[parent].children.find(@named(span)[0]) else panic("it was named")
+    struck = @strike(span)
+    if skip(edit words, "and inserting") {
+      // The new provisions stand where the struck ones stood.
+      [struck, @insert(edit words, parent, at, lines[1..])]
+    } else {
+      expect lines.size == 1
+      [struck]
+    }
   } else if lines.size > 1 {
-    [@insert(edit words, parent, lines[1..])]
+    [@insert(edit words, parent, @read_position(edit words, parent), lines[1..])]
   } else {
     @redesignate(edit words, parent)
   }
@@ -194,17 +203,17 @@ fn Law.strike(edit self, span: Span) -> Printed {
   Printed { from: span, to: none }
 }
 
-fn Law.insert(edit self, edit words: List<Text>, parent: Size, quoted: [Str]) -> Printed {
-  var at = @nodes[parent].children.size
-  if not skip(edit words, "adding at the end") {
-    is_after = skip(edit words, "inserting after")
-    expect is_after or skip(edit words, "inserting before")
-    [neighbor] = @named(@read_span(edit words, parent)) else panic("it has several neighbors")
-    expect skip(edit words, "(as so redesignated)") == @nodes[neighbor].is_redesignated
-    expect skip(edit words, "(as so inserted)") == @nodes[neighbor].is_inserted
-    at = (@nodes[parent].children.find(neighbor) else panic("it was named")) + Int(is_after)
-  }
+fn Law.read_position(self, edit words: List<Text>, parent: Size) -> Size {
+  if skip(edit words, "adding at the end") { return @nodes[parent].children.size }
+  is_after = skip(edit words, "inserting after")
+  expect is_after or skip(edit words, "inserting before")
+  [neighbor] = @named(@read_span(edit words, parent)) else panic("it has several neighbors")
+  expect skip(edit words, "(as so redesignated)") == @nodes[neighbor].is_redesignated
+  expect skip(edit words, "(as so inserted)") == @nodes[neighbor].is_inserted
+  (@nodes[parent].children.find(neighbor) else panic("it was named")) + Int(is_after)
+}
 
+fn Law.insert(edit self, edit words: List<Text>, parent: Size, at: Size, quoted: [Str]) -> Printed {
   expect skip(edit words, "the following:")
   level = @nodes[parent].inner_level
   var numbers = List<Int>()

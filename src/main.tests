@@ -53,6 +53,71 @@ test "the example in README.md prints what it says" {
   )
 }
 
+fn printed_for_grants(keys: Str) -> Text {
+  printed_after(keys, grants.utf8_lossy(), conforms: false).join("\n")
+}
+
+test "a strike and an insertion in the same place are one instruction" {
+  insertion = each("rural\ra", "rural\rb", "eligible\ra", "secretary\rb") + "Qualified area\r"
+  keys = each("rural\rs{insertion}", "{insertion}rural\rs")
+  expect printed_for_grants(keys) == """
+    (1) in subsection (a), by striking paragraph (3) and inserting the following:
+        “(3) Qualified area”.
+    """
+}
+
+test "a subsection can be replaced" {
+  expect printed_for_grants("establish\rsestablish\rbGrant authority\r") == """
+    (1) by striking subsection (b) and inserting the following:
+        “(b) Grant authority”.
+    """
+}
+
+test "so can several clauses, by several" {
+  keys = "construction\rsoperating\rsconstruction\raCapital\roperating\raUpkeep\r"
+  expect printed_for_grants(keys) == """
+    (1) in subsection (c)(2)(B), by striking clauses (i) and (ii) and inserting the following:
+        “(i) Capital
+        “(ii) Upkeep”.
+    """
+}
+
+test "each replacement has its own instruction" {
+  expect printed_for_grants("rural\rsrural\raQualified area\raudits\rsaudits\raReviews\r") == """
+    (1) in subsection (a), by striking paragraph (3) and inserting the following:
+        “(3) Qualified area”; and
+    (2) in subsection (d), by striking paragraph (2) and inserting the following:
+        “(2) Reviews”.
+    """
+}
+
+test "the gap that a replacement leaves is closed afterward" {
+  expect printed_for_grants("eligible\rsrural\rsrural\raApplicant\r") == """
+    (1) in subsection (a), by striking paragraphs (2) and (3) and inserting the following:
+        “(2) Applicant”; and
+    (2) in subsection (a), by redesignating paragraphs (4) and (5) as paragraphs (3) and (4), respectively.
+    """
+}
+
+test "a strike and an insertion elsewhere in its list stay apart" {
+  expect printed_for_grants("eligible\rssecretary\raState\r") == """
+    (1) in subsection (a), by striking paragraph (2);
+    (2) in subsection (a), by redesignating paragraphs (3) and (4) as paragraphs (2) and (3), respectively; and
+    (3) in subsection (a), by inserting after paragraph (3) (as so redesignated) the following:
+        “(4) State”.
+    """
+}
+
+test "so do two that are next to each other in different blocks" {
+  text = "(1) Alpha\n(2) Beta\n(7) Gamma\n(8) Delta"
+  expect printed_after("beta\rsgamma\rbNew\r", text, conforms: false).join("\n") == """
+    (1) by striking paragraph (2);
+    (2) by redesignating paragraphs (7) and (8) as paragraphs (8) and (9), respectively; and
+    (3) by inserting after paragraph (1) the following:
+        “(7) New”.
+    """
+}
+
 test "Ctrl-C isn't a success, and prints no instructions" {
   run_as_written()
   Stdin.after(1s, "grants\rs\x03")
@@ -154,6 +219,18 @@ test "references to a struck provision are flagged on standard error" {
     (1) in subsection (b), in the matter preceding paragraph (1), by striking “paragraph (3)” and inserting “paragraph (2)”;
     (2) in subsection (b), by striking paragraph (2); and
     (3) in subsection (b), by redesignating paragraph (3) as paragraph (2).
+    """
+  expect flags() == [
+    "in subsection (a), “subsection (b)(2)” names what is struck",
+    "in subsection (b)(3), “Paragraph (2)” names what is struck",
+    "in subsection (c)(1), “paragraph (2) of subsection (b)” names what is struck",
+  ]
+}
+
+test "so are references to one that's replaced" {
+  expect printed_after("contents\rscontents\raMaps\r", section_9()).join("\n") == """
+    (1) in subsection (b), by striking paragraph (2) and inserting the following:
+        “(2) Maps”.
     """
   expect flags() == [
     "in subsection (a), “subsection (b)(2)” names what is struck",

@@ -68,8 +68,13 @@ fn comes_before_last(was: Designation, list: [Member]) -> Bool {
     and was.number < last.number
 }
 
-pub fn Page.members(self, parent: Id?) -> [Member] {
-  @lists.get(parent) else panic("a provision ends up in this list")
+// Returns the provisions that end up before an insertion in its list, its own, and those after it.
+pub fn Page.split_at(self, insertion: Range) -> ([Member], [Member], [Member]) {
+  first = insertion.first.place()
+  list = @lists.get(first.parent) else panic("a provision ends up in this list")
+  start = list.partition_point(member => member.to.number < first.number)
+  end = start + insertion.count
+  (list[..start], list[start..end], list[end..])
 }
 
 // If a list's order changes, the last step that redesignates into it also has it arranged. Returns
@@ -108,11 +113,10 @@ pub fn Page.ends_in_order(self, steps: [Instruction]) -> Bool {
 // Whether the struck provisions stand between the old ones that the new ones belong between. Those
 // stand by their old designations until the list is arranged, and then by their new ones.
 fn Page.is_in_place(self, strike: Range, insertion: Range, is_arranged: Bool) -> Bool {
-  (struck, inserted) = (strike.first.place(), insertion.first.place())
-  list = @members(inserted.parent)
-  at = list.partition_point(member => member.to.number < inserted.number)
-  before = list[..at].last_where(member => member.from is not none)
-  after = list[at..].first_where(member => member.from is not none)
+  struck = strike.first.place()
+  (earlier, _, later) = @split_at(insertion)
+  before = earlier.last_where(member => member.from is not none)
+  after = later.first_where(member => member.from is not none)
   (low, high) = if is_arranged { (before?.to, after?.to) } else { (before?.from, after?.from) }
   not (low is some(last) and last.number > struck.number)
     and not (high is some(next) and next.number < struck.number)

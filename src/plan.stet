@@ -3,11 +3,13 @@ part proofs/plan
 
 import ./levels { Designation, Id, Level }
 import ./order { Instruction }
+import ./page { Page }
 import ./ranges { Change, Range }
+import ./replacement
 
 // Returns the instructions that make these changes. There's a change for each provision, even for
-// one that keeps its designation.
-pub fn compose(changes: [Change]) -> List<Instruction> {
+// one that keeps its designation. `layout` says which strikes and insertions may be combined.
+pub fn compose(changes: [Change], layout: Page) -> List<Instruction> {
   proved require is_numbering(changes)
 
   // No two provisions have the same designation at any step.
@@ -23,11 +25,12 @@ pub fn compose(changes: [Change]) -> List<Instruction> {
   // They end with exactly the intended numbering.
   claim every change in changes { carry_out(result, change) == place_of(change.to) }
 
-  // Each names one level, and has several ranges only if none of them can go first.
+  // Each names one level, and has several ranges only if it's a replacement or none can go first.
   claim every instruction in result {
     instruction.ranges.size > 0
       and order.has_one_level(instruction)
-      and order.is_inseparable(instruction.ranges)
+      and (order.is_inseparable(instruction.ranges)
+        or replacement.is_at_meeting(instruction, layout))
   }
 
   // No range is given twice, and no level comes before a lower one.
@@ -70,7 +73,7 @@ pub fn compose(changes: [Change]) -> List<Instruction> {
   claim terminates
 
   merged = ranges.merge(changes)
-  instructions = order.arrange(merged)
+  instructions = replacement.combine(order.arrange(merged), layout)
   prove is_plan(instructions, changes)
   prove every done in 0..=instructions.size {
     every a in changes {

@@ -1,3 +1,8 @@
+import ./helpers { draft_of }
+
+// No strike meets an insertion on it.
+fn plain_page() -> Page { Page(draft_of("(1) A")) }
+
 // Returns the changes that put a list of paragraphs in the order of these keys.
 fn reordering(keys: [u8]) -> List<Change> {
   order_by_key = List.filled_by(keys.size, at => at).sorted_by(at => keys[at])
@@ -19,7 +24,7 @@ fn number(designation: Designation?) -> Int { designation?.number else panic("no
 fn expect_reordered(keys: [u8]) {
   changes = reordering(keys)
   var numbers = changes.map(change => number(change.from))
-  for instruction in compose(changes) {
+  for instruction in compose(changes, plain_page()) {
     for edit held in numbers {
       named =
         instruction.ranges.first_where(range => 0 <= held - number(range.first.from) < range.count)
@@ -41,7 +46,7 @@ test "so is a shuffle of 250 paragraphs" {
 }
 
 test "moving the first of many paragraphs to the end takes two ranges" {
-  instructions = compose(reordering([9, 1, 2, 3, 4, 5]))
+  instructions = compose(reordering([9, 1, 2, 3, 4, 5]), plain_page())
   expect instructions.size == 1
   expect instructions[0].ranges.map(range => range.count).sorted() == [1, 5]
 }

@@ -2,7 +2,7 @@
 import ./levels { Designation }
 import ./order { Instruction }
 import ./page { Page }
-import ./ranges { Range }
+import ./ranges { Change, Range }
 
 // Combines the strike and the insertion of each meeting in turn, unless either is combined already,
 // the two can't be carried out at once, or that would leave provisions out of order on the page.
@@ -17,6 +17,14 @@ pub fn combine(separate: [Instruction], layout: Page) -> List<Instruction> {
   }
 
   steps
+}
+
+// Whether this step is just a strike and an insertion, and one provision of each meets the other.
+pub spec fn is_at_meeting(step: Instruction, layout: Page) -> Bool {
+  step.ranges is [strike, insertion] and any meeting in layout.meetings {
+    ranges.covers(strike, Change { from: meeting.struck, to: none })
+      and ranges.covers(insertion, Change { from: none, to: meeting.inserted })
+  }
 }
 
 fn only_strikes(step: Instruction, struck: Designation) -> Bool {

@@ -16,7 +16,7 @@ fn brief(range: Range) -> Text {
 
 fn steps(marks: [Str], text: Str = five) -> Text {
   amended = marked(text, marks)
-  combine(plan.compose(amended.changes()), Page(amended))
+  plan.compose(amended.changes(), Page(amended))
     .map(step => step.ranges.map(brief).join(" "))
     .join(", ")
 }

@@ -123,6 +123,19 @@ test "a strike shows the changes and the instructions" {
   expect selection(["elig\r", "s"]).contains("- (a)(1) Eligible entity")
 }
 
+const grants: [u8] = embed "../examples/grants.txt"
+
+test "a replacement counts as one instruction and two changes" {
+  shown = after(["rural\rs", "rural\ra", "Qualified area\r"], grants.utf8_lossy(), 160).1.text()
+  expect shown.contains("Instructions (1)") and shown.contains("Changes (2)")
+  expect shown.contains("(a)(3) struck Rural area")
+    and shown.contains("new    (a)(3) Qualified area")
+  expect shown.contains(
+    "(1) in subsection (a), by striking paragraph (3) and inserting the following:"
+  )
+  expect shown.contains("“(3) Qualified area”.")
+}
+
 const deep = """
   (a) Purpose
   (b) Grants

@@ -21,15 +21,18 @@ const stems_of_tens: List<Text> = [
 // Returns the instructions, numbered and punctuated as one list. The edits to references come
 // first, while every provision still has its old designation.
 pub fn instructions(amended: Draft, edits: [Edit] = []) -> List<Text> {
-  claim result.size == edits.size + amendment.steps(amended).size
+  claim result.size == edits.size + amendment.steps(amended, Page(amended)).size
 
-  steps = amendment.steps(amended)
   layout = Page(amended)
+  steps = amendment.steps(amended, layout)
   var rearranged = Map<Size, List<Id?>>()
   for parent, at in layout.arranging_steps(steps) { rearranged.get_or_insert(at, []).push(parent) }
+
+  // The first new designation of each replacement.
+  replaced = steps.filter_map(step => step.replacement()?.1.first.to)
   var sentences = edits.map(each => word_edit(each, amended.outline.value)), worded = List<Text>()
   for at, step in steps {
-    sentences.push(word(step, amended.outline.value, layout, rearranged.get(at) else []))
+    sentences.push(word(step, amended.outline.value, layout, replaced, rearranged.get(at) else []))
   }
 
   for at, sentence in sentences {
@@ -67,14 +70,22 @@ fn ordinal(number: Int) -> Text {
   "{number}{suffix}"
 }
 
-fn word(step: Instruction, existing: Outline, layout: Page, rearranged: [Id?]) -> Text {
+fn word(
+  step: Instruction,
+  existing: Outline,
+  layout: Page,
+  replaced: [Designation],
+  rearranged: [Id?],
+) -> Text {
   range = step.ranges[0]
   place = range.first.place()
   is_local = step.ranges.all(each => stays_in(each, place.parent))
-  action = if range.first.to is none {
+  action = if step.replacement() is some((_, inserted)) {
+    "striking {span(place, range.count)} and inserting {following(inserted, layout)}"
+  } else if range.first.to is none {
     "striking {span(place, range.count)}"
   } else if range.first.from is none {
-    insertion(place, range.count, layout.members(place.parent))
+    "{where_to_insert(range, layout, replaced)} {following(range, layout)}"
   } else {
     redesignation(step, existing, is_local, rearranged)
   }
@@ -115,24 +126,25 @@ fn redesignation(step: Instruction, existing: Outline, is_local: Bool, rearrange
 
 fn ends_of(range: Range) -> (Designation, Designation, Int) {
   (some(from), some(to)) = (range.first.from, range.first.to)
-    else panic("a strike or an insertion has an instruction to itself")
+    else panic("a redesignation shares no instruction with a strike or an insertion")
   (from, to, range.count)
 }
 
-fn insertion(first: Designation, count: Int, list: [Member]) -> Text {
-  start = list.find_where(member => member.to == first) else panic("it's in its parent's list")
-  end = start + count
-  opening = if start > 0 {
-    "inserting after {neighbor(list[start - 1])}"
-  } else if list[end..].first_where(member => member.from is not none) is some(next) {
-    // Past a gap there may be other insertions, which haven't been made yet.
-    "inserting before {neighbor(next)}"
-  } else {
-    "adding at the end"
-  }
+fn where_to_insert(insertion: Range, layout: Page, replaced: [Designation]) -> Text {
+  (before, _, after) = layout.split_at(insertion)
+  if before.last() is some(previous) { return "inserting after {neighbor(previous)}" }
 
-  quoted = list[start..end].map(member => "\n    “{member.to.label()} {member.heading}")
-  "{opening} the following:{quoted.join("")}”"
+  // Past a gap there may be other insertions, which haven't been made yet unless they're
+  // replacements.
+  next = after.first_where(member => member.from is not none or replaced.has(member.to))
+    else return "adding at the end"
+  "inserting before {neighbor(next)}"
+}
+
+fn following(insertion: Range, layout: Page) -> Text {
+  (_, inserted, _) = layout.split_at(insertion)
+  quoted = inserted.map(member => "\n    “{member.to.label()} {member.heading}")
+  "the following:{quoted.join("")}”"
 }
 
 fn neighbor(member: Member) -> Text {

@@ -1,7 +1,7 @@
 import random
 import ./clerk { Law }
 import ./drafter { Mark }
-import ./helpers { draft_of, row }
+import ./helpers { draft_of, marked, row }
 import ./outline
 import ./proofreader { Section }
 import ./review { Review }
@@ -47,9 +47,7 @@ test "insertions at the start cite the provision after them" {
 }
 
 test "an insertion into a list that was emptied has no neighbor to cite" {
-  var amended = draft_of("(a) A")
-  amended.toggle_struck(0)
-  _ = amended.insert("New", :after, 0)
+  amended = marked("(a) A", ["insert New after A", "move A after New", "strike A"])
   expect text_of(amended) == """
     (1) by striking subsection (a); and
     (2) by adding at the end the following:
@@ -60,8 +58,12 @@ test "an insertion into a list that was emptied has no neighbor to cite" {
 test "insertions on both sides of a gap cite only what's there by then" {
   var amended = draft_of("(1) A\n(5) B\n(6) C")
   for heading in ["A", "B"] {
-    amended.toggle_struck(row(amended, heading))
     _ = amended.insert("New {heading}", :after, row(amended, heading))
+
+    // Once it's been moved, it isn't replaced.
+    amended.toggle_struck(
+      amended.move(row(amended, heading), :after, row(amended, "New {heading}"))
+    )
   }
 
   expect text_of(amended) == """
@@ -71,6 +73,49 @@ test "insertions on both sides of a gap cite only what's there by then" {
         “(1) New A”; and
     (4) by inserting after paragraph (1) (as so inserted) the following:
         “(5) New B”.
+    """
+}
+
+test "a replacement cites no neighbor, and needs none" {
+  expect text_of(marked("(a) A", ["strike A", "insert New after A"])) == """
+    (1) by striking subsection (a) and inserting the following:
+        “(a) New”.
+    """
+}
+
+test "there may be one on each side of a gap" {
+  marks: List<Str> = ["strike A", "insert M after A", "strike B", "insert N after B"]
+  expect text_of(marked("(1) A\n(5) B\n(6) C", marks)) == """
+    (1) by striking paragraph (1) and inserting the following:
+        “(1) M”; and
+    (2) by striking paragraph (5) and inserting the following:
+        “(5) N”.
+    """
+}
+
+test "an insertion at the start of a list goes before a replacement that's been made" {
+  marks: List<Str> = ["insert M after A", "move A after C", "strike B", "insert N after B"]
+  expect text_of(marked("(1) A\n(5) B\n(6) C", marks)) == """
+    (1) by striking paragraph (5) and inserting the following:
+        “(5) N”;
+    (2) by redesignating paragraph (1) as paragraph (7), and arranging the paragraphs in order; and
+    (3) by inserting before paragraph (5) (as so inserted) the following:
+        “(1) M”.
+    """
+}
+
+test "a list is arranged if a provision is moved past a replacement" {
+  marks: List<Str> = [
+    "strike B", "insert N after B", "move C before B", "insert L before A", "insert M before A",
+  ]
+  expect text_of(marked("(1) A\n(2) B\n(3) C", marks)) == """
+    (1) by striking paragraph (2) and inserting the following:
+        “(5) N”;
+    (2) by redesignating paragraph (3) as paragraph (4);
+    (3) by redesignating paragraph (1) as paragraph (3), and arranging the paragraphs in order; and
+    (4) by inserting before paragraph (3) (as so redesignated) the following:
+        “(1) L
+        “(2) M”.
     """
 }
 
