@@ -13,6 +13,8 @@ pub data Node {
   is_redesignated: Bool = false,
   // If a mark put it here, a provision that the outline has in the block that it joined.
   joined: Size? = none,
+  // The number of the instruction that struck or inserted it.
+  instruction: Size? = none,
 }
 
 // The first node is the section.
@@ -99,7 +101,7 @@ pub fn Law.carry_out(edit self, instructions: [Text]) {
     }
 
     numbered = instruction.strip_prefix("({at + 1}) ") else panic("it's misnumbered")
-    printed.append(@follow(numbered.strip_suffix(ending) else panic("it ends wrongly")))
+    printed.append(@follow(numbered.strip_suffix(ending) else panic("it ends wrongly"), at + 1))
     paths = @listing().map(((path, _)) => path)
     expect Set.of(paths).size == paths.size
   }
@@ -116,7 +118,8 @@ fn runs_on(span: Span?, later: Span?) -> Bool {
 }
 
 // Carries out one sentence, and returns its ranges.
-fn Law.follow(edit self, sentence: Str) -> List<Printed> {
+fn Law.follow(edit self, sentence: Str, number: Size) -> List<Printed> {
+  known = @nodes.size
   lines = sentence.lines()
   var words = lines[0].replace(",", "").words().map(word => Text(word))
   words.reverse()
@@ -126,6 +129,7 @@ fn Law.follow(edit self, sentence: Str) -> List<Printed> {
   printed: List<Printed> = if skip(edit words, "striking") {
     span = @read_span(edit words, parent)
     at = @nodes[parent].children.find(@named(span)[0]) else panic("it was named")
+    for id in @named(span) { @nodes[id].instruction = number }
     struck = @strike(span)
     if skip(edit words, "and inserting") {
       // The new provisions stand where the struck ones stood.
@@ -140,6 +144,7 @@ fn Law.follow(edit self, sentence: Str) -> List<Printed> {
     @redesignate(edit words, parent)
   }
 
+  for edit added in @nodes[known..] { added.instruction = number }
   expect words.is_empty()
   printed
 }

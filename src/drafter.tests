@@ -73,6 +73,13 @@ pub fn random_mark(law: Law, edit rng: random.Rng) -> Mark {
   }
 }
 
+// Returns a mark that's likely to make a replacement, or to get in the way of one.
+pub fn replacing_mark(law: Law, edit rng: random.Rng) -> Mark {
+  struck = provisions(law).filter(node => node.is_struck)
+  if struck.is_empty() or rng.below(2) == 0 { return random_mark(law, edit rng) }
+  :insert("N{law.nodes.size}", rng.below(2) == 1, struck[rng.below(struck.size)].heading)
+}
+
 // Returns each mark that could be tried, leaving out moves to another level.
 pub fn all_marks(law: Law) -> List<Mark> {
   var marks = List<Mark>()
@@ -139,5 +146,63 @@ pub fn expect_no_needless_change(law: Law, marked: Law, enacted: Law, parent: Si
     at = after.find(block[0]) else panic("it's still in its list")
     if at > 0 and enacted.nodes[after[at - 1]].number >= law.nodes[block[0]].number { continue }
     expect block.all(id => not enacted.nodes[id].is_redesignated)
+  }
+}
+
+// Returns each struck provision and new one that are in the same place, in their lists' order.
+fn same_places(law: Law, marked: Law) -> List<(Size, Size)> {
+  var pairs = List<(Size, Size)>()
+  for parent in 0..law.nodes.size {
+    if is_gone(marked, parent) { continue }
+    list = marked.nodes[parent].children
+    for at in 1..list.size {
+      for (struck, new) in [(list[at - 1], list[at]), (list[at], list[at - 1])] {
+        if marked.nodes[struck].is_struck
+            and marked.nodes[struck].joined is none
+            and marked.nodes[new].is_inserted
+            and blocks_in(law, parent)
+              .any(block => block.has(struck) and block.has(anchor(marked, new))) {
+          pairs.push((struck, new))
+        }
+      }
+    }
+  }
+
+  pairs
+}
+
+// Whether a provision that's left in the list has come from elsewhere, or from the other side of
+// the struck one.
+fn is_passed(law: Law, marked: Law, struck: Size, new: Size) -> Bool {
+  (parent, was) = law.locate(law.nodes[struck].heading)
+  now = marked.locate(marked.nodes[new].heading).1
+  for at, id in marked.nodes[parent].children {
+    if marked.nodes[id].is_struck or marked.nodes[id].is_inserted { continue }
+    before = law.nodes[parent].children.find(id) else return true
+    if (before < was) != (at < now) { return true }
+  }
+
+  false
+}
+
+// Checks that just the strikes and insertions that are in the same place share an instruction, with
+// the earlier choice taken. Only a provision that was moved past them may keep them apart.
+pub fn expect_replaced(law: Law, marked: Law, enacted: Law) {
+  var combined = Set<Size?>()
+  for (struck, new) in same_places(law, marked) {
+    strike = enacted.nodes[struck].instruction
+    insertion =
+      enacted.nodes.first_where(node => node.heading == marked.nodes[new].heading)?.instruction
+    expect strike is not none and insertion is not none
+    if strike == insertion {
+      combined.add(strike)
+    } else {
+      expect combined.has(strike) or combined.has(insertion) or is_passed(law, marked, struck, new)
+    }
+  }
+
+  strikes = enacted.nodes[..law.nodes.size].map(node => node.instruction)
+  for node in enacted.nodes[law.nodes.size..] {
+    expect strikes.has(node.instruction) == combined.has(node.instruction)
   }
 }

@@ -269,6 +269,7 @@ fn expect_carried_out(law: Law, amended: Draft, take intended: Law) {
   enacted.carry_out(shown.instructions)
   expect_shown(shown, law.listing(), enacted.listing())
   drafter.expect_no_needless_change(law, intended, enacted)
+  drafter.expect_replaced(law, intended, enacted)
   drafter.renumber(edit intended, law)
   expect enacted.listing() == intended.listing()
 }
@@ -334,6 +335,36 @@ test "so does one who's given any two marks on a small section" {
     sections.flat_law("paragraph", [1, 2, 7, 8, 10]),
   )
   expect_all_amended(law, draft_of(sections.outline_text(law)), law, 2)
+}
+
+test "so does one who's given replacements, among other marks that get in their way" (
+  seed: u64,
+  marks: MarkCount,
+) {
+  var rng = random.new(seed)
+  for law in [
+    sections.sample_law(1),
+    sections.flat_law("paragraph", [1, 2, 3, 4, 5, 6]),
+    sections.flat_law("paragraph", [2, 3, 5, 6, 7, 11]),
+    sections.random_law(true, edit rng),
+  ] {
+    var intended = copy law, amended = draft_of(sections.outline_text(law))
+    for _ in 0..marks {
+      mark_both(edit amended, edit intended, drafter.replacing_mark(intended, edit rng))
+      expect_carried_out(law, amended, intended)
+    }
+  }
+}
+
+test "so does one who's given a replacement and any two more marks" {
+  law = sections.flat_law("paragraph", each([1, 2, 3], [1, 3, 4]))
+  heading = each("H1", "H2", "H3")
+  var intended = copy law, amended = draft_of(sections.outline_text(law))
+  for mark in [Mark.strike(heading), :insert("New", true, heading)] {
+    mark_both(edit amended, edit intended, mark)
+  }
+
+  expect_all_amended(law, amended, intended, 2)
 }
 
 test "an insertion can push a list past (z)" {
