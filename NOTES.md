@@ -43,7 +43,8 @@
 - Lower levels come first, so a parent is always cited by its old designation. Within a level, lists
   go in the outline's order, each with its strikes, redesignations and insertions in turn, except that
   a range goes ahead of any that waits for it. A replacement takes its strike's turn, so any step that
-  frees a designation for its new provisions goes ahead of that.
+  frees a designation for its new provisions goes ahead of that. It goes sooner if its list would otherwise
+  be arranged before it, leaving its new provisions out of order.
 - For a replacement, it doesn't matter whether the new provision was moved to its place. A struck one
   that was moved doesn't count as next to anything, even if it was moved back, but it's still merged with
   the strikes that it's consecutive with.

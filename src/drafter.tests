@@ -171,6 +171,8 @@ fn same_places(law: Law, marked: Law) -> List<(Size, Size)> {
   pairs
 }
 
+fn list_of(law: Law, id: Size) -> Size { law.locate(law.nodes[id].heading).0 }
+
 // Whether a provision that's left in the list has come from elsewhere, or from the other side of
 // the struck one.
 fn is_passed(law: Law, marked: Law, struck: Size, new: Size) -> Bool {
@@ -186,10 +188,16 @@ fn is_passed(law: Law, marked: Law, struck: Size, new: Size) -> Bool {
 }
 
 // Checks that just the strikes and insertions that are in the same place share an instruction, with
-// the earlier choice taken. Only a provision that was moved past them may keep them apart.
+// the earlier choice taken. They may stay apart only in a list where a provision was moved past
+// such a pair, since the redesignation that arranges a list can't always follow all its
+// replacements.
 pub fn expect_replaced(law: Law, marked: Law, enacted: Law) {
+  pairs = same_places(law, marked)
+  obstructed = pairs
+    .filter(((struck, new)) => is_passed(law, marked, struck, new))
+    .map(((struck, _)) => list_of(law, struck))
   var combined = Set<Size?>()
-  for (struck, new) in same_places(law, marked) {
+  for (struck, new) in pairs {
     strike = enacted.nodes[struck].instruction
     insertion =
       enacted.nodes.first_where(node => node.heading == marked.nodes[new].heading)?.instruction
@@ -197,7 +205,7 @@ pub fn expect_replaced(law: Law, marked: Law, enacted: Law) {
     if strike == insertion {
       combined.add(strike)
     } else {
-      expect combined.has(strike) or combined.has(insertion) or is_passed(law, marked, struck, new)
+      expect combined.has(strike) or combined.has(insertion) or obstructed.has(list_of(law, struck))
     }
   }
 

@@ -96,18 +96,19 @@ pub fn Page.arranging_steps(self, steps: [Instruction]) -> Map<Id?, Size> {
   last_steps
 }
 
-// Whether each replacement among these steps puts its new provisions where they belong, or has its
-// list arranged later.
-pub fn Page.ends_in_order(self, steps: [Instruction]) -> Bool {
+// Returns the steps that are replacements whose new provisions would be left out of order, since
+// they don't belong where the struck ones stood, and no later step arranges their list.
+pub fn Page.misplaced(self, steps: [Instruction]) -> List<Size> {
   arranging = @arranging_steps(steps)
+  var found = List<Size>()
   for at, step in steps {
     (strike, insertion) = step.replacement() else continue
     arranged = arranging.get(strike.first.place().parent)
     if arranged is some(later) and later > at { continue }
-    if not @is_in_place(strike, insertion, is_arranged: arranged is not none) { return false }
+    if not @is_in_place(strike, insertion, is_arranged: arranged is not none) { found.push(at) }
   }
 
-  true
+  found
 }
 
 // Whether the struck provisions stand between the old ones that the new ones belong between. Those

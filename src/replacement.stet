@@ -11,9 +11,9 @@ pub fn combine(separate: [Instruction], layout: Page) -> List<Instruction> {
   for meeting in layout.meetings {
     strike = steps.find_where(step => only_strikes(step, meeting.struck)) else continue
     insertion = steps.find_where(step => only_inserts(step, meeting.inserted)) else continue
-    if joined(steps, strike, insertion) is some(next) and layout.ends_in_order(next) {
-      steps = next
-    }
+    var next = joined(steps, strike, insertion) else continue
+    for at in layout.misplaced(next) { next = brought_forward(next, at) }
+    if layout.misplaced(next).is_empty() { steps = next }
   }
 
   steps
@@ -35,11 +35,20 @@ fn only_inserts(step: Instruction, inserted: Designation) -> Bool {
   step.ranges is [range] and range.first.from is none and reaches(range, inserted)
 }
 
+fn redesignates_beside(step: Instruction, designation: Designation) -> Bool {
+  step.ranges.any(
+    range => range.first is Change { from: some(_), to: some(to) }
+      and is_in_list_of(to, designation)
+  )
+}
+
 fn reaches(range: Range, designation: Designation) -> Bool {
   first = range.first.place()
-  first.level == designation.level
-    and first.parent == designation.parent
-    and 0 <= designation.number - first.number < range.count
+  is_in_list_of(first, designation) and 0 <= designation.number - first.number < range.count
+}
+
+fn is_in_list_of(a: Designation, b: Designation) -> Bool {
+  a.level == b.level and a.parent == b.parent
 }
 
 // Returns the steps with these two as one, which takes the strike's turn, just after those that the
@@ -47,19 +56,33 @@ fn reaches(range: Range, designation: Designation) -> Bool {
 fn joined(steps: [Instruction], strike: Size, insertion: Size) -> List<Instruction>? {
   require strike < insertion < steps.size
 
+  (ahead, behind) = needed_first(steps[insertion], steps[strike + 1..insertion])
+  if ahead.any(step => waits_for(step, steps[strike])) { return none }
+  both = Instruction { ranges: steps[strike].ranges + steps[insertion].ranges }
+  steps[..strike] + ahead + [both] + behind + steps[insertion + 1..]
+}
+
+// Puts a replacement ahead of the redesignations in its list that it needn't wait for, so that the
+// last of them can arrange the list.
+fn brought_forward(steps: [Instruction], at: Size) -> List<Instruction> {
+  struck = steps[at].ranges[0].first.place()
+  turn = steps[..at].find_where(step => redesignates_beside(step, struck)) else return steps
+  (ahead, behind) = needed_first(steps[at], steps[turn..at])
+  steps[..turn] + ahead + [steps[at]] + behind + steps[at + 1..]
+}
+
+// Divides the steps into those that `goal` waits for, directly or not, and the rest.
+fn needed_first(goal: Instruction, steps: [Instruction]) -> (List<Instruction>, List<Instruction>) {
   var ahead = List<Instruction>(), behind = List<Instruction>()
-  for at in reverse strike + 1..insertion {
-    step = steps[at]
-    if waits_for(steps[insertion], step) or ahead.any(later => waits_for(later, step)) {
-      if waits_for(step, steps[strike]) { return none }
+  for step in reverse steps {
+    if waits_for(goal, step) or ahead.any(later => waits_for(later, step)) {
       ahead.insert(0, step)
     } else {
       behind.insert(0, step)
     }
   }
 
-  both = Instruction { ranges: steps[strike].ranges + steps[insertion].ranges }
-  steps[..strike] + ahead + [both] + behind + steps[insertion + 1..]
+  (ahead, behind)
 }
 
 fn waits_for(step: Instruction, other: Instruction) -> Bool {

@@ -82,3 +82,20 @@ test "but not if it's arranged afterward, or the struck one is in the right plac
   expect steps(["strike A", "insert M after A", "insert N after M", "move E before D"])
     == "4>6, 2..3>3, -1 +1..2"
 }
+
+const two_lists = "(a) A\n  (1) P\n  (2) Q\n  (3) R\n(b) B\n  (1) S"
+const passing: List<Str> = ["strike S", "insert N after S", "move P before S", "insert M before P"]
+
+test "a replacement goes ahead of a transfer that would otherwise arrange its list too soon" {
+  expect steps(passing, two_lists) == "-1 +3, 1>2, 2..3>1, +1"
+}
+
+test "even if it's a later replacement that waits for the transfer" {
+  marks = passing + ["move B before A", "strike R", "insert X after R", "insert Y after X"]
+  expect steps(marks, two_lists).starts_with("-1 +3, 1>2, 2>1, -3 +2..3, +1, ")
+}
+
+test "if a list can't be arranged after both of two replacements, the earlier is made" {
+  marks: List<Str> = ["strike A", "insert N after A", "move B before A", "insert M before B"]
+  expect steps(marks + ["strike D", "insert O after D"]) == "-4, 3>4, -1 +3, 5>6, +1, +5"
+}
