@@ -59,6 +59,19 @@ assert printed == """\
 """, printed
 assert flags == "", flags
 
+# Replace the first paragraph with two, and the last with one.
+keys = b"first\rs" b"first\raOne\r" b"first\rbNone\r" b"last\rs" b"last\raEnd\r"
+printed, flags = printed_after(keys, [], lambda number: "")
+assert printed == """\
+(1) in subsection (a), by striking paragraph (20000) and inserting the following:
+    “(20001) End”;
+(2) in subsection (a), by redesignating paragraphs (2) through (19999) as paragraphs (3) through (20000), respectively; and
+(3) in subsection (a), by striking paragraph (1) and inserting the following:
+    “(1) None
+    “(2) One”.
+""", printed
+assert flags == "", flags
+
 # Every paragraph has a reference to reword, one to flag and one that stays right.
 text = ".—See paragraphs (4) through (99); paragraph (3) of subsection (a); and clause (ii)."
 printed, flags = printed_after(b"third\rs", ["--conform"], lambda number: text)
