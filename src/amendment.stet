@@ -46,6 +46,13 @@ pub fn steps(amended: Draft, layout: Page) -> List<Instruction> {
     changes.has(changes[id]) and carry_out(instructions, changes[id]) == place_of(changes[id].to)
   }
 
+  prove every change in changes { carry_out(instructions, change) == place_of(change.to) }
+  prove every id, given in numbering {
+    any change in changes {
+      change.from == amended.existing(id)?.designation and change.to == given
+    }
+  }
+
   prove every change in changes {
     has_parent_above(amended, change.from) and has_parent_above(amended, change.to)
   }

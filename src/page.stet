@@ -9,7 +9,7 @@ pub data Member { heading: Text, from: Designation?, to: Designation }
 
 // A struck provision and a new one that are in the same place, by the old designation of the first
 // and the new one of the second.
-pub data Meeting { struck: Designation, inserted: Designation }
+pub data Meeting { struck: Designation, inserted: Designation } where struck.level == inserted.level
 
 pub type Page {
   // Those of each list are in its order.
@@ -21,6 +21,8 @@ pub type Page {
 }
 
 pub fn Page.new(amended: Draft) -> Page {
+  claim has_meetings(amended, amended.numbering(), result.meetings)
+
   numbering = amended.numbering()
   var page = Page { meetings: meetings_in(amended, numbering) }
   for row in amended.rows {
@@ -38,8 +40,14 @@ pub fn Page.new(amended: Draft) -> Page {
 }
 
 fn meetings_in(amended: Draft, numbering: Map<Id, Designation>) -> List<Meeting> {
+  claim has_meetings(amended, numbering, result)
+
   var meetings = List<Meeting>()
   for at, row in amended.rows {
+    invariant every meeting: Meeting {
+      meetings.has(meeting) == any done in 0..at { meets_at(amended, numbering, meeting, done) }
+    }
+
     if amended.existing(row.id) is not none { continue }
     inserted = numbering.get(row.id) else continue
     before = amended.rows[..at].last_where(other => other.parent == row.parent)
@@ -54,6 +62,41 @@ fn meetings_in(amended: Draft, numbering: Map<Id, Designation>) -> List<Meeting>
   }
 
   meetings
+}
+
+// Whether these are just the struck and new provisions that are in the same place.
+pub spec fn has_meetings(
+  amended: Draft,
+  numbering: Map<Id, Designation>,
+  meetings: [Meeting],
+) -> Bool {
+  every meeting: Meeting {
+    meetings.has(meeting)
+      == any at in 0..amended.rows.size { meets_at(amended, numbering, meeting, at) }
+  }
+}
+
+// Whether the new provision is row `at`, and the struck one is next to it in its list and its
+// block, and wasn't moved there.
+pub spec fn meets_at(
+  amended: Draft,
+  numbering: Map<Id, Designation>,
+  meeting: Meeting,
+  at: Int,
+) -> Bool {
+  new = amended.rows.get(at) else return false
+  amended.existing(new.id) is none
+    and numbering.get(new.id) == meeting.inserted
+    and any other, row in amended.rows {
+      amended.existing(row.id)?.designation == meeting.struck
+        and row.is_struck
+        and not row.is_moved
+        and row.parent == new.parent
+        and row.block == new.block
+        and every between in min(at, other) + 1..max(at, other) {
+          amended.rows[between].parent != new.parent
+        }
+    }
 }
 
 // Returns this neighbor's designation if it's struck, and is in this block without being moved.

@@ -70,6 +70,11 @@ pub fn compose(changes: [Change], layout: Page) -> List<Instruction> {
     }
   }
 
+  // Combining changes no range, and changes nothing at all unless a strike meets an insertion.
+  spec separate = order.arrange(ranges.merge(changes))
+  claim replacement.has_same_ranges(result, separate)
+  claim if layout.meetings.is_empty() { result == separate }
+
   claim terminates
 
   merged = ranges.merge(changes)
