@@ -54,7 +54,6 @@ proof fn can_go_between(
   appends(steps[..start] + ahead, [goal])
   appends(steps[..start] + ahead + [goal], behind)
   appends(steps[..start] + ahead + [goal] + behind, steps[end..])
-  appends(steps[..start], steps[start..end])
   appends(steps[..end], steps[end..])
 }
 
