@@ -8,6 +8,9 @@
 - They also stay two if the new provisions, standing where the struck ones stood, would be left out of
   order on the page, with no later redesignation to say to arrange the list. That too takes a move.
   Should the one instruction say to arrange the list instead?
+- An insertion that isn't combined is to be worded as before. But one at the start of a list, with a
+  replacement next after it past a gap, now goes "before paragraph (5) (as so inserted)". It used to cite
+  the first old provision, which would now put it after the replacement. Is that all right?
 
 ## Rules that must always hold
 1. Carrying out the instructions in order never gives two provisions the same designation.

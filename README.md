@@ -49,6 +49,25 @@ redesignation breaks citations to the law.
 
 So a list never starts lower than it did. To close a gap, move provisions across it.
 
+## Replacing a provision
+Strike it, and insert the new one beside it. In examples/grants.txt, type `rural`, Enter, `s`, Enter, `a`,
+`Qualified area`, Enter and Ctrl-D:
+
+    (1) in subsection (a), by striking paragraph (3) and inserting the following:
+        “(3) Qualified area”.
+
+- A strike and an insertion become one instruction if they're in the same place. That's when, in the
+  outline as marked, one of the struck provisions is next to one of the new ones, in the same list and
+  block, and wasn't moved there. It doesn't matter which stands first, or which was marked first.
+- Consecutive strikes are merged, and so are consecutive insertions, so either side may be several
+  provisions. Each is combined once at most. Where there's a choice, the earlier in the list is taken.
+- The struck provisions go by their old designations, and the new ones by their final ones. The new ones
+  stand where the struck ones stood. The list of changes has each on a row of its own.
+- With `--conform`, a reference to a replaced provision is flagged as naming what is struck.
+
+If a provision has been moved, they may have to stay two instructions. That happens if one instruction
+would give two provisions the same designation at some step, or would leave the list out of order.
+
 ## Cross-references
 With `--conform`, the section's references to its own provisions are amended too. A line may then go on
 past its heading, with `.—` and the provision's text, which isn't searched or shown.
@@ -156,8 +175,11 @@ These hold for any outline that loads, and any marks.
 - Two changes share a range exactly when their old and new designations run consecutively from one to
   the other. No two ranges could be merged, none is given twice, and none names a provision that
   doesn't change.
-- Ranges share an instruction only if no part of them could go before the rest, as in a swap.
-- Merging and ordering the ranges always comes to an end.
+- Ranges share an instruction only if no part of them could go before the rest, as in a swap, or if
+  they're one strike and one insertion that are in the same place.
+- Combining those two adds, drops and alters no range. If no strike and insertion are in the same place,
+  it doesn't change the instructions' order either.
+- Merging, ordering and combining the ranges always comes to an end.
 
 **The list of changes** (src/review.stet) has a provision exactly when its designation or its path
 changes, with its heading and both paths. It's made from the same draft as the instructions.
@@ -188,6 +210,8 @@ arithmetic and lookups are checked at run time.
 - That the outline is read as it was written, that a stray indent is refused, and how numbers are
   spelled as labels and old paths.
 - The English wording, including the neighbor that an insertion cites and when a list is rearranged.
+- That a strike and an insertion in the same place do get combined, that the earlier choice is taken, and
+  that the new provisions end up in order on the page.
 - Finding the references, telling which are unclear, looking up what they name, and finding new words
   whenever some fit.
 - That the edits, made one after another, put those words in the right places, where they read as
@@ -198,7 +222,8 @@ A separate "clerk" in the tests reads the printed words and carries them out. It
 citation, each "(as so redesignated)" and that no two printed ranges could be merged. The result has
 to match a model of the marks exactly, gaps included. It's given random marks on sections of all seven
 levels, with skipped levels, gaps and lists that run past (z), and every pair of marks on a few small
-ones.
+ones. The model also says which strikes and insertions should be combined. In a list where a provision
+was moved past such a pair, it allows them to stay apart, and only examples check that they don't.
 
 A "proofreader" writes random references into such sections, and carries out the conforming instructions
 as they're worded. It reads each reference before and after, and works out for itself which should be

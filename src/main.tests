@@ -66,6 +66,13 @@ test "a strike and an insertion in the same place are one instruction" {
     """
 }
 
+test "the replacement in README.md prints what it says" {
+  expect printed_for_grants("rural\rs\raQualified area\r") == """
+    (1) in subsection (a), by striking paragraph (3) and inserting the following:
+        “(3) Qualified area”.
+    """
+}
+
 test "a subsection can be replaced" {
   expect printed_for_grants("establish\rsestablish\rbGrant authority\r") == """
     (1) by striking subsection (b) and inserting the following:
