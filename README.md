@@ -150,7 +150,8 @@ These are left to the drafter, and aren't flagged:
 The outline shows `+` for inserted, `-` for struck, `>` for moved and `~` for redesignated.
 
 ## What's proved
-These hold for any outline that loads, and any marks.
+These hold for any outline that loads, and any marks. They cover only the provisions that have a line of
+their own in the outline.
 
 **The marks** (src/draft.stet)
 - A mark strikes, restores, inserts or moves just the provision that it's made on. An inserted or
@@ -168,52 +169,52 @@ These hold for any outline that loads, and any marks.
 
 **The instructions** (`steps` in src/amendment.stet, and `compose` in src/plan.stet)
 - Carrying them out in order never gives two provisions the same designation after any instruction.
-  Each one that survives ends with its new designation. Each of the others is struck, or is left
-  inside a parent that's gone.
-- Each instruction names one level, and lower levels come before higher ones. So the parents of its
-  ranges, and their own parents, still have their old designations at that step.
+  Each provision that survives ends with its new designation. Each of the others is struck, or goes
+  with a parent that is.
+- Each instruction names one level, and lower levels come before higher ones. So every parent that an
+  instruction cites still has its old designation at that step.
 - Two changes share a range exactly when their old and new designations run consecutively from one to
   the other. No two ranges could be merged, none is given twice, and none names a provision that
   doesn't change.
 - Ranges share an instruction only if no part of them could go before the rest, as in a swap, or if
   they're one strike and one insertion that are in the same place.
-- Combining those two adds, drops and alters no range. If no strike and insertion are in the same place,
-  it doesn't change the instructions' order either.
+- A replacement strikes and inserts just what the two separate instructions would, and changes no other
+  range. If no strike and insertion are in the same place, the instructions keep their order too.
 - Merging, ordering and combining the ranges always comes to an end.
 
 **The list of changes** (src/review.stet) has a provision exactly when its designation or its path
 changes, with its heading and both paths. It's made from the same draft as the instructions.
 
-**The references** (src/conform.stet)
-- The words that are chosen for a reference name the same provisions as before, unless it's flagged or
-  ignored. None of its paths then points at a provision that's gone. The first of these is checked on
-  every call: new words are looked up in the amended section before they're used.
-- A reference that was found to be unclear is always flagged as that, and never reworded. New words are
-  never unclear, going by what was found after the old ones. That's checked on every call too.
+**The references** (src/conform.stet). What's proved is the choice to keep, reword or flag one reference,
+as the program has read it. Reading it correctly, looking up what it names, and turning that choice into
+an instruction or a flag are only tested. So a wording that's misread can still get a wrong instruction
+with no flag, as "Limits" above says.
+- Unless it's flagged or ignored, a reference names the same provisions as before, and none of them is
+  gone. New words are checked for this on every call, by looking them up in the amended section.
+- A reference that's read as unclear is flagged as that, and never reworded. New words aren't used if
+  what follows would leave them unclear. That's checked on every call too.
 - A reference that's still right is neither reworded nor flagged, unless it's unclear or its "through"
   doesn't run forward.
-- An edit has a place just if its words also appear elsewhere in the line that they're sought in, and
-  the places are counted exactly.
+- The count behind "the second place it appears" is exact, and there's one just when the same words
+  appear elsewhere in the line. Keeping track of the line from one edit to the next is only tested.
 - Without `--conform`, no reference is edited or flagged.
-
-"Names" here is what src/index.stet looks up. That's only tested, and so is telling which wordings are
-unclear.
 
 ### Where the proofs stop
 They start at a loaded outline, which is proved to be nested by level, to be divided into blocks just
 at its gaps, and to have no designation twice. They end at ranges of numbers, before those are put
-into words, except that there are proved to be as many sentences as instructions and edits. They follow
-designations, and not where the text stands on the page. They don't rule out a panic: indexes,
+into words. Of the words, it's proved only that there are as many sentences as instructions. The proofs
+follow designations, and not where the text stands on the page. They don't rule out a panic: indexes,
 arithmetic and lookups are checked at run time.
 
 ## What's only tested
 - That the outline is read as it was written, that a stray indent is refused, and how numbers are
   spelled as labels and old paths.
-- The English wording, including the neighbor that an insertion cites and when a list is rearranged.
+- The English wording, including the headings that are quoted, the neighbor that an insertion cites and
+  when a list is rearranged.
 - That a strike and an insertion in the same place do get combined, that the earlier choice is taken, and
   that the new provisions end up in order on the page.
-- Finding the references, telling which are unclear, looking up what they name, and finding new words
-  whenever some fit.
+- Finding the references, telling which are unclear, looking up what they name, finding new words
+  whenever some fit, and listing every flag.
 - That the edits, made one after another, put those words in the right places, where they read as
   they were meant to, and that no other text or instruction changes.
 - The search, which mark each key makes, undo, the screen, the printing and the exit codes.
