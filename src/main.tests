@@ -423,3 +423,60 @@ test "an aside that leads to neither is harmless" {
     """
   expect flags().is_empty()
 }
+
+// Makes the marks in a section whose first paragraph has this text. Returns the conforming
+// instructions.
+fn edits_in_scope(text: Str, keys: Str) -> List<Text> {
+  section = """
+    (a) Grants
+        (1) Scope.—{text}
+        (2) Filing
+        (3) Maps
+        (4) Waiver
+    (b) Oversight
+        (1) Audits
+    """
+  printed_after(keys, section).filter(line => line.contains("by striking “"))
+}
+
+const no_words_fit = "can't be reworded to name the same provisions"
+
+test "a range that repeats the level's name is flagged whole if it would name other provisions" {
+  (keys, reason) = each(
+    ("waiver\rmfiling\rb", no_words_fit),
+    ("maps\raFees\r", no_words_fit),
+    ("maps\rmaudits\ra", no_words_fit),
+    ("waiver\rmaudits\ra", no_words_fit),
+    ("maps\rs", "names what is struck"),
+    ("filing\rs", "names what is struck"),
+    ("maps\rsmaps\raFees\r", "names what is struck"),
+  )
+  expect edits_in_scope("The rules in paragraph (2) through paragraph (4) apply.", keys).is_empty()
+  expect flags() == ["in subsection (a)(1), “paragraph (2) through paragraph (4)” {reason}"]
+}
+
+const from_and_to = "The rules from paragraph (2) to paragraph (4) of this subsection apply."
+
+test "if it would name the same ones, each end is amended" {
+  expect edits_in_scope(from_and_to, "filing\rbFees\r").join("\n") == """
+    (1) in subsection (a)(1), by striking “paragraph (2)” and inserting “paragraph (3)”;
+    (2) in subsection (a)(1), by striking “paragraph (4) of this subsection” and inserting “paragraph (5) of this subsection”;
+    """
+  expect flags().is_empty()
+}
+
+test "its flag quotes the last end's of" {
+  expect edits_in_scope(from_and_to, "maps\raFees\r").is_empty()
+  expect flags()
+    == ["in subsection (a)(1), “paragraph (2) to paragraph (4) of this subsection” {no_words_fit}"]
+}
+
+test "it has to run forward, and an unclear reference isn't one of its ends" {
+  text = "See paragraph (4) through paragraph (2)."
+    + " See paragraph (2) through paragraph (4) of section 5."
+  expect edits_in_scope(text, "").is_empty()
+  expect flags() == [
+    "in subsection (a)(1), “paragraph (4) through paragraph (2)” has a \"through\" that doesn't run forward",
+    "in subsection (a)(1), “paragraph (2)” is followed by words that leave it unclear",
+  ]
+}
