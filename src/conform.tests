@@ -150,15 +150,7 @@ test "in any sentence, just the references that are clear get instructions" (
   mentions: List<Mention>,
   is_moved: Bool,
 ) {
-  var edits = List<(Text, Text)>(), flags = List<(Text, Text)>()
-  for at, mention in mentions {
-    match sentences.outcome(mentions[at..], is_moved) {
-      :ignored => {}
-      :flagged(reason) => flags.push((mention.quoted(), reason))
-      :reworded(new) => edits.push((mention.quoted(), new))
-    }
-  }
-
+  (edits, flags) = sentences.findings(mentions, is_moved)
   var marks: List<Str> = ["insert before A1"]
   if is_moved { marks.extend(["insert after A2", "move A2 after B2"]) }
   found = checked("A4", sentences.text_of(mentions), marks)

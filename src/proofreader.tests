@@ -3,7 +3,8 @@
 import random
 import ./clerk { Law }
 
-// The text of each provision, as phrases that are joined by "; ". Each has one reference.
+// The text of each provision, as phrases that are joined by "; ". Each has one reference, or a
+// range whose ends are references of their own.
 pub type Texts = Map<Size, List<Text>>
 
 // A law, with the nodes that lead from the section down to each provision, in reading order.
@@ -49,6 +50,25 @@ const links: List<Text> = list_links + range_links
 const endings: List<Text> = [" of this section", " of this clause", " of section 5", " of the plan"]
 
 fn Section.random_phrase(self, citing: Size, edit rng: random.Rng) -> Text {
+  var last = @random_reference(citing, edit rng), phrase = copy last
+  for _ in 0..if rng.below(3) == 0 { 4 } else { 0 } {
+    next = @random_reference(citing, edit rng)
+    if not can_be_ends(last, next) { continue }
+    phrase.add(range_links[rng.below(range_links.size)] + next)
+    last = next
+  }
+
+  if rng.below(4) == 0 { phrase[..1].upper_ascii() + phrase[1..] } else { phrase }
+}
+
+// Whether they'd name one level, and neither would be unclear or ignored.
+fn can_be_ends(first: Str, last: Str) -> Bool {
+  first.cut(' ').0 == last.cut(' ').0
+    and [first, last].all(end => not end.ends_with(" of section 5") and not end.ends_with(" plan"))
+    and (first.contains(" of ") or parts_of(last).size == 1)
+}
+
+fn Section.random_reference(self, citing: Size, edit rng: random.Rng) -> Text {
   all = @lineages.values()
   near = all.filter(lineage => lineage[1] == @lineage(citing)[1])
   target = if rng.below(2) == 0 { near[rng.below(near.size)] } else { all[rng.below(all.size)] }
@@ -67,7 +87,7 @@ fn Section.random_phrase(self, citing: Size, edit rng: random.Rng) -> Text {
   }
 
   if rng.below(4) == 0 { phrase.add(endings[rng.below(endings.size)]) }
-  if rng.below(4) == 0 { phrase[..1].upper_ascii() + phrase[1..] } else { phrase }
+  phrase
 }
 
 pub fn Section.outline_text(self, texts: Texts) -> Text {
@@ -78,6 +98,12 @@ pub fn Section.outline_text(self, texts: Texts) -> Text {
     })
     .join("\n")
 }
+
+const ordinals: List<Text> = [
+  "first", "second", "third", "fourth", "fifth", "sixth", "seventh", "eighth", "ninth", "tenth",
+  "eleventh", "twelfth", "thirteenth", "fourteenth", "fifteenth", "sixteenth", "seventeenth",
+  "eighteenth", "nineteenth", "twentieth",
+]
 
 // Carries out one instruction, which has no number or final punctuation. Returns the provision.
 pub fn Section.follow(self, sentence: Str, edit texts: Texts) -> Size {
@@ -93,9 +119,7 @@ pub fn Section.follow(self, sentence: Str, edit texts: Texts) -> Size {
   pieces = (texts.get(id) else panic("each has a text")).join("; ")
     .split_text(struck)
     .map(piece => Text(piece))
-  place = ["first", "second", "third", "fourth"].find_where(
-    ordinal => middle == " the {ordinal} place it appears and inserting "
-  )
+  place = ordinals.find_where(ordinal => middle == " the {ordinal} place it appears and inserting ")
   expect if place is none {
     pieces.size == 2 and middle == " and inserting "
   } else {
@@ -108,7 +132,17 @@ pub fn Section.follow(self, sentence: Str, edit texts: Texts) -> Size {
   id
 }
 
-// Returns the words of a phrase that lead to provisions, divided at each "of". A dash is a word.
+// Returns each reference of a phrase, after the words that join it to the one before.
+pub fn ends_of(phrase: Str) -> List<(Text, Text)> {
+  var marked = "|{phrase}"
+  for link in range_links {
+    for name in clerk.level_names { marked = marked.replace(link + name, "\n{link}|{name}") }
+  }
+
+  marked.lines().map(line => (Text(line.cut('|').0), Text(line.cut('|').1 else "")))
+}
+
+// Returns the words of a reference that lead to provisions, divided at each "of". A dash is a word.
 fn parts_of(phrase: Str) -> List<List<Text>> {
   phrase.cut_text(" of this").0
     .replace("–", " – ")
@@ -117,7 +151,7 @@ fn parts_of(phrase: Str) -> List<List<Text>> {
     .map(part => part.split(' ').map(word => Text(word)))
 }
 
-// Returns the provision that each path of a phrase leads to, part by part.
+// Returns the provision that each path of a reference leads to, part by part.
 fn Section.targets(self, phrase: Str, citing: Size) -> List<List<Size>>? {
   var targets = List<List<Size>>(), owners = copy @lineage(citing)
   for part in parts_of(phrase).reversed() {
@@ -146,9 +180,16 @@ fn Section.find(self, words: Str, owners: [Size]) -> Size? {
 
 // Returns what each path of a phrase names, with all that it adds as the end of a range.
 pub fn Section.meaning(self, phrase: Str, citing: Size) -> List<List<Size>>? {
-  ids = (try @targets(phrase, citing))[0]
+  // It's read as if it named the level just once.
+  var ids = List<Size>(), words = List<Text>()
+  for (link, end) in ends_of(phrase) {
+    ids.extend((try @targets(end, citing))[0])
+    words.push(link.trim())
+    words.extend(parts_of(end)[0][1..])
+  }
+
   var named = List<List<Size>>(), is_range = false
-  for word in parts_of(phrase)[0] {
+  for word in words {
     if word.starts_with("(") {
       id = ids[named.size]
       named.push([id] + if is_range { try @between(ids[named.size - 1], id) } else { [] })
@@ -173,6 +214,14 @@ fn Section.between(self, first: Size, last: Size) -> List<Size>? {
 pub fn conformed(phrase: Str, citing: Size, before: Section, after: Section) -> Text? {
   if phrase.ends_with(" of section 5") { return phrase }
   if phrase.ends_with(" of the plan") { return none }
+  var new = ""
+  for (link, end) in ends_of(phrase) { new.add(link + try reworded(end, citing, before, after)) }
+  meant = try before.meaning(phrase, citing)
+  if after.meaning(new, citing) == meant { new } else { none }
+}
+
+// Does the same for one reference, whatever it's joined to.
+fn reworded(phrase: Str, citing: Size, before: Section, after: Section) -> Text? {
   meant = try before.meaning(phrase, citing)
   if after.meaning(phrase, citing) == meant { return phrase }
   if meant.any(ids => ids.any(id => not after.has(id))) { return none }

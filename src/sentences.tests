@@ -1,12 +1,13 @@
 // Builds sentences from parts, so that it knows which references are unclear without reading them.
 // They're for a provision in subsection (a). It calls nothing of the program's.
 
-// `shifted` is what it should say once a paragraph is inserted before (a)(1).
-table Name | words: Str               | level: Str   | shifted: Str {
-  single   | "paragraph (2)"          | "paragraph"  | "paragraph (3)"
-  several  | "PARAGRAPHS (1) AND (3)" | "paragraph"  | "PARAGRAPHS (2) AND (4)"
-  missing  | "paragraph (9)"          | "paragraph"  | ""
-  in_full  | "subsection (a)(1)"      | "subsection" | "subsection (a)(2)"
+// `shifted` is what it should say once a paragraph is inserted before (a)(1). It names the
+// paragraphs `first` and `last`.
+table Name | words: Str               | level: Str   | shifted: Str             | first: Int | last: Int {
+  single   | "paragraph (2)"          | "paragraph"  | "paragraph (3)"          | 2          | 2
+  several  | "PARAGRAPHS (1) AND (3)" | "paragraph"  | "PARAGRAPHS (2) AND (4)" | 1          | 3
+  missing  | "paragraph (9)"          | "paragraph"  | ""                       | 9          | 9
+  in_full  | "subsection (a)(1)"      | "subsection" | "subsection (a)(2)"      | 1          | 1
 }
 
 table Owner       | words: Str                           | is_quoted: Bool {
@@ -93,13 +94,13 @@ fn Mention.quoted_owner(self) -> Str {
   if @owner is some(owner) and owner.is_quoted { owner.words } else { "" }
 }
 
-pub fn Mention.quoted(self) -> Text { @name.words + @quoted_owner() }
+fn Mention.quoted(self) -> Text { @name.words + @quoted_owner() }
 
-pub type Outcome = ignored | flagged(reason: Text) | reworded(Text)
+type Outcome = ignored | flagged(reason: Text) | reworded(Text)
 
 // Returns what should come of the first reference when a paragraph is inserted before (a)(1). If
 // `is_moved`, (a)(2) also becomes (b)(3), and a new paragraph takes its place.
-pub fn outcome(mentions: [Mention], is_moved: Bool) -> Outcome {
+fn outcome(mentions: [Mention], is_moved: Bool) -> Outcome {
   first = mentions[0]
   if first.owner == :other_section { return :ignored }
   if first.owner == :unknown { return :flagged("unclear_of") }
@@ -119,4 +120,44 @@ pub fn outcome(mentions: [Mention], is_moved: Bool) -> Outcome {
   }
 
   :reworded(first.name.shifted + first.quoted_owner())
+}
+
+// Whether the first two are the ends of a range.
+fn starts_range(mentions: [Mention]) -> Bool {
+  [first, second, ..] = mentions else return false
+  first.tail is none
+    and first.gap is :through | :en_dash
+    and first.name.level == second.name.level
+    and [0, 1].all(at => {
+      mentions[at].owner is not some(:other_section | :unknown) and not is_unclear(mentions[at..])
+    })
+}
+
+// Returns the old and new words of each edit, and the words and the reason of each flag.
+pub fn findings(mentions: [Mention], is_moved: Bool) -> (List<(Text, Text)>, List<(Text, Text)>) {
+  var edits = List<(Text, Text)>(), flags = List<(Text, Text)>(), start: Size = 0
+  for last in 0..mentions.size {
+    if starts_range(mentions[last..]) { continue }
+    var reasons = List<Text>(), changes = List<(Text, Text)>()
+    for at in start..=last {
+      if at > start and mentions[at - 1].name.last > mentions[at].name.first {
+        reasons.push("backward")
+      }
+
+      match outcome(mentions[at..], is_moved) {
+        :ignored => {}
+        :flagged(reason) => reasons.push(reason)
+        :reworded(new) => changes.push((mentions[at].quoted(), new))
+      }
+    }
+
+    match reasons.min_by(reason => (reason != "not_in_outline", reason != "backward")) {
+      some(reason) => flags.push((text_of(mentions[start..last]) + mentions[last].quoted(), reason))
+      none => edits.append(changes)
+    }
+
+    start = last + 1
+  }
+
+  (edits, flags)
 }

@@ -427,7 +427,11 @@ fn expect_conformed(law: Law, marks: Int, edit rng: random.Rng) {
     for at, phrase in phrases {
       expected = proofreader.conformed(phrase, id, before, after)
       expect new_phrases[at] == (expected else phrase)
-      if new_phrases[at] != phrase { changed.push(id) }
+      new_ends = proofreader.ends_of(new_phrases[at])
+      for position, end in proofreader.ends_of(phrase) {
+        if new_ends[position] != end { changed.push(id) }
+      }
+
       if expected is none {
         flags.push("in {before.citation(id)}, “{phrase.trim_suffix(" of the plan")}")
       } else if not phrase.ends_with(" of section 5") {
