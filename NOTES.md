@@ -25,8 +25,8 @@
 8. No list starts lower than it did in the outline.
 9. A list that starts at its first designation and has no gaps is still like that after any marks.
 10. With `--conform`, once the instructions are carried out in order, just as they're worded, every
-    reference that isn't flagged or ignored names the same provisions as before, whichever words join its
-    paths.
+    reference or range that isn't flagged or ignored names the same provisions as before, whichever words
+    join its paths.
 11. No other text changes, and a reference that's still right gets no instruction.
 12. `--conform` doesn't change the words or the order of the strikes, redesignations and insertions.
 13. A reference that's flagged as unclear never gets an instruction.
@@ -100,6 +100,9 @@
   provision between them in reading order.
 - A "through" that runs backward, or has one end inside the other, is flagged, and none is ever written.
   The flag says "through" even if the range has "to" or a dash.
+- If a range's ends are references of their own, it runs from the last path of one to the first path of
+  the next. A chain of them, as in "paragraph (1) to paragraph (2) to paragraph (4)", is one range. If any
+  end would be flagged by itself, the whole range is.
 - A dash between paths may have spaces around it. Unicode's hyphen and non-breaking hyphen are hyphens.
 - A full citation doesn't fit if the words after it would be read as part of it, as they would after
   "paragraph (1) of this subsection" in "paragraph (1) of this subsection, and (2) the State". Nor does it

@@ -114,6 +114,11 @@ that ends with "of this section" or the like, or that's ignored.
   unclear itself, as in "paragraph (1) or paragraph (2) of section 5". This applies only if the first has
   no "of" of its own, and the second's "of this section" or the like doesn't count.
 
+**A range may repeat the level's name,** as in "paragraph (2) through paragraph (4)". Two references to the
+same level are its ends if only "through", or what's read as that, stands between them, and neither is
+unclear or ignored. If it will name exactly the same provisions, each end is amended by itself. Otherwise,
+or if it doesn't run forward, neither is, and one flag quotes the whole range.
+
 **New words.** Each path has to name the same provision afterward, and each "through" exactly the same
 provisions, read from where the citing provision ends up. If that isn't so already, only the paths are
 changed. If that isn't enough, a reference to one provision becomes its full citation, unless the words

@@ -2,7 +2,7 @@
 import ./draft { Draft }
 import ./index { Index, Meaning }
 import ./levels { Id }
-import ./references { Path, Reference }
+import ./references { Path, Phrase, Reference }
 
 // Why a reference is left to the drafter.
 pub table Reason | message: Str {
@@ -15,6 +15,9 @@ pub table Reason | message: Str {
 }
 
 type Verdict = keep | reword(Reference) | flag(Reason)
+
+// `ends` has each end of a range as it should read, whether or not that's new.
+type RangeVerdict = write(ends: List<Reference>) | flag(Reason)
 
 // `place` says which of several in the line is struck, counting from 1 after the earlier edits.
 pub data Edit { citing: Id, struck: Text, inserted: Text, place: Size? }
@@ -32,24 +35,41 @@ pub fn check(amended: Draft) -> Findings {
   (before, after) = (Index.of(amended.outline.value), Index(amended.numbering()))
   for citing, provision in amended.outline.provisions {
     if not after.has(citing) { continue }
-
-    // The line as the edits so far leave it, and how much longer they've made it.
-    var line = provision.words(), growth = 0
-    for reference in provision.references {
-      match decide(reference, citing, before, after) {
-        :keep => {}
-        :flag(reason) => found.flags.push(Flag { citing, words: reference.words(), reason })
-        :reword(new) => {
-          (struck, inserted, at) = (reference.words(), new.words(), reference.start + growth)
-          found.edits.push(Edit { citing, struck, inserted, place: place_of(struck, at, line) })
-          line = "{line[..at]}{inserted}{line[at + struck.size..]}"
-          growth += inserted.size - struck.size
+    var changes = List<(Reference, Reference)>()
+    for phrase in provision.phrases {
+      match phrase {
+        :single(reference) => match decide(reference, citing, before, after) {
+          :keep => {}
+          :reword(new) => changes.push((reference, new))
+          :flag(reason) => found.flags.push(Flag { citing, words: reference.words(), reason })
+        }
+        :range(words, ends) => match decide_range(ends, citing, before, after) {
+          :write(new) => for at, end in ends {
+            if new[at] != end { changes.push((end, new[at])) }
+          }
+          :flag(reason) => found.flags.push(Flag { citing, words, reason })
         }
       }
     }
+
+    found.edits.append(edits_for(changes, citing, provision.words()))
   }
 
   found
+}
+
+// `changes` has the old and the new form of some references in `words`, in order.
+fn edits_for(changes: [(Reference, Reference)], citing: Id, words: Str) -> List<Edit> {
+  // The line as the edits so far leave it, and how much longer they've made it.
+  var edits = List<Edit>(), line = Text(words), growth = 0
+  for (reference, new) in changes {
+    (struck, inserted, at) = (reference.words(), new.words(), reference.start + growth)
+    edits.push(Edit { citing, struck, inserted, place: place_of(struck, at, line) })
+    line = "{line[..at]}{inserted}{line[at + struck.size..]}"
+    growth += inserted.size - struck.size
+  }
+
+  edits
 }
 
 // New words are only proposed. They're used if they name the same provisions when they're read
@@ -96,6 +116,33 @@ fn decide(reference: Reference, citing: Id, before: Index, after: Index) -> Verd
   }
 
   :flag(:no_words_fit)
+}
+
+// Each end is kept or reworded by itself, but only if the range then names the same provisions.
+fn decide_range(ends: [Reference], citing: Id, before: Index, after: Index) -> RangeVerdict {
+  // Unless it's flagged, the range names what it named before.
+  claim if result is :write(new) {
+    is_faithful(before.read_range(ends, citing), after.read_range(new, citing))
+  }
+
+  meant = before.read_range(ends, citing) else return :flag(:not_in_outline)
+  if meant.between.has(none) { return :flag(:backward) }
+  if is_struck(meant, after) { return :flag(:struck) }
+
+  var new_ends = List<Reference>()
+  for end in ends {
+    match decide(end, citing, before, after) {
+      :keep => new_ends.push(end)
+      :reword(new) => new_ends.push(new)
+      :flag(_) => return :flag(:no_words_fit)
+    }
+  }
+
+  if names_same(after.read_range(new_ends, citing), meant) {
+    :write(new_ends)
+  } else {
+    :flag(:no_words_fit)
+  }
 }
 
 spec fn is_faithful(before: Meaning?, after: Meaning?) -> Bool {

@@ -128,6 +128,27 @@ test "a range is never written backward" {
   expect outcome("A", "paragraphs (2) through (1)", []) == "backward"
 }
 
+test "a range that repeats the level's name is amended or flagged as one, however many paths it has" {
+  (words, mark, expected) = each(
+    ("paragraph (1) to paragraph (2) to paragraph (4)", "insert after A3", "no_words_fit"),
+    (
+      "paragraphs (1) and (2)–paragraph (4)",
+      "insert after A1",
+      "paragraphs (1) and (3)|paragraph (5)",
+    ),
+    ("paragraph (1) through paragraphs (2) and (4)", "strike A4", "struck"),
+    ("paragraph (2) through paragraph (9)", "insert before A1", "not_in_outline"),
+    ("subsection (a)(4) through subsection (b)(2)", "insert before B1", "no_words_fit"),
+    ("paragraph (2) through paragraph (4)", "move A4 before B1", "subsection (b)(1)"),
+  )
+  expect outcome("A", words, [mark]) == expected
+}
+
+test "other references aren't a range's ends" {
+  words = each(" and to paragraph (4)", " through such paragraph (4)", " to subsection (a)(4)")
+  expect checked("A", "paragraph (2){words}", ["insert after A2"]).flags.is_empty()
+}
+
 test "a reference is flagged if it names what's gone, or was never there" {
   expect outcome("B", "subsection (a)(1)(A)", [each("strike A1A", "strike A")]) == "struck"
   expect outcome("A", "paragraph (2)", ["move A2 after B1", "strike B"]) == "struck"

@@ -53,6 +53,19 @@ pub fn Index.read(self, reference: Reference, citing: Id) -> Meaning? {
   Meaning { named, between, holders }
 }
 
+// Reads the ends of a range as if they were one reference, with "through" between their paths.
+pub fn Index.read_range(self, ends: [Reference], citing: Id) -> Meaning? {
+  var whole = Meaning { named: [], between: [], holders: [] }
+  for end in ends {
+    part = try @read(end, citing)
+    if whole.named.last() is some(first) { whole.between.push(@between(first, part.named[0])) }
+    whole.named.extend(part.named)
+    whole.between.extend(part.between)
+  }
+
+  whole
+}
+
 // A path starts directly under its holder, if it has one.
 fn Index.follow(self, path: Path, holder: Id?, citing: Id) -> Id? {
   claim if result is some(id) { @has(id) }

@@ -4,14 +4,14 @@ part proofs/outline
 import printf
 import unicode
 import ./levels { Designation, Id, Level, Number }
-import ./references { Reference }
+import ./references { Phrase }
 
 pub data Provision {
   heading: Text,
   // What follows the heading on its line, if the outline is read for conforming.
   text: Text,
-  // Those that are in its `words`, if the outline is read for conforming.
-  references: List<Reference> = [],
+  // The references in its `words`, if the outline is read for conforming.
+  phrases: List<Phrase> = [],
   designation: Designation,
   // The gaps in a list divide it into blocks, and each goes by its first number.
   block: Number,
@@ -216,7 +216,7 @@ fn Outline.add(edit self, take heading: Text, take text: Text, designation: Desi
 
   var provision = Provision { heading, text, designation, block }
   if @conforms {
-    provision.references = references.find_all(provision.words())
+    provision.phrases = references.find_phrases(provision.words())
   }
 
   @last_ids[designation.parent] = @provisions.size

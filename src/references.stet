@@ -54,7 +54,35 @@ pub fn Reference.words(self) -> Text {
   words
 }
 
+fn Reference.end(self) -> Size { @start + @words().size }
+
 fn Path.words(self) -> Text { @lead + @labels.join("") }
+
+// Words that are flagged whole, if at all.
+pub type Phrase =
+  | single(Reference)
+  // As in "paragraph (2) through paragraph (4)". Each end after the first follows a "through".
+  | range(words: Text, ends: List<Reference>)
+
+// Returns the phrases in order.
+pub fn find_phrases(text: Str) -> List<Phrase> {
+  found = find_all(text)
+  var phrases = List<Phrase>(), first: Size = 0
+  for at, reference in found {
+    if found.get(at + 1) is some(next) and is_range(reference, next, text) { continue }
+    words = text[found[first].start..reference.end()]
+    phrases.push(if at == first { :single(reference) } else { :range(words, found[first..at + 1]) })
+    first = at + 1
+  }
+
+  phrases
+}
+
+fn is_range(first: Reference, last: Reference, text: Str) -> Bool {
+  first.paths[0].level == last.paths[0].level
+    and [first, last].all(end => not end.is_unclear() and end.ending is not :of_section)
+    and read_link(text[first.end()..last.start]) is some((true, ""))
+}
 
 // Returns the references in order, including those to other sections. No two overlap.
 pub fn find_all(text: Str) -> List<Reference> {
@@ -72,8 +100,7 @@ pub fn find_all(text: Str) -> List<Reference> {
 
   // The last goes first, since an unclear reference may leave the one before it unclear too.
   for at in reverse 0..found.size {
-    end = found[at].start + found[at].words().size
-    found[at].sequel = read_sequel(text, end, found.get(at + 1))
+    found[at].sequel = read_sequel(text, found[at].end(), found.get(at + 1))
   }
 
   found
@@ -84,7 +111,7 @@ pub fn has_bare_label(text: Str, label: Str) -> Bool {
   var outside = "", from: Size = 0
   for reference in find_all(text) {
     outside.add("{text[from..reference.start]} ")
-    from = reference.start + reference.words().size
+    from = reference.end()
   }
 
   outside.add(text[from..])
