@@ -480,3 +480,22 @@ test "it has to run forward, and an unclear reference isn't one of its ends" {
     "in subsection (a)(1), “paragraph (2)” is followed by words that leave it unclear",
   ]
 }
+
+test "a place is counted whatever the kind or number of its spaces" {
+  space = each("\u{a0}", "\u{2009}", "\u{202f}", "  ")
+  text = "Despite paragraph{space}(2) of section 5 and paragraph (2) of section 6,"
+    + " paragraph (2) applies."
+  expect edits_in_scope(text, "filing\rbFees\r").join("\n") == """
+    (1) in subsection (a)(1), by striking “paragraph (2)” the third place it appears and inserting “paragraph (3)”;
+    """
+  expect flags().is_empty()
+}
+
+test "so is one that an earlier edit made, and words are quoted with their own spaces" {
+  text = "Paragraph (1) yields to paragraph\u{a0}(2) and to paragraph (3)."
+  expect edits_in_scope(text, "filing\rbFees\r").join("\n") == """
+    (1) in subsection (a)(1), by striking “paragraph\u{a0}(2)” and inserting “paragraph\u{a0}(3)”;
+    (2) in subsection (a)(1), by striking “paragraph (3)” the second place it appears and inserting “paragraph (4)”;
+    """
+  expect flags().is_empty()
+}
