@@ -90,13 +90,43 @@ fn Section.random_reference(self, citing: Size, edit rng: random.Rng) -> Text {
   phrase
 }
 
-pub fn Section.outline_text(self, texts: Texts) -> Text {
-  @lineages
-    .map((id, lineage) => {
-      text = (texts.get(id) else panic("each has a text")).join("; ")
-      "{" ".repeat(lineage.size)}{@path([id])} {@law.nodes[id].heading}.—{text}"
-    })
-    .join("\n")
+// Unicode's other spaces, apart from those that end a line.
+const odd_spaces = "\t\u{a0}\u{1680}\u{2000}\u{2001}\u{2002}\u{2003}\u{2004}\u{2005}\u{2006}"
+  + "\u{2007}\u{2008}\u{2009}\u{200a}\u{202f}\u{205f}\u{3000}"
+
+fn with_random_spaces(text: Str, edit rng: random.Rng) -> Text {
+  odd = odd_spaces.char_list()
+  var spaced = ""
+  for char in text.chars {
+    if char != ' ' or rng.below(3) > 0 {
+      spaced.push_char(char)
+      continue
+    }
+
+    for _ in 0..=rng.below(3) {
+      spaced.push_char(if rng.below(2) == 0 { ' ' } else { odd[rng.below(odd.size)] })
+    }
+  }
+
+  spaced
+}
+
+// Returns the words as they look to someone who can't tell one space from another.
+pub fn as_seen(words: Str) -> Text {
+  var seen = Text(words)
+  for char in odd_spaces.chars { seen = seen.replace("{char}", " ") }
+  seen.words().list().join(" ")
+}
+
+// The texts get spaces of any kind and number, as if they'd been pasted.
+pub fn Section.outline_text(self, texts: Texts, edit rng: random.Rng) -> Text {
+  var lines = List<Text>()
+  for id, lineage in @lineages {
+    text = with_random_spaces((texts.get(id) else panic("each has a text")).join("; "), edit rng)
+    lines.push("{" ".repeat(lineage.size)}{@path([id])} {@law.nodes[id].heading}.—{text}")
+  }
+
+  lines.join("\n")
 }
 
 const ordinals: List<Text> = [
@@ -107,7 +137,8 @@ const ordinals: List<Text> = [
 
 // Carries out one instruction, which has no number or final punctuation. Returns the provision.
 pub fn Section.follow(self, sentence: Str, edit texts: Texts) -> Size {
-  [opening, old_part, new_part] = sentence.split_text("“") else panic("it doesn't quote twice")
+  seen = as_seen(sentence)
+  [opening, old_part, new_part] = seen.split_text("“") else panic("it doesn't quote twice")
   (struck, some(middle)) = old_part.cut_text("”") else panic("a quotation doesn't end")
   inserted = new_part.strip_suffix("”") else panic("a quotation doesn't end")
   id = @lineages.keys().first_where(each => opening.starts_with("in {@citation(each)}, "))

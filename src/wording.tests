@@ -400,7 +400,7 @@ fn expect_conformed(law: Law, marks: Int, edit rng: random.Rng) {
   before = Section(law)
   texts = before.random_texts(edit rng)
   var intended = copy law, plain = draft_of(sections.outline_text(law))
-  var amended = Draft.new(outline.parse(before.outline_text(texts), conforms: true))
+  var amended = Draft.new(outline.parse(before.outline_text(texts, edit rng), conforms: true))
   for _ in 0..marks {
     mark = drafter.random_mark(intended, edit rng)
     if not drafter.make(edit intended, mark) { continue }
@@ -441,7 +441,7 @@ fn expect_conformed(law: Law, marks: Int, edit rng: random.Rng) {
   }
 
   expect edited == changed
-  expect shown.flags.map(flag => Text(flag.cut_text("”").0)) == flags
+  expect shown.flags.map(flag => proofreader.as_seen(flag.cut_text("”").0)) == flags
 }
 
 type FewMarks = Int where 0 <= it <= 6
