@@ -24,9 +24,9 @@
    block have grown into it. README.md says what a block is.
 8. No list starts lower than it did in the outline.
 9. A list that starts at its first designation and has no gaps is still like that after any marks.
-10. With `--conform`, once the instructions are carried out in order, just as they're worded, every
-    reference or range that isn't flagged or ignored names the same provisions as before, whichever words
-    join its paths.
+10. With `--conform`, once the instructions are carried out in order, just as they're worded, by someone who
+    can't tell one space from another, every reference or range that isn't flagged or ignored names the same
+    provisions as before, whichever words join its paths.
 11. No other text changes, and a reference that's still right gets no instruction.
 12. `--conform` doesn't change the words or the order of the strikes, redesignations and insertions.
 13. A reference that's flagged as unclear never gets an instruction.
@@ -108,5 +108,6 @@
   "paragraph (1) of this subsection" in "paragraph (1) of this subsection, and (2) the State". Nor does it
   fit if they would leave it unclear.
 - The places where struck words appear are counted in the heading and the text together, and capitals
-  matter. They're spelled out up to "ninety-ninth", and then go on as "100th".
+  matter. The kind and number of their spaces don't, though no space at all differs from one. The words
+  are quoted with their own spaces. Places are spelled out up to "ninety-ninth", and then go on as "100th".
 - Flags are printed only after Ctrl-D.

@@ -201,7 +201,8 @@ with no flag, as "Limits" above says.
 - A reference that's still right is neither reworded nor flagged, unless it's unclear or its "through"
   doesn't run forward.
 - The count behind "the second place it appears" is exact, and there's one just when the same words
-  appear elsewhere in the line. Keeping track of the line from one edit to the next is only tested.
+  appear elsewhere in the line. Treating all spaces alike, and keeping track of the line from one edit to
+  the next, are only tested.
 - Without `--conform`, no reference is edited or flagged.
 
 ### Where the proofs stop

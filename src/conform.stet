@@ -52,7 +52,9 @@ pub fn check(amended: Draft) -> Findings {
       }
     }
 
-    found.edits.append(edits_for(changes, citing, provision.words()))
+    if not changes.is_empty() {
+      found.edits.append(edits_for(changes, citing, provision.words()))
+    }
   }
 
   found
@@ -60,16 +62,33 @@ pub fn check(amended: Draft) -> Findings {
 
 // `changes` has the old and the new form of some references in `words`, in order.
 fn edits_for(changes: [(Reference, Reference)], citing: Id, words: Str) -> List<Edit> {
-  // The line as the edits so far leave it, and how much longer they've made it.
-  var edits = List<Edit>(), line = Text(words), growth = 0
+  // `line` is how the edits so far leave it looking. What's left of `words` from `done` is at `at`.
+  var edits = List<Edit>(), line = as_seen(words), at: Size = 0, done: Size = 0
   for (reference, new) in changes {
-    (struck, inserted, at) = (reference.words(), new.words(), reference.start + growth)
-    edits.push(Edit { citing, struck, inserted, place: place_of(struck, at, line) })
-    line = "{line[..at]}{inserted}{line[at + struck.size..]}"
-    growth += inserted.size - struck.size
+    (struck, inserted) = (reference.words(), new.words())
+    (sought, put) = (as_seen(struck), as_seen(inserted))
+    at += as_seen(words[done..reference.start]).size
+    edits.push(Edit { citing, struck, inserted, place: place_of(sought, at, line) })
+    line = "{line[..at]}{put}{line[at + sought.size..]}"
+    at += put.size
+    done = reference.start + struck.size
   }
 
   edits
+}
+
+// Whoever carries out an edit can't tell one space from another, or from several.
+fn as_seen(words: Str) -> Text {
+  var seen = ""
+  for char in words.chars {
+    if not char.is_space() {
+      seen.push_char(char)
+    } else if not seen.ends_with(" ") {
+      seen.push(' ')
+    }
+  }
+
+  seen
 }
 
 // New words are only proposed. They're used if they name the same provisions when they're read
