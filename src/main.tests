@@ -499,3 +499,24 @@ test "so is one that an earlier edit made, and words are quoted with their own s
     """
   expect flags().is_empty()
 }
+
+// Runs the program on an outline that it should refuse at this line.
+fn expect_refused(text: Str, line_number: Int) {
+  run_as_written()
+  if each(false, true) { Env.arguments = ["--conform", "section.txt"] }
+  Fs.files["section.txt"] = copy text.bytes
+  Stdin.after(1s, "\x04")
+  expect main() == 1 and has_logged("line {line_number}: ")
+}
+
+test "a line that stands for several provisions is refused" {
+  link = each(" to ", ", ", " and ", " through ", "-", " – ")
+  expect_refused("(a) One\n(b){link}({each("c", "d")}) Repealed\n(e) Five", 2)
+  expect has_logged("each provision needs its own line")
+  expect has_logged("repealed ones may be left out")
+}
+
+test "a line for one repealed provision isn't, and nor is a heading that starts with to" {
+  text = "(a) One\n(b) {each("Repealed", "To be determined")}\n(e) Five"
+  expect printed_after("", text, conforms: each(false, true)).is_empty()
+}
