@@ -124,6 +124,51 @@ test "nor is the first provision of any list, however it's run in" {
   expect parse((lines[..at - 1] + [joined] + lines[at + 1..]).join("\n")) fails InvalidLine { .. }
 }
 
+const links: List<Text> = [
+  ",",
+  "and",
+  ", and",
+  "or",
+  "nor",
+  "and/or",
+  "through",
+  ", through",
+  "To",
+  "–",
+  "-",
+  "\u{2010}",
+  "\u{2011}",
+]
+
+test "any line that joins another designation to its own is refused, and no other is" (seed: u64) {
+  var rng = random.new(seed)
+  law = sections.random_law(true, edit rng)
+  lines = sections.outline_text(law).lines()
+  at = rng.below(lines.size)
+  (label, some(heading)) = lines[at].cut_last(' ') else panic("it has a heading")
+  (before, after) = (["", " ", "\u{a0} "][rng.below(3)], [" ", "\t"][rng.below(2)])
+  other = clerk.label(clerk.level_names[rng.below(7)], 1 + rng.below(60))
+  for link in links {
+    for (joined, is_designation) in [
+      (other, true),
+      ("{other}(1)", true),
+      ("(2A)", true),
+      ("(reserved)", false),
+      ("follow {other}", false),
+    ] {
+      line = "{label}{before}{link}{after}{joined} {heading}"
+      text = (lines[..at] + [line[..]] + lines[at + 1..]).join("\n")
+      expect refused_line(text, conforms: rng.below(2) == 0)
+        == if is_designation { at + 1 } else { none }
+    }
+  }
+}
+
+fn refused_line(text: Str, conforms: Bool) -> Int? {
+  _ = parse(text, conforms) catch InvalidLine(line) { return line.line_number }
+  none
+}
+
 test "a heading or a title may cite a provision, or start with a parenthesis" {
   expect read_as("SEC. 3. GRANTS UNDER SUBSECTION (a)\n(a) Section 501(c)(1)\n  (1) (Repealed)")
     == "subsection (a), paragraph (a)(1)"
