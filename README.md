@@ -26,6 +26,10 @@ a designation that's missing after the start is taken to be free.
         (2) Eligible entity
     (b) Establishment of program
 
+Each provision needs its own line, though repealed ones may be left out. So a line such as "(b) to (d)
+Repealed" is refused, with its line number. That goes for anything that joins a reference's paths (see
+"Cross-references"), with or without `--conform`.
+
 A stray space could turn subsection (i) into a clause of (h). So a provision that's alone in its list
 is refused, with its line number, if its designation is also the one that would follow its parent's
 and the parent's list lacks it. That goes even for a real lone clause (i) of a last subsection (h).

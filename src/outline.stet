@@ -79,6 +79,7 @@ pub table Problem | message: LogLine {
   no_designation  | "expected a designation and a heading, as in (a) In general"
   no_heading      | "this provision has no heading"
   two_provisions  | "this line has two designations, and each needs a line and a heading of its own"
+  shared_line     | "each provision needs its own line, though repealed ones may be left out"
   run_in_above    | "the first provision of this list needs a line of its own"
   misaligned      | "this line doesn't line up with the provisions above it"
   stray_indent    | "this designation would follow the one that it's under, so check the indentation"
@@ -232,6 +233,7 @@ fn split_label(content: Str) -> (Str, Text) {
     fail Problem.two_provisions
   }
 
+  if references.starts_with_joined_path(heading) { fail Problem.shared_line }
   (label, heading)
 }
 

@@ -92,6 +92,7 @@ test "a mistake is reported with its line" {
     ("(a) A\n\n(b", Problem.no_designation),
     ("(a) A\n\n(b)", Problem.no_heading),
     ("(a) A\n\n(b)(1) B", Problem.two_provisions),
+    ("(a) A\n\n(b) to (d)", Problem.shared_line),
     ("(a) A\n(b) B.—(1) C\n  (2) D", Problem.run_in_above),
     ("(a) A\n    (1) B\n  (2) C", Problem.misaligned),
     ("(a) A\n  (1) B\n    (1) C", Problem.no_level),

@@ -121,6 +121,11 @@ pub fn has_bare_label(text: Str, label: Str) -> Bool {
   })
 }
 
+// Whether the text would add another path to one that's just before it, as " to (d)" would.
+pub fn starts_with_joined_path(text: Str) -> Bool {
+  read_link(text) is some((_, next)) and read_labels(next) is not none
+}
+
 // Reads the reference that the text starts with.
 fn read(text: Str, start: Size) -> Reference? {
   (paths, after_paths) = try read_paths(text, text)
