@@ -520,3 +520,20 @@ test "a line for one repealed provision isn't, and nor is a heading that starts 
   text = "(a) One\n(b) {each("Repealed", "To be determined")}\n(e) Five"
   expect printed_after("", text, conforms: each(false, true)).is_empty()
 }
+
+const purposes =
+  "For purposes of this subsection, this paragraph and paragraph (3) of this subsection"
+    + " apply under this section."
+
+test "this subsection is flagged if its paragraph moves to another" {
+  expect edits_in_scope(purposes, "scope\rmaudits\ra").join("\n") == """
+    (1) in subsection (a)(1), by striking “paragraph (3) of this subsection” and inserting “subsection (a)(2)”;
+    """
+  expect flags()
+    == ["in subsection (a)(1), “this subsection” would no longer name the same provision"]
+}
+
+test "but not if it stays in its subsection, or is struck" {
+  _ = edits_in_scope(purposes, each("scope\rmwaiver\ra", "scope\rs", "grants\rbNew\r"))
+  expect flags().is_empty()
+}
