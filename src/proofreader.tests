@@ -3,8 +3,8 @@
 import random
 import ./clerk { Law }
 
-// The text of each provision, as phrases that are joined by "; ". Each has one reference, or a
-// range whose ends are references of their own.
+// The text of each provision, as phrases that are joined by "; ". Each is one reference, a range
+// whose ends are references of their own, or "this" and a level's name.
 pub type Texts = Map<Size, List<Text>>
 
 // A law, with the nodes that lead from the section down to each provision, in reading order.
@@ -38,7 +38,13 @@ pub fn Section.citation(self, id: Size) -> Text { @cite(@lineage(id)[1..]) }
 pub fn Section.random_texts(self, edit rng: random.Rng) -> Texts {
   var texts: Texts = Map()
   for id, _ in @lineages {
-    texts[id] = List.filled_by(rng.below(5), _ => @random_phrase(id, edit rng))
+    var phrases = List.filled_by(rng.below(5), _ => @random_phrase(id, edit rng))
+    for _ in 0..rng.below(3) {
+      this = ["this", "This"][rng.below(2)]
+      phrases.insert(rng.below(phrases.size + 1), "{this} {clerk.level_names[rng.below(7)]}")
+    }
+
+    texts[id] = phrases
   }
 
   texts
@@ -209,8 +215,19 @@ fn Section.find(self, words: Str, owners: [Size]) -> Size? {
   none
 }
 
+// Returns the provision of this level that `citing` is or is inside of, if there's one.
+fn Section.around(self, citing: Size, level: Str) -> List<Size> {
+  @lineage(citing).filter(id => @law.nodes[id].level == level)
+}
+
+fn level_after_this(phrase: Str) -> Str? {
+  phrase.strip_prefix("this ") else phrase.strip_prefix("This ")
+}
+
 // Returns what each path of a phrase names, with all that it adds as the end of a range.
 pub fn Section.meaning(self, phrase: Str, citing: Size) -> List<List<Size>>? {
+  if level_after_this(phrase) is some(level) { return [@around(citing, level)] }
+
   // It's read as if it named the level just once.
   var ids = List<Size>(), words = List<Text>()
   for (link, end) in ends_of(phrase) {
@@ -255,6 +272,7 @@ pub fn conformed(phrase: Str, citing: Size, before: Section, after: Section) -> 
 fn reworded(phrase: Str, citing: Size, before: Section, after: Section) -> Text? {
   meant = try before.meaning(phrase, citing)
   if after.meaning(phrase, citing) == meant { return phrase }
+  if level_after_this(phrase) is not none { return none }
   if meant.any(ids => ids.any(id => not after.has(id))) { return none }
 
   targets = try before.targets(phrase, citing)
