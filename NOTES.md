@@ -34,6 +34,8 @@
     provisions that the two separate ones would.
 15. Marks with no strike and insertion in the same place get no replacement, and their instructions keep
     their words and their order. README.md says what the same place is.
+16. With `--conform`, "this subsection" and the like are never amended by themselves, and are flagged just
+    when the marks change which provision of that level, if any, they stand in.
 
 ## Other rules
 - The outline is the law as it stands. To insert a provision, the drafter chooses a neighbor and types

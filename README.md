@@ -135,6 +135,10 @@ If you strike Contents in the example, the first is:
 
     in subsection (a), “subsection (b)(2)” names what is struck
 
+**"This subsection"** and the like are never amended. "This" and a level's name are flagged if the marks
+change which provision of that level, if any, those words stand in, so renumbering alone brings no flag.
+They're sought where references are, but not where they end a reference or have a path after them.
+
 **Limits.** No rule can settle every wording, so **read each conforming instruction against the text**
 before you paste it. In "section 5(b) (other than paragraph (2))", the paragraph is still taken for this
 section's own, and may get a wrong instruction with no flag. So is the first in "paragraph (1) (relating

@@ -12,6 +12,7 @@ pub table Reason | message: Str {
   backward       | "has a \"through\" that doesn't run forward"
   struck         | "names what is struck"
   no_words_fit   | "can't be reworded to name the same provisions"
+  displaced      | "would no longer name the same provision"
 }
 
 type Verdict = keep | reword(Reference) | flag(Reason)
@@ -48,6 +49,10 @@ pub fn check(amended: Draft) -> Findings {
             if new[at] != end { changes.push((end, new[at])) }
           }
           :flag(reason) => found.flags.push(Flag { citing, words, reason })
+        }
+        :this(words, level) => if before.enclosing(citing, level)
+            != after.enclosing(citing, level) {
+          found.flags.push(Flag { citing, words, reason: :displaced })
         }
       }
     }

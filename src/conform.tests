@@ -155,6 +155,20 @@ test "a reference is flagged if it names what's gone, or was never there" {
   expect outcome("B", "paragraph (2) or (3)", ["insert before B1"]) == "not_in_outline"
 }
 
+test "this and a level's name are flagged as they're written, unless they're part of a reference" {
+  text = "THIS\u{a0}PARAGRAPH's terms; subsection (b) of this subsection; this subsection (b);"
+    + " this subsection (as amended); this section; this subparagraph; this clause; these paragraphs;"
+    + " this, paragraph; Mathis paragraph; this subsectional plan; the rest of this Subsection"
+  found = checked("A1A", text, ["move A1A after B1A"])
+  expect found.edits.is_empty()
+  expect found.flags.map(each => each.words)
+    == ["THIS\u{a0}PARAGRAPH", "this subsection", "this Subsection"]
+}
+
+test "so are those that go along with a parent" {
+  expect outcome("A1A", "this subsection, this paragraph", ["move A1 after B1"]) == "displaced"
+}
+
 test "the references in a struck provision go with it" {
   text = "subsection (b) and paragraph (9)"
   expect outcome("A1A", text, ["insert before B", each("strike A1A", "strike A")]) == ""

@@ -112,6 +112,12 @@ pub fn Index.lineage(self, id: Id) -> List<Designation> {
   lineage
 }
 
+// Returns the provision of this level that `citing` is, or is inside of.
+pub fn Index.enclosing(self, citing: Id, level: Level) -> Id? {
+  place = @place(citing)
+  if place.level == level { citing } else { @enclosing(try place.parent, level) }
+}
+
 fn Index.place(self, id: Id) -> Designation { @places.get(id) else panic("it's in the section") }
 
 fn Index.list(self, parent: Id?) -> [Id] { @lists.get(parent) else panic("it has a list") }

@@ -63,16 +63,43 @@ pub type Phrase =
   | single(Reference)
   // As in "paragraph (2) through paragraph (4)". Each end after the first follows a "through".
   | range(words: Text, ends: List<Reference>)
+  // "This" and a level's name, which aren't part of a reference.
+  | this(words: Text, level: Level)
 
 // Returns the phrases in order.
 pub fn find_phrases(text: Str) -> List<Phrase> {
   found = find_all(text)
-  var phrases = List<Phrase>(), first: Size = 0
+  var phrases = List<Phrase>(), first: Size = 0, done: Size = 0
   for at, reference in found {
     if found.get(at + 1) is some(next) and is_range(reference, next, text) { continue }
-    words = text[found[first].start..reference.end()]
-    phrases.push(if at == first { :single(reference) } else { :range(words, found[first..at + 1]) })
+    (start, end) = (found[first].start, reference.end())
+    phrases.append(find_this(text[done..start]))
+    if at == first {
+      phrases.push(:single(reference))
+    } else {
+      phrases.push(:range(text[start..end], found[first..at + 1]))
+    }
+
     first = at + 1
+    done = end
+  }
+
+  phrases + find_this(text[done..])
+}
+
+// The text has no reference in it, so none of these ends one or has a path after it.
+fn find_this(text: Str) -> List<Phrase> {
+  var phrases = List<Phrase>(), rest = from_word(text)
+  while not rest.is_empty() {
+    (word, after) = next_word(rest)
+    if word == "this" {
+      (name, after_name) = next_word(after)
+      if Level.from_name(name) is some(level) {
+        phrases.push(:this(up_to(rest, after_name), level))
+      }
+    }
+
+    rest = from_word(after)
   }
 
   phrases
@@ -88,7 +115,7 @@ fn is_range(first: Reference, last: Reference, text: Str) -> Bool {
 pub fn find_all(text: Str) -> List<Reference> {
   var found = List<Reference>(), rest = text
   loop {
-    rest = unicode.split_prefix_where(rest, char => not is_in_word(char)).1
+    rest = from_word(rest)
     if rest.is_empty() { break }
     if read(rest, text.size - rest.size) is some(reference) {
       rest = rest[reference.words().size..]
@@ -265,6 +292,11 @@ fn after_word(text: Str, expected: Str) -> Str? {
 }
 
 fn after_spaces(text: Str) -> Str { unicode.split_prefix_where(text, char => char.is_space()).1 }
+
+// Returns the text from its first word on.
+fn from_word(text: Str) -> Str {
+  unicode.split_prefix_where(text, char => not is_in_word(char)).1
+}
 
 fn is_in_word(char: Char) -> Bool { unicode.is_letter(char) or char.is_digit() }
 
