@@ -537,3 +537,20 @@ test "but not if it stays in its subsection, or is struck" {
   _ = edits_in_scope(purposes, each("scope\rmwaiver\ra", "scope\rs", "grants\rbNew\r"))
   expect flags().is_empty()
 }
+
+test "a reference doesn't keep \"of this paragraph\" where there's no paragraph" {
+  text = """
+    (a) Grants
+        (1) Scope
+            (A) General.—See subparagraph (B) of this paragraph. This paragraph expires in 2030.
+            (B) Limit
+    (b) Oversight
+        (A) Audits
+    """
+  printed = printed_after("general\rmaudits\ralimit\rmgeneral\ra", text)
+  expect printed.filter(line => line.contains("by striking “")).join("\n") == """
+    (1) in subsection (a)(1)(A), by striking “subparagraph (B) of this paragraph” and inserting “subsection (b)(C)”; and
+    """
+  expect flags()
+    == ["in subsection (a)(1)(A), “This paragraph” would no longer name the same provision"]
+}
