@@ -93,6 +93,11 @@ fn Section.random_reference(self, citing: Size, edit rng: random.Rng) -> Text {
   }
 
   if rng.below(4) == 0 { phrase.add(endings[rng.below(endings.size)]) }
+  if rng.below(4) == 0 and not endings.any(ending => phrase.ends_with(ending)) {
+    above = @lineage(citing)
+    phrase.add(" of this {@law.nodes[above[rng.below(above.size)]].level}")
+  }
+
   phrase
 }
 
@@ -271,19 +276,31 @@ pub fn conformed(phrase: Str, citing: Size, before: Section, after: Section) -> 
 // Does the same for one reference, whatever it's joined to.
 fn reworded(phrase: Str, citing: Size, before: Section, after: Section) -> Text? {
   meant = try before.meaning(phrase, citing)
-  if after.meaning(phrase, citing) == meant { return phrase }
-  if level_after_this(phrase) is not none { return none }
-  if meant.any(ids => ids.any(id => not after.has(id))) { return none }
+  if level_after_this(phrase) is not none {
+    return if after.meaning(phrase, citing) == meant { phrase } else { none }
+  }
 
-  targets = try before.targets(phrase, citing)
-  if after.with_new_paths(phrase, citing, targets) is some(new)
-      and after.meaning(new, citing) == meant {
-    return new
+  if meant.any(ids => ids.any(id => not after.has(id))) { return none }
+  if not is_stranded(phrase, citing, before, after) {
+    if after.meaning(phrase, citing) == meant { return phrase }
+    targets = try before.targets(phrase, citing)
+    if after.with_new_paths(phrase, citing, targets) is some(new)
+        and after.meaning(new, citing) == meant {
+      return new
+    }
   }
 
   [[only]] = meant else return none
   full = after.citation(only)
   if phrase[0] is 'A'..='Z' { full[..1].upper_ascii() + full[1..] } else { full }
+}
+
+// Whether the phrase says "of this" of a level that it was in before, and isn't in after.
+pub fn is_stranded(phrase: Str, citing: Size, before: Section, after: Section) -> Bool {
+  clerk.level_names.any(level => {
+    phrase.contains(" of this {level}")
+      and before.around(citing, level).size > after.around(citing, level).size
+  })
 }
 
 // Tries each way to write each path, until it leads to its target.

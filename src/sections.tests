@@ -70,6 +70,24 @@ pub fn ladder(top: Size) -> Law {
   law
 }
 
+// Returns a section that has a list of one level under each of two subsections, with different
+// levels skipped on the way down. It comes with the headings in each list.
+pub fn forked_law(edit rng: random.Rng) -> (Law, List<List<Text>>) {
+  var law = Law {}, lists = List<List<Text>>()
+  depth = 2 + rng.below(5)
+  for _ in 0..2 {
+    var parent = append(edit law, 0, "subsection")
+    for level in level_names[1..depth] {
+      if rng.below(2) == 0 { parent = append(edit law, parent, level) }
+    }
+
+    for _ in 0..3 { _ = append(edit law, parent, level_names[depth]) }
+    lists.push(law.nodes[parent].children.map(id => law.nodes[id].heading))
+  }
+
+  (law, lists)
+}
+
 // Returns a section of a few dozen provisions at most. It may start at any level, and a list may
 // skip levels.
 pub fn random_law(has_gaps: Bool, edit rng: random.Rng) -> Law {

@@ -396,14 +396,23 @@ fn sentences_of(worded: [Text]) -> List<Text> {
   })
 }
 
-fn expect_conformed(law: Law, marks: Int, edit rng: random.Rng) {
+// Returns up to this many marks, each of which makes sense after those before it.
+fn random_marks(law: Law, count: Int, edit rng: random.Rng) -> List<Mark> {
+  var intended = copy law, marks = List<Mark>()
+  for _ in 0..count {
+    mark = drafter.random_mark(intended, edit rng)
+    if drafter.make(edit intended, mark) { marks.push(mark) }
+  }
+
+  marks
+}
+
+fn expect_conformed(law: Law, marks: [Mark], edit rng: random.Rng) {
   before = Section(law)
   texts = before.random_texts(edit rng)
-  var intended = copy law, plain = draft_of(sections.outline_text(law))
+  var plain = draft_of(sections.outline_text(law))
   var amended = Draft.new(outline.parse(before.outline_text(texts, edit rng), conforms: true))
-  for _ in 0..marks {
-    mark = drafter.random_mark(intended, edit rng)
-    if not drafter.make(edit intended, mark) { continue }
+  for mark in marks {
     make(edit plain, mark)
     make(edit amended, mark)
   }
@@ -436,6 +445,7 @@ fn expect_conformed(law: Law, marks: Int, edit rng: random.Rng) {
         flags.push("in {before.citation(id)}, “{phrase.trim_suffix(" of the plan")}")
       } else if not phrase.ends_with(" of section 5") {
         expect after.meaning(new_phrases[at], id) == before.meaning(phrase, id)
+        expect not proofreader.is_stranded(new_phrases[at], id, before, after)
       }
     }
   }
@@ -459,11 +469,26 @@ test "once the words are followed, each reference names what it did or is flagge
     sections.random_law(has_gaps, edit rng)
   }
 
-  expect_conformed(law, marks, edit rng)
+  drawn = random_marks(law, marks, edit rng)
+  expect_conformed(law, drawn, edit rng)
 }
 
 test "so does each in a section that starts at any level, and has all that are below it" {
   top = each(0..7)
   var rng = random.new(u64(top))
-  for marks in 1..=4 { expect_conformed(sections.ladder(top), marks, edit rng) }
+  law = sections.ladder(top)
+  for marks in 1..=4 {
+    drawn = random_marks(law, marks, edit rng)
+    expect_conformed(law, drawn, edit rng)
+  }
+}
+
+test "and each in a list that's moved whole, to where other levels are above it" (
+  seed: u64,
+  is_after: Bool,
+) {
+  var rng = random.new(seed)
+  (law, lists) = sections.forked_law(edit rng)
+  marks = lists[0].map(heading => Mark.move(heading, is_after, lists[1][0]))
+  expect_conformed(law, marks, edit rng)
 }
