@@ -91,6 +91,7 @@
   subsection is struck, and it's still right as long as those words lead to that paragraph.
 - When it's reworded, a path after "of" keeps naming the same provision. So a paragraph that leaves that
   subsection gets its full citation, and several that leave it are flagged.
+- "Of this paragraph" in a provision that wasn't in any paragraph to begin with is read as usual, and kept.
 - The last "of" in a chain settles whether the whole phrase is ignored or flagged.
 - In "paragraph (1) of subsections (a) and (b)", and in "paragraph (1) of this subsection (b)",
   "paragraph (1)" is flagged, and the subsections are a reference of their own.

@@ -126,7 +126,8 @@ or if it doesn't run forward, neither is, and one flag quotes the whole range.
 **New words.** Each path has to name the same provision afterward, and each "through" exactly the same
 provisions, read from where the citing provision ends up. If that isn't so already, only the paths are
 changed. If that isn't enough, a reference to one provision becomes its full citation, unless the words
-after it would leave that unclear.
+after it would leave that unclear. A reference can't keep "of this paragraph" or the like once the marks
+leave it in no provision of that level, so it then gets its full citation or a flag.
 
 **Flags.** A reference is also flagged if it names what's struck, inside a struck provision or not in
 the outline, or if no new words fit. It's then left as it is, for you to deal with. The screen lists the

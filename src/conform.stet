@@ -113,9 +113,17 @@ fn decide(reference: Reference, citing: Id, before: Index, after: Index) -> Verd
   // Nor are new words unclear, given what comes after the old ones.
   claim if result is :reword(new) { new.sequel == reference.sequel and not new.is_unclear() }
 
-  // One that's still right is neither reworded nor flagged, unless it's unclear.
+  // Unless it's flagged, it isn't left with "of this" and a level that the marks took it out of.
+  claim match result {
+    :keep => not is_stranded(reference, citing, before, after)
+    :reword(new) => not is_stranded(new, citing, before, after)
+    :flag(_) => true
+  }
+
+  // One that's still right is neither reworded nor flagged, unless it's unclear or stranded.
   claim if is_faithful(before.read(reference, citing), after.read(reference, citing)) {
-    (result is :keep) == not reference.is_unclear()
+    (result is :keep)
+      == not (reference.is_unclear() or is_stranded(reference, citing, before, after))
   }
 
   // No path is left pointing at a provision that's gone, unless it's flagged or ignored.
@@ -128,10 +136,13 @@ fn decide(reference: Reference, citing: Id, before: Index, after: Index) -> Verd
   if reference.is_unclear() { return :flag(:unclear) }
   meant = before.read(reference, citing) else return :flag(:not_in_outline)
   if meant.between.has(none) { return :flag(:backward) }
-  if names_same(after.read(reference, citing), meant) { return :keep }
+  can_keep_ending = not is_stranded(reference, citing, before, after)
+  if can_keep_ending and names_same(after.read(reference, citing), meant) { return :keep }
   if is_struck(meant, after) { return :flag(:struck) }
 
-  if with_new_paths(reference, meant, after) is some(new) and after.read(new, citing) == meant {
+  if can_keep_ending
+      and with_new_paths(reference, meant, after) is some(new)
+      and after.read(new, citing) == meant {
     return :reword(new)
   }
 
@@ -181,6 +192,14 @@ fn names_same(read_back: Meaning?, meant: Meaning) -> Bool {
 fn is_struck(meant: Meaning, after: Index) -> Bool {
   not meant.named.all(id => after.has(id))
     or meant.between.any(range => range is some(ids) and not ids.all(id => after.has(id)))
+}
+
+// Whether it ends with the likes of "of this paragraph", and the marks take it out of any
+// paragraph.
+fn is_stranded(reference: Reference, citing: Id, before: Index, after: Index) -> Bool {
+  reference.ending is :of_this(_, some(level))
+    and before.enclosing(citing, level) is not none
+    and after.enclosing(citing, level) is none
 }
 
 fn with_new_paths(reference: Reference, meant: Meaning, after: Index) -> Reference? {

@@ -37,8 +37,9 @@ fn checked(citing: Str, text: Str, marks: [Str]) -> Findings {
 }
 
 // Returns the new words or the reason for the flag, for a text that has one reference.
-fn outcome(citing: Str, text: Str, marks: [Str]) -> Text {
-  found = checked(citing, text, marks)
+fn outcome(citing: Str, text: Str, marks: [Str]) -> Text { summary(checked(citing, text, marks)) }
+
+fn summary(found: Findings) -> Text {
   (found.edits.map(each => each.inserted) + found.flags.map(each => Text(each.reason.name))).join(
     "|"
   )
@@ -167,6 +168,23 @@ test "this and a level's name are flagged as they're written, unless they're par
 
 test "so are those that go along with a parent" {
   expect outcome("A1A", "this subsection, this paragraph", ["move A1 after B1"]) == "displaced"
+}
+
+test "of this paragraph goes once there's no paragraph, even if the paths are still right" {
+  (words, expected) = each(
+    ("subparagraph (B) of this paragraph", "subsection (b)(B)"),
+    ("subparagraphs (A) and (B) of this paragraph", "no_words_fit"),
+    ("subparagraph (A) to subparagraphs (A) and (B) of this paragraph", "no_words_fit"),
+    ("subparagraph (B) of this subsection", ""),
+    ("subparagraph (B) of this clause", ""),
+  )
+  text = "(a) A\n (1) A1\n  (A) First.—{words}\n  (B) Second\n(b) B\n (A) Third"
+  var amended = Draft.new(outline.parse(text, conforms: true))
+  for heading in ["First", "Second"] {
+    _ = amended.move(row(amended, heading), :before, row(amended, "Third"))
+  }
+
+  expect summary(check(amended)) == expected
 }
 
 test "the references in a struck provision go with it" {

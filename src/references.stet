@@ -12,8 +12,8 @@ pub data Path {
   ends_range: Bool = false,
 } where labels.size > 0
 
-// What comes after a reference's last path.
-pub type Ending = plain | of_this(words: Text) | of_section | of_other
+// What comes after a reference's last path. The level is none in "of this section".
+pub type Ending = plain | of_this(words: Text, level: Level?) | of_section | of_other
 
 // How the words after a reference would bear on a path just before them. It's kept whatever the
 // ending, since a full citation may take the reference's place.
@@ -36,7 +36,7 @@ pub data Reference {
 // Whether it may name provisions other than those that its own words lead to.
 pub fn Reference.is_unclear(self) -> Bool {
   match @ending {
-    :of_this(_) | :of_section => false
+    :of_this(_, _) | :of_section => false
     :of_other => true
     :plain => match @sequel {
       :harmless => false
@@ -50,7 +50,7 @@ pub fn Reference.words(self) -> Text {
   var words = ""
   for path in @paths { words.add(path.words()) }
   for path in @holders { words.add(path.words()) }
-  if @ending is :of_this(these) { words.add(these) }
+  if @ending is :of_this(these, _) { words.add(these) }
   words
 }
 
@@ -172,11 +172,12 @@ fn read_ending(text: Str, object: Str) -> Ending {
   if after_word(object, "section") is not none { return :of_section }
   noun = after_word(object, "this") else return :of_other
   (name, rest) = next_word(noun)
-  is_division = name == "section" or Level.from_name(name) is not none
+  level = Level.from_name(name)
+  is_division = name == "section" or level is not none
 
   // In "this subsection (b)", the last two words are a reference of their own.
   if not is_division or read_paths(noun, noun) is not none { return :of_other }
-  :of_this(up_to(text, rest))
+  :of_this(up_to(text, rest), level)
 }
 
 // Reads what comes after the reference that stops at `end`. `next` is the one after it in the text.

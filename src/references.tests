@@ -98,7 +98,8 @@ test "one that ends with of this knows whether a path there would run on" {
     (" of this section", "(a)", Sequel.runs_on),
   )
   reference = only(start + words + rest)
-  expect reference.ending == :of_this(words) and reference.sequel == sequel
+  level: Level? = if words == " of this section" { none } else { :subsection }
+  expect reference.ending == :of_this(words, level) and reference.sequel == sequel
 }
 
 test "what follows an unclear of may be a reference of its own" {
