@@ -554,3 +554,22 @@ test "a reference doesn't keep \"of this paragraph\" where there's no paragraph"
   expect flags()
     == ["in subsection (a)(1)(A), “This paragraph” would no longer name the same provision"]
 }
+
+test "a title may cite the designation that the list lacks" {
+  text = "SEC. 2. AMENDMENTS TO SECTION 501(a).\n(c) Alpha\n(d) Beta"
+  expect printed_after("alpha\raNew\r", text, conforms: each(false, true)).join("\n") == """
+    (1) by redesignating subsection (d) as subsection (e); and
+    (2) by inserting after subsection (c) the following:
+        “(d) New”.
+    """
+}
+
+test "so may a heading" {
+  heading = each("Limits under section 5(1)", "Except as paragraph (1) provides")
+  expect printed_after("", "(a) {heading}\n    (3) Alpha", conforms: each(false, true)).is_empty()
+}
+
+test "but a provision that's run into the title is refused" {
+  expect_refused("SEC. 204. (a) Definitions\n(b) Beta", 2)
+  expect has_logged("the first provision of this list needs a line of its own")
+}
