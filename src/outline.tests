@@ -267,3 +267,32 @@ test "text may cite the designation that an excerpt's list lacks" {
   outline = parse("(a) A.—Except under {cited}:\n  (2) Limits", conforms: true)
   expect outline.provisions.size == 2
 }
+
+test "a title, a heading or text may cite any designation that a list lacks, but not run it in" {
+  depth = each(0..7)
+  level = clerk.level_names[depth]
+  (first, later) = (clerk.label(level, 1), clerk.label(level, 3))
+  cited = each(
+    "{level} {first}",
+    "{level.upper_ascii()}S\u{a0}{later} AND {first} OF SECTION 5",
+    "SECTION 501{first}.",
+    "(42 U.S.C. 1396a{first})",
+    "§1.401(k)-1{first}(2){first}",
+    "title IV{first}",
+    "sections 5(b)(2) and (c){first}",
+  )
+  above = if depth == 0 { "SEC. 2. " } else { each("SEC. 2. ", "(a) ", "(a) Limits.—") }
+  conforms = each(false, true)
+  expect refused_line("{above}Rules under {cited}\n  {later} Alpha", conforms) is none
+  run_in = each(" ", ".—", "; ") + first
+  expect refused_line("{above}Rules under {cited}{run_in} One\n  {later} Alpha", conforms) == 2
+}
+
+test "in a title or a heading, a label that's only stuck to a word or another label isn't cited" {
+  text = each(
+    "(a) Limits(1) One\n  (2) Two",
+    "SEC. 2. (a)(1) One\n(2) Two",
+    "(a) A.—(1)(A) One\n  (B) Two",
+  )
+  expect parse(text) fails InvalidLine { line_number: 2, problem: :run_in_above }
+}
