@@ -75,9 +75,11 @@
   refused with its line number. So is a line with no heading.
 - A page break, a lone carriage return and each of Unicode's other line breaks ends a line.
 - Each provision needs a line of its own. So a heading can't start with a designation, as in
-  "(a)(1) Authority". A list that lacks its first designation is refused if that's in its parent's
-  heading or the title, as in "SEC. 204. (a) Definitions". With `--conform`, it's also refused if that's
-  in the parent's text, unless it's part of a reference or of a citation such as "section 5(1)".
+  "(a)(1) Authority". A list that lacks its first designation is refused if that's in the title or in its
+  parent's heading or text, as in "SEC. 204. (a) Definitions", unless it's part of a reference or a citation.
+- In a title or a heading, a citation is a number, such as 5, 1396a or IV, with paths right after it. So
+  "SEC. 204(a) Definitions" passes for one, but "Definitions(1)" doesn't. In the text that `--conform` reads,
+  it's any designation that's right after a word or a closing parenthesis.
 - Searching ignores case and accents, and looks only at headings. In a search, ', ‘ and ’ all match
   each other, and so do ", “ and ”. Headings are shown and printed as they were written.
 - Marks aren't saved. The exit code is 0 after Ctrl-D, 130 after Ctrl-C, 1 if the outline or the

@@ -85,6 +85,10 @@ pub fn Level.number_of(self, label: Str) -> Number? {
   if @label(number) == label { number } else { none }
 }
 
+pub fn is_in_a_sequence(label: Str) -> Bool {
+  Level.all.any(level => level.number_of(label) is not none)
+}
+
 fn to_letters(number: Number) -> Text {
   letter = (number - 1) % alphabet.size
   alphabet[letter..letter + 1].repeat((number - 1) / alphabet.size + 1)

@@ -198,11 +198,12 @@ fn Outline.read_line(edit self, content: Str, indent: Int, edit open: List<Open>
   open.push(Open { id, indent, level })
 }
 
-// Whether the line that a list is under has this label in it. Statutes often start a list on that
-// line, as in "SEC. 204. (a) Definitions", and its first number then only looks free.
+// Whether the line that a list is under has this label in it, and isn't citing it. Statutes often
+// start a list on that line, as in "SEC. 204. (a) Definitions", and its first number then only
+// looks free.
 fn Outline.mentions(self, parent: Id?, label: Str) -> Bool {
-  above = @provisions[parent else return @title.contains(label)]
-  above.heading.contains(label) or references.has_bare_label(above.text, label)
+  above = @provisions[parent else return references.has_uncited_label(@title, label)]
+  references.has_uncited_label(above.heading, label) or references.has_bare_label(above.text, label)
 }
 
 fn Outline.add(edit self, take heading: Text, take text: Text, designation: Designation) -> Id {
@@ -233,7 +234,7 @@ fn split_label(content: Str) -> (Str, Text) {
     fail Problem.two_provisions
   }
 
-  if references.starts_with_joined_path(heading) { fail Problem.shared_line }
+  if references.after_joined_path(heading) is not none { fail Problem.shared_line }
   (label, heading)
 }
 

@@ -135,23 +135,44 @@ pub fn find_all(text: Str) -> List<Reference> {
 
 // Whether the text has this label by itself, and not in a reference or in the likes of "5(1)".
 pub fn has_bare_label(text: Str, label: Str) -> Bool {
-  var outside = "", from: Size = 0
-  for reference in find_all(text) {
-    outside.add("{text[from..reference.start]} ")
-    from = reference.end()
-  }
-
-  outside.add(text[from..])
+  outside = without_references(text)
   pieces = outside.split_text(label)
   pieces[..pieces.size - 1].any(before => {
     unicode.split_suffix_where(before, char => is_in_word(char) or char == ')').1.is_empty()
   })
 }
 
-// Whether the text would add another path to one that's just before it, as " to (d)" would.
-pub fn starts_with_joined_path(text: Str) -> Bool {
-  read_link(text) is some((_, next)) and read_labels(next) is not none
+// Whether the text has this label outside its references and its citations, such as "5(b)(1)" or
+// "IV(1)". So unlike a bare label, it may be stuck to a word, as in "Definitions(1)".
+pub fn has_uncited_label(text: Str, label: Str) -> Bool {
+  outside = without_references(text)
+  var uncited = "", rest = outside[..]
+  while not rest.is_empty() {
+    (word, after) = unicode.split_prefix_where(from_word(rest), is_in_word)
+    uncited.add(up_to(rest, after))
+    is_number = word.get(0) is some('0'..='9') or levels.is_in_a_sequence("({word})")
+    rest = after
+    if is_number and read_labels(after) is some((_, after_first)) {
+      rest = after_first
+      while after_joined_path(rest) is some(after_next) { rest = after_next }
+    }
+  }
+
+  uncited.contains(label)
 }
+
+fn without_references(text: Str) -> Text {
+  var outside = "", from: Size = 0
+  for reference in find_all(text) {
+    outside.add("{text[from..reference.start]} ")
+    from = reference.end()
+  }
+
+  outside + text[from..]
+}
+
+// Returns what's left, if the text starts by joining a path to one before it, as " to (d)" does.
+pub fn after_joined_path(text: Str) -> Str? { read_labels((try read_link(text)).1)?.1 }
 
 // Reads the reference that the text starts with.
 fn read(text: Str, start: Size) -> Reference? {
@@ -276,8 +297,7 @@ fn leading_label(text: Str) -> Str? {
   opened = try text.strip_prefix("(")
   (inside, after) = unicode.split_prefix_where(opened, char => is_in_word(char) or char == '-')
   label = up_to(text, try after.strip_prefix(")"))
-  is_label = inside.bytes.any(byte => byte.is_digit())
-    or Level.all.any(level => level.number_of(label) is not none)
+  is_label = inside.bytes.any(byte => byte.is_digit()) or levels.is_in_a_sequence(label)
   if is_label { label } else { none }
 }
 
