@@ -573,3 +573,14 @@ test "but a provision that's run into the title is refused" {
   expect_refused("SEC. 204. (a) Definitions\n(b) Beta", 2)
   expect has_logged("the first provision of this list needs a line of its own")
 }
+
+test "a designation that's in no sequence is refused as that" {
+  (text, line_number) = each(("(1) Alpha\n(2) Beta\n(2A) Gamma", 3), ("(a) Alpha\n(a-1) Beta", 2))
+  expect_refused(text, line_number)
+  expect has_logged("this designation is in no level's sequence")
+}
+
+test "one of another level is still refused as not of the same level" {
+  expect_refused("(1) Alpha\n(b) Beta", 2)
+  expect has_logged("this designation isn't of the same level")
+}
