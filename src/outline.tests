@@ -296,3 +296,23 @@ test "in a title or a heading, a label that's only stuck to a word or another la
   )
   expect parse(text) fails InvalidLine { line_number: 2, problem: :run_in_above }
 }
+
+const label_parts: List<Text> = ["2", "0", "a", "A", "i", "I", "v", "-"]
+
+test "wherever it stands, a designation is said to be in no sequence just if no level writes it" {
+  written = Set.of(
+    clerk.level_names.flat_map(level => List.filled_by(99, at => clerk.label(level, at + 1)))
+  )
+  above = each("", "(a) A\n", "(1) A\n", "(i) A\n", "(a) A\n  ", "(a) A\n    (1) B\n  ")
+  for first in label_parts {
+    for second in label_parts + [""] {
+      label = "({first}{second})"
+      var message = ""
+      _ = parse("{above}{label} Last") catch InvalidLine(line) {
+        message = "{line.problem.message}"
+      }
+
+      expect message.contains("no level's sequence") == not written.has(label)
+    }
+  }
+}
