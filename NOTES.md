@@ -72,7 +72,7 @@
   multiple of 8.
 - A line that's refused for a stray indent is reported ahead of any mistake in the lines inside it.
 - A designation that's in no sequence, such as (2A), or a paragraph number over 4,294,967,295, is
-  refused with its line number. So is a line with no heading.
+  refused as that, with its line number, wherever it stands. A line with no heading is refused too.
 - A page break, a lone carriage return and each of Unicode's other line breaks ends a line.
 - Each provision needs a line of its own. So a heading can't start with a designation, as in
   "(a)(1) Authority". A list that lacks its first designation is refused if that's in the title or in its

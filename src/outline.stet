@@ -83,6 +83,7 @@ pub table Problem | message: LogLine {
   run_in_above    | "the first provision of this list needs a line of its own"
   misaligned      | "this line doesn't line up with the provisions above it"
   stray_indent    | "this designation would follow the one that it's under, so check the indentation"
+  no_sequence     | "this designation is in no level's sequence"
   no_level        | "this isn't a designation of any level that can go here"
   mixed_levels    | "this designation isn't of the same level as the one it lines up with"
   out_of_order    | "this designation doesn't come after the one it lines up with"
@@ -174,6 +175,7 @@ fn Outline.read_line(edit self, content: Str, indent: Int, edit open: List<Open>
 
   (start, text) = if @conforms { content.cut_text(heading_end) } else { (content, none) }
   (label, heading) = split_label(start)
+  likeliest = likeliest_level(label) else fail Problem.no_sequence
 
   var sibling: Open? = none
   while open.last() is some(last) and last.indent >= indent {
@@ -186,7 +188,7 @@ fn Outline.read_line(edit self, content: Str, indent: Int, edit open: List<Open>
   if sibling is some(before) and before.indent != indent { fail Problem.misaligned }
 
   parent = open.last()
-  level = sibling?.level else likeliest_level(label) else fail Problem.no_level
+  level = sibling?.level else likeliest
   if parent is some(above) and not level.is_below(above.level) { fail Problem.no_level }
   number = level.number_of(label) else fail Problem.mixed_levels
   if sibling is none and number > 1 and @mentions(parent?.id, level.label(1)) {

@@ -97,7 +97,7 @@ test "a mistake is reported with its line" {
     ("(a) A\n    (1) B\n  (2) C", Problem.misaligned),
     ("(a) A\n  (1) B\n    (1) C", Problem.no_level),
     ("(a) A\n\n(1) B", Problem.mixed_levels),
-    ("(1) A\n(2) B\n(2A) C", Problem.mixed_levels),
+    ("(1) A\n(2) B\n(2A) C", Problem.no_sequence),
     ("(a) A\n(b) B\n(b) C", Problem.out_of_order),
     ("(a) A\n(c) B\n(b) C", Problem.out_of_order),
   )
