@@ -1,8 +1,8 @@
 // Decides which cross-references the marks leave wrong, and what each should say instead.
 import ./draft { Draft }
 import ./index { Index, Meaning }
-import ./levels { Id }
-import ./references { Path, Phrase, Reference }
+import ./levels { Id, Level }
+import ./references { Path, Reference }
 
 // Why a reference is left to the drafter.
 pub table Reason | message: Str {
@@ -50,8 +50,7 @@ pub fn check(amended: Draft) -> Findings {
           }
           :flag(reason) => found.flags.push(Flag { citing, words, reason })
         }
-        :this(words, level) => if before.enclosing(citing, level)
-            != after.enclosing(citing, level) {
+        :this(words, level) => if is_displaced(level, citing, before, after) {
           found.flags.push(Flag { citing, words, reason: :displaced })
         }
       }
@@ -67,7 +66,7 @@ pub fn check(amended: Draft) -> Findings {
 
 // `changes` has the old and the new form of some references in `words`, in order.
 fn edits_for(changes: [(Reference, Reference)], citing: Id, words: Str) -> List<Edit> {
-  // `line` is how the edits so far leave it looking. What's left of `words` from `done` is at `at`.
+  // The line as it's seen after the edits so far. They end at `at` in it, and at `done` in `words`.
   var edits = List<Edit>(), line = as_seen(words), at: Size = 0, done: Size = 0
   for (reference, new) in changes {
     (struck, inserted) = (reference.words(), new.words())
@@ -180,6 +179,11 @@ fn decide_range(ends: [Reference], citing: Id, before: Index, after: Index) -> R
   }
 }
 
+// Whether the marks change which provision of this level, if any, `citing` stands in.
+fn is_displaced(level: Level, citing: Id, before: Index, after: Index) -> Bool {
+  before.enclosing(citing, level) != after.enclosing(citing, level)
+}
+
 spec fn is_faithful(before: Meaning?, after: Meaning?) -> Bool {
   (some(was), some(now)) = (before, after) else return false
   was.named == now.named and was.between == now.between and not was.between.has(none)
@@ -194,8 +198,7 @@ fn is_struck(meant: Meaning, after: Index) -> Bool {
     or meant.between.any(range => range is some(ids) and not ids.all(id => after.has(id)))
 }
 
-// Whether it ends with the likes of "of this paragraph", and the marks take it out of any
-// paragraph.
+// Whether it ends with the likes of "of this paragraph", and the marks leave it in none.
 fn is_stranded(reference: Reference, citing: Id, before: Index, after: Index) -> Bool {
   reference.ending is :of_this(_, some(level))
     and before.enclosing(citing, level) is not none

@@ -143,7 +143,7 @@ pub fn has_bare_label(text: Str, label: Str) -> Bool {
 }
 
 // Whether the text has this label outside its references and its citations, such as "5(b)(1)" or
-// "IV(1)". So unlike a bare label, it may be stuck to a word, as in "Definitions(1)".
+// "IV(1)". Unlike `has_bare_label`, it also finds one that's stuck to a word, as in "Grants(1)".
 pub fn has_uncited_label(text: Str, label: Str) -> Bool {
   outside = without_references(text)
   var uncited = "", rest = outside[..]
