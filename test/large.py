@@ -100,3 +100,29 @@ assert flags.splitlines() == [
     f"in subsection (a)(1), “paragraph ({number})” is followed by words that leave it unclear"
     for number in [4] * 20_000 + [5]
 ], flags[:1000]
+
+# Every paragraph has a range to amend and one to flag, with odd spaces.
+text = (
+    ".—In this subsection, see paragraph\u00a0(4) to paragraph  (99), and paragraph (2) to paragraph (4)."
+)
+printed, flags = printed_after(b"third\rs", ["--conform"], lambda number: text)
+assert printed.splitlines()[:-2] == [
+    f"({2 * at + step}) in subsection (a)({number}), in the matter preceding clause (i), by striking {edit};"
+    for at, number in enumerate(left)
+    for step, edit in [
+        (1, "“paragraph\u00a0(4)” the first place it appears and inserting “paragraph\u00a0(3)”"),
+        (2, "“paragraph  (99)” and inserting “paragraph  (98)”"),
+    ]
+], printed[:1000]
+assert flags.splitlines() == [
+    f"in subsection (a)({number}), “paragraph (2) to paragraph (4)” names what is struck"
+    for number in left
+], flags[:1000]
+
+# One range has 20,000 ends.
+chain = " to ".join(f"paragraph ({number})" for number in range(1, 20_001))
+printed, flags = printed_after(
+    b"third\raNew\r", ["--conform"], lambda number: f".—See {chain}." if number == 1 else ""
+)
+assert "striking" not in printed, printed[:1000]
+assert flags == f"in subsection (a)(1), “{chain}” can't be reworded to name the same provisions\n"
