@@ -1,16 +1,7 @@
 # Notes
 
 ## Open questions
-- After a move, a strike and an insertion in the same place can't always be one instruction. Take (1) A,
-  (2) B and (3) C. Replace B with N, and move C before B. C can't become (2) until B is struck, and N can't
-  be (3) until C has left, so one instruction would break rule 1 wherever it went. Should that have some
-  wording with "simultaneously"? For now rule 1 wins, and they stay two instructions, as they were.
-- They also stay two if the new provisions, standing where the struck ones stood, would be left out of
-  order on the page, with no later redesignation to say to arrange the list. That too takes a move.
-  Should the one instruction say to arrange the list instead?
-- An insertion that isn't combined is to be worded as before. But one at the start of a list, with a
-  replacement next after it past a gap, now goes "before paragraph (5) (as so inserted)". It used to cite
-  the first old provision, which would now put it after the replacement. Is that all right?
+None.
 
 ## Rules that must always hold
 1. Carrying out the instructions in order never gives two provisions the same designation.
@@ -53,6 +44,8 @@
 - For a replacement, it doesn't matter whether the new provision was moved to its place. A struck one
   that was moved doesn't count as next to anything, even if it was moved back, but it's still merged with
   the strikes that it's consecutive with.
+- A strike and an insertion in the same place stay two instructions if one would break rule 1 wherever it
+  went, or would leave the new provisions out of order with no later redesignation to arrange the list.
 - If the earlier of two choices can't be made one instruction, the later one is tried.
 - A range never spans two parents.
 - A provision keeps its level when it's moved. It can go next to any provision of that level, even
