@@ -1,7 +1,11 @@
 # Notes
 
 ## Open questions
-None.
+- A full citation can change the level's name at one end of a "through". If (a)(4) becomes the first
+  paragraph of (b), "paragraph (2) through paragraph (4)" still names the same provisions, so it becomes
+  "paragraph (2) through subsection (b)(1)". A later run wouldn't read that as a range. The other way round,
+  "from paragraph (4) to subsection (b)" may become "from subsection (b)(2) to subsection (b)", which a later
+  run would. Should these be flagged instead? For now each end is amended by itself, as it was.
 
 ## Rules that must always hold
 1. Carrying out the instructions in order never gives two provisions the same designation.
@@ -96,8 +100,8 @@ None.
 - "Through" names the provisions that are there, so it may span a gap. It isn't affected by their order
   between its ends, or by marks inside them. If its ends are in different lists, it names each whole
   provision between them in reading order.
-- A "through" that runs backward, or has one end inside the other, is flagged, and none is ever written.
-  The flag says "through" even if the range has "to" or a dash.
+- A "through" that runs backward, or has one end inside the other, is flagged, and no range is reworded
+  into one. The flag says "through" even if the range has "to" or a dash.
 - If a range's ends are references of their own, it runs from the last path of one to the first path of
   the next. A chain of them, as in "paragraph (1) to paragraph (2) to paragraph (4)", is one range. If any
   end would be flagged by itself, the whole range is.

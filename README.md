@@ -36,7 +36,8 @@ and the parent's list lacks it. That goes even for a real lone clause (i) of a l
 
 Otherwise indentation is trusted, and outlines don't name their levels. So a slip can go unnoticed:
 after (g), an indented (i) is a clause, and after (z), an indented (aa) and (bb) are items. A list that
-starts at (i) is read as clauses, so an excerpt can't start at subsection (i).
+starts at (i) is read as clauses, so an excerpt can't start at subsection (i). A provision that's run into
+its sibling's line, as in "(1) Alpha; (2) Beta", looks like a gap.
 
 ## Gaps
 A list may have gaps, as after a repeal. Nothing is renumbered just to close one, since every needless
@@ -141,9 +142,22 @@ change which provision of that level, if any, those words stand in, so renumberi
 They're sought where references are, but not where they end a reference or have a path after them.
 
 **Limits.** No rule can settle every wording, so **read each conforming instruction against the text**
-before you paste it. In "section 5(b) (other than paragraph (2))", the paragraph is still taken for this
-section's own, and may get a wrong instruction with no flag. So is the first in "paragraph (1) (relating
-to fees) or paragraph (2) of section 5".
+before you paste it. Each of these kinds may get a wrong instruction, or none, with no flag.
+
+| What goes wrong | Example |
+|-|-|
+| Another section's provision is taken for this one's | "section 5(b) (other than paragraph (2))", or the first in "paragraph (1) (relating to fees) or paragraph (2) of section 5" |
+| A footnote mark or a comma hides an "of" | "paragraph (2)¹ of section 5" |
+| A parent that's named without "of" is overlooked | "paragraph (2) in subsection (b)" |
+| An exception is read from the citing provision | (B) in "paragraph (2) (other than subparagraph (B))" |
+| Only the first path is renumbered | "paragraph (2) and, if applicable, (3)" |
+| A sentence's own numbering is taken for a path | (2) in "shall (1) act under paragraph (3), and (2) report" |
+| A short second path is read at the first one's level | (v), as a subsection, in "subsection (b)(1)(A)(iv) or (v)" |
+| A position is renumbered as if it were a provision | "the matter preceding paragraph (1)", when a new (1) is inserted |
+| Only the ends of a range are checked, if they name different levels | "paragraph (2) through subsection (b)(1)" |
+| "This" isn't checked if a path follows | "this subsection (a)", in a paragraph that's moved to (b) |
+| A reference in another form is missed | "paragraph(2)", "para. (2)", or "section 9(b)(2)" in section 9 |
+| An invisible character hides a reference | A soft hyphen in "paragraph" |
 
 These are left to the drafter, and aren't flagged:
 - Other phrasings, such as "the preceding paragraph".
@@ -199,16 +213,20 @@ their own in the outline.
 **The list of changes** (src/review.stet) has a provision exactly when its designation or its path
 changes, with its heading and both paths. It's made from the same draft as the instructions.
 
-**The references** (src/conform.stet). What's proved is the choice to keep, reword or flag one reference,
-as the program has read it. Reading it correctly, looking up what it names, and turning that choice into
-an instruction or a flag are only tested. So a wording that's misread can still get a wrong instruction
-with no flag, as "Limits" above says.
+**The references** (src/conform.stet). What's proved is the choice to keep, reword or flag one reference
+or range, as the program has read it. Reading it correctly, looking up what it names, and turning that
+choice into an instruction or a flag are only tested. So a wording that's misread can still get a wrong
+instruction with no flag, as "Limits" above says.
 - Unless it's flagged or ignored, a reference names the same provisions as before, and none of them is
   gone. New words are checked for this on every call, by looking them up in the amended section.
+- Unless it's flagged, a range that repeats the level's name runs forward, and names the same provisions as
+  before. That's checked on every call in the same way.
+- Unless it's flagged, a reference isn't left with "of this paragraph" or the like, if the marks take it out
+  of such a provision and put it in none. Finding the provisions that it stands in is only tested.
 - A reference that's read as unclear is flagged as that, and never reworded. New words aren't used if
   what follows would leave them unclear. That's checked on every call too.
-- A reference that's still right is neither reworded nor flagged, unless it's unclear or its "through"
-  doesn't run forward.
+- A reference that's still right is neither reworded nor flagged, unless it's unclear, its "through"
+  doesn't run forward, it has to lose its "of this paragraph", or it's an end of a range that's flagged.
 - The count behind "the second place it appears" is exact, and there's one just when the same words
   appear elsewhere in the line. Treating all spaces alike, and keeping track of the line from one edit to
   the next, are only tested.
@@ -222,14 +240,16 @@ follow designations, and not where the text stands on the page. They don't rule 
 arithmetic and lookups are checked at run time.
 
 ## What's only tested
-- That the outline is read as it was written, that a stray indent is refused, and how numbers are
-  spelled as labels and old paths.
+- That the outline is read as it was written, that a stray indent or a shared line is refused, and how
+  numbers are spelled as labels and old paths.
 - The English wording, including the headings that are quoted, the neighbor that an insertion cites and
   when a list is rearranged.
 - That a strike and an insertion in the same place do get combined, that the earlier choice is taken, and
   that the new provisions end up in order on the page.
 - Finding the references, telling which are unclear, looking up what they name, finding new words
   whenever some fit, and listing every flag.
+- Which references are a range's ends, that a range isn't flagged needlessly, and when "this subsection"
+  and the like are flagged.
 - That the edits, made one after another, put those words in the right places, where they read as
   they were meant to, and that no other text or instruction changes.
 - The search, which mark each key makes, undo, the screen, the printing and the exit codes.
@@ -241,7 +261,8 @@ levels, with skipped levels, gaps and lists that run past (z), and every pair of
 ones. The model also says which strikes and insertions should be combined. In a list where a provision
 was moved past such a pair, it allows them to stay apart, and only examples check that they don't.
 
-A "proofreader" writes random references into such sections, and carries out the conforming instructions
-as they're worded. It reads each reference before and after, and works out for itself which should be
-kept, reworded or flagged. Another test builds random sentences from references, asides and joining
-words, and knows from those parts which references are unclear.
+A "proofreader" writes random references, ranges and the likes of "this subsection" into such sections, with
+spaces of every kind. It carries out the conforming instructions as they're worded, seeing all spaces alike.
+It reads each phrase before and after, and works out for itself which should be kept, reworded or flagged.
+Another test builds random sentences from references, asides and joining words, and knows from those parts
+which references are unclear, and which are a range's ends.
