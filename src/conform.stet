@@ -159,6 +159,17 @@ fn decide_range(ends: [Reference], citing: Id, before: Index, after: Index) -> R
     is_faithful(before.read_range(ends, citing), after.read_range(new, citing))
   }
 
+  // And each end is left as it would be by itself, so the claims on `decide` hold of it too.
+  claim if result is :write(new) {
+    new.size == ends.size and every at, end in ends {
+      match decide(end, citing, before, after) {
+        :keep => new[at] == end
+        :reword(reworded) => new[at] == reworded
+        :flag(_) => false
+      }
+    }
+  }
+
   meant = before.read_range(ends, citing) else return :flag(:not_in_outline)
   if meant.between.has(none) { return :flag(:backward) }
   if is_struck(meant, after) { return :flag(:struck) }
