@@ -94,6 +94,7 @@ test "a mistake is reported with its line" {
     ("(a) A\n\n(b)(1) B", Problem.two_provisions),
     ("(a) A\n\n(b) to (d)", Problem.shared_line),
     ("(a) A\n(b) B.—(1) C\n  (2) D", Problem.run_in_above),
+    ("(a) A\n(b), follow (1)\n  (4) D", Problem.run_in_above),
     ("(a) A\n    (1) B\n  (2) C", Problem.misaligned),
     ("(a) A\n  (1) B\n    (1) C", Problem.no_level),
     ("(a) A\n\n(1) B", Problem.mixed_levels),
@@ -149,18 +150,24 @@ test "any line that joins another designation to its own is refused, and no othe
   (label, some(heading)) = lines[at].cut_last(' ') else panic("it has a heading")
   (before, after) = (["", " ", "\u{a0} "][rng.below(3)], [" ", "\t"][rng.below(2)])
   other = clerk.label(clerk.level_names[rng.below(7)], 1 + rng.below(60))
+
+  // A heading with the first designation that its own list lacks is refused on the next line.
+  node = law.nodes.first_where(each => each.heading == heading) else panic("it's in the section")
+  is_run_in = node.children.first() is some(id)
+    and law.nodes[id].number > 1
+    and other == clerk.label(node.inner_level, 1)
+  cases: List<(Text, Int?)> = [
+    (other, at + 1),
+    ("{other}(1)", at + 1),
+    ("(2A)", at + 1),
+    ("(reserved)", none),
+    ("follow {other}", if is_run_in { at + 2 } else { none }),
+  ]
   for link in links {
-    for (joined, is_designation) in [
-      (other, true),
-      ("{other}(1)", true),
-      ("(2A)", true),
-      ("(reserved)", false),
-      ("follow {other}", false),
-    ] {
+    for (joined, refused) in cases {
       line = "{label}{before}{link}{after}{joined} {heading}"
       text = (lines[..at] + [line[..]] + lines[at + 1..]).join("\n")
-      expect refused_line(text, conforms: rng.below(2) == 0)
-        == if is_designation { at + 1 } else { none }
+      expect refused_line(text, conforms: rng.below(2) == 0) == refused
     }
   }
 }
