@@ -1,6 +1,4 @@
-import ./draft { Side }
-import ./helpers { row }
-import ./outline
+import ./helpers { marked }
 import ./sentences { Mention }
 
 const section = """
@@ -17,27 +15,16 @@ const section = """
     (2) B2
   """
 
-// Puts this text in the provision that's headed `citing`, and makes the marks, which are written as
-// in "strike A1", "insert after A1" and "move A1 before B1".
-fn checked(citing: Str, text: Str, marks: [Str]) -> Findings {
+// Returns what the marks call for, when the provision that's headed `citing` has this text.
+fn findings_for(citing: Str, text: Str, marks: [Str]) -> Findings {
   written = "{section}\n".replace(") {citing}\n", ") {citing}.—{text}\n")
-  var amended = Draft.new(outline.parse(written, conforms: true))
-  for mark in marks {
-    side: Side = if mark.contains("after") { :after } else { :before }
-    match mark.words().list() {
-      ["strike", heading] => amended.toggle_struck(row(amended, heading))
-      ["insert", _, neighbor] => _ = amended.insert("New", side, row(amended, neighbor))
-      ["move", heading, _, neighbor] =>
-        _ = amended.move(row(amended, heading), side, row(amended, neighbor))
-      else => panic("no such mark")
-    }
-  }
-
-  check(amended)
+  check(marked(written, marks, conforms: true))
 }
 
 // Returns the new words or the reason for the flag, for a text that has one reference.
-fn outcome(citing: Str, text: Str, marks: [Str]) -> Text { summary(checked(citing, text, marks)) }
+fn outcome(citing: Str, text: Str, marks: [Str]) -> Text {
+  summary(findings_for(citing, text, marks))
+}
 
 fn summary(found: Findings) -> Text {
   (found.edits.map(each => each.inserted) + found.flags.map(each => Text(each.reason.name))).join(
@@ -46,7 +33,8 @@ fn summary(found: Findings) -> Text {
 }
 
 test "a reference that's still right is left alone" {
-  expect outcome("A4", "paragraph (1)", ["insert before A", "insert after A1", "strike A1A"]) == ""
+  expect outcome("A4", "paragraph (1)", ["insert M before A", "insert N after A1", "strike A1A"])
+    == ""
   expect outcome("B", "paragraph (2) of section 5", ["strike B1"]) == ""
 
   // Both paths lead elsewhere now, but together they still lead to A1.
@@ -108,9 +96,9 @@ test "a range has to keep exactly its provisions" {
   (mark, expected) = each(
     ("move A2 after A3", ""),
     ("strike A1A", ""),
-    ("insert after A4", ""),
-    ("insert before A1", "paragraphs (2) through (5)"),
-    ("insert after A2", "no_words_fit"),
+    ("insert N after A4", ""),
+    ("insert N before A1", "paragraphs (2) through (5)"),
+    ("insert N after A2", "no_words_fit"),
     ("move A2 after B2", "no_words_fit"),
     ("move A1 after A2", "no_words_fit"),
     ("strike A2", "struck"),
@@ -121,7 +109,7 @@ test "a range has to keep exactly its provisions" {
 test "even if its ends keep their designations" {
   words = "paragraphs (1) through (3)"
   expect outcome("A", words, ["move A2 after A4", "move A4 after A1"]) == "no_words_fit"
-  expect outcome("A", words, ["strike A2", "insert after A2"]) == "struck"
+  expect outcome("A", words, ["strike A2", "insert N after A2"]) == "struck"
 }
 
 test "a range is never written backward" {
@@ -131,15 +119,15 @@ test "a range is never written backward" {
 
 test "a range that repeats the level's name is amended or flagged as one, however many paths it has" {
   (words, mark, expected) = each(
-    ("paragraph (1) to paragraph (2) to paragraph (4)", "insert after A3", "no_words_fit"),
+    ("paragraph (1) to paragraph (2) to paragraph (4)", "insert N after A3", "no_words_fit"),
     (
       "paragraphs (1) and (2)–paragraph (4)",
-      "insert after A1",
+      "insert N after A1",
       "paragraphs (1) and (3)|paragraph (5)",
     ),
     ("paragraph (1) through paragraphs (2) and (4)", "strike A4", "struck"),
-    ("paragraph (2) through paragraph (9)", "insert before A1", "not_in_outline"),
-    ("subsection (a)(4) through subsection (b)(2)", "insert before B1", "no_words_fit"),
+    ("paragraph (2) through paragraph (9)", "insert N before A1", "not_in_outline"),
+    ("subsection (a)(4) through subsection (b)(2)", "insert N before B1", "no_words_fit"),
     ("paragraph (2) through paragraph (4)", "move A4 before B1", "subsection (b)(1)"),
   )
   expect outcome("A", words, [mark]) == expected
@@ -147,20 +135,20 @@ test "a range that repeats the level's name is amended or flagged as one, howeve
 
 test "other references aren't a range's ends" {
   words = each(" and to paragraph (4)", " through such paragraph (4)", " to subsection (a)(4)")
-  expect checked("A", "paragraph (2){words}", ["insert after A2"]).flags.is_empty()
+  expect findings_for("A", "paragraph (2){words}", ["insert N after A2"]).flags.is_empty()
 }
 
 test "a reference is flagged if it names what's gone, or was never there" {
   expect outcome("B", "subsection (a)(1)(A)", [each("strike A1A", "strike A")]) == "struck"
   expect outcome("A", "paragraph (2)", ["move A2 after B1", "strike B"]) == "struck"
-  expect outcome("B", "paragraph (2) or (3)", ["insert before B1"]) == "not_in_outline"
+  expect outcome("B", "paragraph (2) or (3)", ["insert N before B1"]) == "not_in_outline"
 }
 
 test "this and a level's name are flagged as they're written, unless they're part of a reference" {
   text = "THIS\u{a0}PARAGRAPH's terms; subsection (b) of this subsection; this subsection (b);"
     + " this subsection (as amended); this section; this subparagraph; this clause; these paragraphs;"
     + " this, paragraph; Mathis paragraph; this subsectional plan; the rest of this Subsection"
-  found = checked("A1A", text, ["move A1A after B1A"])
+  found = findings_for("A1A", text, ["move A1A after B1A"])
   expect found.edits.is_empty()
   expect found.flags.map(each => each.words)
     == ["THIS\u{a0}PARAGRAPH", "this subsection", "this Subsection"]
@@ -179,22 +167,18 @@ test "of this paragraph goes once there's no paragraph, even if the paths are st
     ("subparagraph (B) of this clause", ""),
   )
   text = "(a) A\n (1) A1\n  (A) First.—{words}\n  (B) Second\n(b) B\n (A) Third"
-  var amended = Draft.new(outline.parse(text, conforms: true))
-  for heading in ["First", "Second"] {
-    _ = amended.move(row(amended, heading), :before, row(amended, "Third"))
-  }
-
-  expect summary(check(amended)) == expected
+  marks: List<Str> = ["move First before Third", "move Second before Third"]
+  expect summary(check(marked(text, marks, conforms: true))) == expected
 }
 
 test "the references in a struck provision go with it" {
   text = "subsection (b) and paragraph (9)"
-  expect outcome("A1A", text, ["insert before B", each("strike A1A", "strike A")]) == ""
+  expect outcome("A1A", text, ["insert N before B", each("strike A1A", "strike A")]) == ""
 }
 
 test "the places are counted as the earlier edits leave the line, and within longer words" {
   text = "subparagraph (1), paragraph (1)(A), paragraph (1), paragraph (2), Paragraph (1)"
-  edits = checked("A", text, ["insert before A1"]).edits
+  edits = findings_for("A", text, ["insert N before A1"]).edits
   expect edits.map(each => "{each.struck} {each.place else 0}")
     == ["paragraph (1)(A) 0", "paragraph (1) 2", "paragraph (2) 3", "Paragraph (1) 0"]
 }
@@ -204,9 +188,9 @@ test "in any sentence, just the references that are clear get instructions" (
   is_moved: Bool,
 ) {
   (edits, flags) = sentences.findings(mentions, is_moved)
-  var marks: List<Str> = ["insert before A1"]
-  if is_moved { marks.extend(["insert after A2", "move A2 after B2"]) }
-  found = checked("A4", sentences.text_of(mentions), marks)
+  var marks: List<Str> = ["insert N before A1"]
+  if is_moved { marks.extend(["insert M after A2", "move A2 after B2"]) }
+  found = findings_for("A4", sentences.text_of(mentions), marks)
   expect found.edits.map(each => (each.struck, each.inserted)) == edits
   expect found.flags.map(each => (each.words, Text(each.reason.name))) == flags
 }

@@ -1,7 +1,10 @@
 import ./draft { Draft, Side }
+import ./drafter { Mark }
 import ./outline
 
-pub fn draft_of(text: Str) -> Draft { Draft.new(outline.parse(text)) }
+pub fn draft_of(text: Str, conforms: Bool = false) -> Draft {
+  Draft.new(outline.parse(text, conforms))
+}
 
 const example: [u8] = embed "../examples/references.txt"
 
@@ -14,19 +17,34 @@ pub fn row(amended: Draft, heading: Str) -> Size {
 }
 
 // Returns a draft with marks such as "strike B", "insert N after B" and "move C before A".
-pub fn marked(text: Str, marks: [Str]) -> Draft {
-  var amended = draft_of(text)
-  for mark in marks {
-    words = mark.words().list()
-    side: Side = if words.has("after") { :after } else { :before }
-    match words {
-      ["strike", heading] => amended.toggle_struck(row(amended, heading))
-      ["insert", heading, _, neighbor] => _ = amended.insert(heading, side, row(amended, neighbor))
-      ["move", heading, _, neighbor] =>
-        _ = amended.move(row(amended, heading), side, row(amended, neighbor))
-      else => panic("no such mark")
-    }
-  }
-
+pub fn marked(text: Str, marks: [Str], conforms: Bool = false) -> Draft {
+  var amended = draft_of(text, conforms)
+  for words in marks { make(edit amended, read_mark(words)) }
   amended
+}
+
+fn read_mark(words: Str) -> Mark {
+  match words.words().list() {
+    ["strike", heading] => :strike(heading)
+    ["insert", heading, "before", neighbor] => :insert(heading, false, neighbor)
+    ["insert", heading, "after", neighbor] => :insert(heading, true, neighbor)
+    ["move", heading, "before", neighbor] => :move(heading, false, neighbor)
+    ["move", heading, "after", neighbor] => :move(heading, true, neighbor)
+    else => panic("no such mark: {words}")
+  }
+}
+
+// Makes a mark on the program's draft, as `drafter.make` does on the model.
+pub fn make(edit amended: Draft, mark: Mark) {
+  match mark {
+    :strike(heading) => amended.toggle_struck(row(amended, heading))
+    :insert(heading, is_after, neighbor) =>
+      _ = amended.insert(heading, side(is_after), row(amended, neighbor))
+    :move(heading, is_after, neighbor) =>
+      _ = amended.move(row(amended, heading), side(is_after), row(amended, neighbor))
+  }
+}
+
+fn side(is_after: Bool) -> Side {
+  if is_after { :after } else { :before }
 }

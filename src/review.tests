@@ -1,4 +1,4 @@
-import ./helpers { draft_of, row }
+import ./helpers { draft_of, marked }
 
 const nested = "(a) A\n  (1) One\n(b) B\n  (1) Two\n  (2) Three\n(c) C"
 
@@ -13,10 +13,7 @@ fn affected_lines(amended: Draft) -> List<Text> {
 test "with no marks nothing is affected" { expect affected_lines(draft_of(nested)).is_empty() }
 
 test "what's inside a struck or redesignated provision is listed too" {
-  var amended = draft_of(nested)
-  amended.toggle_struck(row(amended, "A"))
-  _ = amended.insert("New", :before, row(amended, "C"))
-  expect affected_lines(amended) == [
+  expect affected_lines(marked(nested, ["strike A", "insert New before C"])) == [
     "(a) - A struck",
     "(a)(1) - One struck",
     "(b) (a) B redesignated",
@@ -27,17 +24,11 @@ test "what's inside a struck or redesignated provision is listed too" {
 }
 
 test "a transfer is listed even if its path comes out the same" {
-  var amended = draft_of(nested)
-  _ = amended.move(row(amended, "One"), :before, row(amended, "Two"))
-  amended.toggle_struck(row(amended, "A"))
+  amended = marked(nested, ["move One before Two", "strike A"])
   expect affected_lines(amended).has("(a)(1) (a)(1) One moved")
 }
 
 test "a provision that's moved back isn't listed" {
-  var amended = draft_of(nested)
-  for side in [draft.Side.after, :before] {
-    _ = amended.move(row(amended, "Two"), side, row(amended, "Three"))
-  }
-
+  amended = marked(nested, ["move Two after Three", "move Two before Three"])
   expect affected_lines(amended).is_empty()
 }

@@ -1,8 +1,7 @@
 import random
 import ./clerk { Law }
 import ./drafter { Mark }
-import ./helpers { draft_of, marked, row }
-import ./outline
+import ./helpers { draft_of, make, marked }
 import ./proofreader { Section }
 import ./review { Review }
 import ./sections
@@ -26,9 +25,7 @@ fn text_of(amended: Draft) -> Text { instructions(amended).join("\n") }
 test "with no marks there are no instructions" { expect instructions(draft_of(nested)).is_empty() }
 
 test "an insertion makes room first" {
-  var amended = draft_of(five)
-  _ = amended.insert("New", :before, row(amended, "C"))
-  expect text_of(amended) == """
+  expect text_of(marked(five, ["insert New before C"])) == """
     (1) by redesignating paragraphs (3) through (5) as paragraphs (4) through (6), respectively; and
     (2) by inserting after paragraph (2) the following:
         “(3) New”.
@@ -36,9 +33,7 @@ test "an insertion makes room first" {
 }
 
 test "insertions at the start cite the provision after them" {
-  var amended = draft_of("(a) A")
-  for heading in ["Second", "First"] { _ = amended.insert(heading, :before, 0) }
-  expect text_of(amended) == """
+  expect text_of(marked("(a) A", ["insert Second before A", "insert First before Second"])) == """
     (1) by redesignating subsection (a) as subsection (c); and
     (2) by inserting before subsection (c) (as so redesignated) the following:
         “(a) First
@@ -56,23 +51,18 @@ test "an insertion into a list that was emptied has no neighbor to cite" {
 }
 
 test "insertions on both sides of a gap cite only what's there by then" {
-  var amended = draft_of("(1) A\n(5) B\n(6) C")
-  for heading in ["A", "B"] {
-    _ = amended.insert("New {heading}", :after, row(amended, heading))
-
-    // Once it's been moved, it isn't replaced.
-    amended.toggle_struck(
-      amended.move(row(amended, heading), :after, row(amended, "New {heading}"))
-    )
-  }
-
-  expect text_of(amended) == """
+  // A and B are moved before they're struck, so that they aren't replaced.
+  marks: List<Str> = [
+    "insert M after A", "move A after M", "strike A", "insert N after B", "move B after N",
+    "strike B",
+  ]
+  expect text_of(marked("(1) A\n(5) B\n(6) C", marks)) == """
     (1) by striking paragraph (1);
     (2) by striking paragraph (5);
     (3) by inserting before paragraph (6) the following:
-        “(1) New A”; and
+        “(1) M”; and
     (4) by inserting after paragraph (1) (as so inserted) the following:
-        “(5) New B”.
+        “(5) N”.
     """
 }
 
@@ -122,8 +112,7 @@ test "a list is arranged if a provision is moved past a replacement" {
 const gapped = "(1) Alpha\n(2) Beta\n(7) Gamma\n(8) Delta"
 
 test "an insertion before a gap leaves what's after it alone" {
-  var amended = draft_of(gapped)
-  _ = amended.insert("New", :after, row(amended, "Beta"))
+  amended = marked(gapped, ["insert New after Beta"])
   shown = Review(amended)
   expect shown.affected.map(at => shown.lines[at].heading) == ["New"]
   expect text_of(amended) == """
@@ -133,9 +122,7 @@ test "an insertion before a gap leaves what's after it alone" {
 }
 
 test "an insertion after a gap takes the number of the provision that it displaces" {
-  var amended = draft_of(gapped)
-  _ = amended.insert("New", :before, row(amended, "Gamma"))
-  expect text_of(amended) == """
+  expect text_of(marked(gapped, ["insert New before Gamma"])) == """
     (1) by redesignating paragraphs (7) and (8) as paragraphs (8) and (9), respectively; and
     (2) by inserting after paragraph (2) the following:
         “(7) New”.
@@ -143,20 +130,16 @@ test "an insertion after a gap takes the number of the provision that it displac
 }
 
 test "a strike renumbers only as far as the next gap" {
-  var amended = draft_of(gapped)
-  (heading, struck, next) = each(("Alpha", 1, 2), ("Gamma", 7, 8))
-  amended.toggle_struck(row(amended, heading))
-  expect text_of(amended) == """
+  (mark, struck, next) = each(("strike Alpha", 1, 2), ("strike Gamma", 7, 8))
+  expect text_of(marked(gapped, [mark])) == """
     (1) by striking paragraph ({struck}); and
     (2) by redesignating paragraph ({next}) as paragraph ({struck}).
     """
 }
 
 test "insertions that overfill a gap push only the provisions that they reach" {
-  var amended = draft_of("(1) Alpha\n(3) Beta\n(9) Gamma")
-  _ = amended.insert("First", :after, row(amended, "Alpha"))
-  _ = amended.insert("Second", :after, row(amended, "First"))
-  expect text_of(amended) == """
+  marks: List<Str> = ["insert First after Alpha", "insert Second after First"]
+  expect text_of(marked("(1) Alpha\n(3) Beta\n(9) Gamma", marks)) == """
     (1) by redesignating paragraph (3) as paragraph (4); and
     (2) by inserting after paragraph (1) the following:
         “(2) First
@@ -165,9 +148,7 @@ test "insertions that overfill a gap push only the provisions that they reach" {
 }
 
 test "an excerpt starts where it did" {
-  var amended = draft_of("(c) Alpha\n(d) Beta\n(e) Gamma")
-  _ = amended.insert("New", :before, row(amended, "Alpha"))
-  expect text_of(amended) == """
+  expect text_of(marked("(c) Alpha\n(d) Beta\n(e) Gamma", ["insert New before Alpha"])) == """
     (1) by redesignating subsections (c) through (e) as subsections (d) through (f), respectively; and
     (2) by inserting before subsection (d) (as so redesignated) the following:
         “(c) New”.
@@ -175,37 +156,28 @@ test "an excerpt starts where it did" {
 }
 
 test "a strike comes before its gap is closed" {
-  var amended = draft_of(five)
-  for heading in ["B", "C"] { amended.toggle_struck(row(amended, heading)) }
-  expect text_of(amended) == """
+  expect text_of(marked(five, ["strike B", "strike C"])) == """
     (1) by striking paragraphs (2) and (3); and
     (2) by redesignating paragraphs (4) and (5) as paragraphs (2) and (3), respectively.
     """
 }
 
 test "a move within a list is one step" {
-  var amended = draft_of(five)
-  _ = amended.move(row(amended, "A"), :after, row(amended, "D"))
-  expect text_of(amended)
+  expect text_of(marked(five, ["move A after D"]))
     == "(1) by simultaneously redesignating paragraph (1) as paragraph (4),"
       + " and paragraphs (2) through (4) as paragraphs (1) through (3), respectively,"
       + " and arranging the paragraphs in order."
 }
 
 test "a list is rearranged even if the provision that was moved keeps its designation" {
-  var amended = draft_of("(1) A\n(2) B\n(3) C")
-  amended.toggle_struck(row(amended, "A"))
-  _ = amended.move(row(amended, "B"), :after, row(amended, "C"))
-  expect text_of(amended) == """
+  expect text_of(marked("(1) A\n(2) B\n(3) C", ["strike A", "move B after C"])) == """
     (1) by striking paragraph (1); and
     (2) by redesignating paragraph (3) as paragraph (1), and arranging the paragraphs in order.
     """
 }
 
 test "a move to another parent is a transfer" {
-  var amended = draft_of(nested)
-  _ = amended.move(row(amended, "One"), :before, row(amended, "Four"))
-  expect text_of(amended).lines() == [
+  expect text_of(marked(nested, ["move One before Four"])).lines() == [
     "(1) in subsection (b), by redesignating paragraph (2) as paragraph (3);",
     "(2) by redesignating paragraph (1) of subsection (a) as paragraph (2) of subsection (b),"
       + " transferring it accordingly, and arranging the paragraphs of subsection (b) in order; and",
@@ -214,10 +186,7 @@ test "a move to another parent is a transfer" {
 }
 
 test "each level has its own instructions, and cites its parents as the law stands" {
-  var amended = draft_of(nested)
-  for heading in ["Deep", "One"] { amended.toggle_struck(row(amended, heading)) }
-  _ = amended.insert("New", :before, 0)
-  expect text_of(amended) == """
+  expect text_of(marked(nested, ["strike Deep", "strike One", "insert New before A"])) == """
     (1) in subsection (a)(2), by striking clause (i);
     (2) in subsection (a)(2), by redesignating clause (ii) as clause (i);
     (3) in subsection (a), by striking paragraph (1);
@@ -226,20 +195,6 @@ test "each level has its own instructions, and cites its parents as the law stan
     (6) by inserting before subsection (b) (as so redesignated) the following:
         “(a) New”.
     """
-}
-
-fn side(is_after: Bool) -> draft.Side {
-  if is_after { :after } else { :before }
-}
-
-fn make(edit amended: Draft, mark: Mark) {
-  match mark {
-    :strike(heading) => amended.toggle_struck(row(amended, heading))
-    :insert(heading, is_after, neighbor) =>
-      _ = amended.insert(heading, side(is_after), row(amended, neighbor))
-    :move(heading, is_after, neighbor) =>
-      _ = amended.move(row(amended, heading), side(is_after), row(amended, neighbor))
-  }
 }
 
 // Makes a mark on the draft and on the intended law, which have to agree on whether it's allowed.
@@ -369,9 +324,7 @@ test "so does one who's given a replacement and any two more marks" {
 
 test "an insertion can push a list past (z)" {
   law = sections.flat_law("subparagraph", List.filled_by(26, at => at + 1))
-  var amended = draft_of(sections.outline_text(law))
-  _ = amended.insert("New", :after, 23)
-  expect instructions(amended)[0]
+  expect instructions(marked(sections.outline_text(law), ["insert New after H24"]))[0]
     == "(1) by redesignating subparagraphs (Y) and (Z)"
       + " as subparagraphs (Z) and (AA), respectively; and"
 }
@@ -411,7 +364,7 @@ fn expect_conformed(law: Law, marks: [Mark], edit rng: random.Rng) {
   before = Section(law)
   texts = before.random_texts(edit rng)
   var plain = draft_of(sections.outline_text(law))
-  var amended = Draft.new(outline.parse(before.outline_text(texts, edit rng), conforms: true))
+  var amended = draft_of(before.outline_text(texts, edit rng), conforms: true)
   for mark in marks {
     make(edit plain, mark)
     make(edit amended, mark)
