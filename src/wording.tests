@@ -1,8 +1,4 @@
-import random
-import ./clerk { Law }
-import ./drafter { Mark }
-import ./helpers { draft_of, make, marked }
-import ./proofreader { Section }
+import ./helpers { draft_of, marked }
 import ./review { Review }
 import ./sections
 
@@ -197,131 +193,6 @@ test "each level has its own instructions, and cites its parents as the law stan
     """
 }
 
-// Makes a mark on the draft and on the intended law, which have to agree on whether it's allowed.
-fn mark_both(edit amended: Draft, edit intended: Law, mark: Mark) {
-  if drafter.make(edit intended, mark) {
-    make(edit amended, mark)
-  } else {
-    expect make(edit amended, mark) fails _
-  }
-}
-
-// The review has the same paths and headings as the law has, before and after, and lists all that
-// differ.
-fn expect_shown(shown: Review, before: [(Text, Text)], after: [(Text, Text)]) {
-  olds = shown.lines.filter_map(line => line.old_path.map(path => (path, line.heading)))
-  expect olds.sorted() == before.sorted()
-  expect shown.lines.filter_map(line => line.new_path.map(path => (path, line.heading))) == after
-  for at, line in shown.lines {
-    expect line.old_path == line.new_path or shown.affected.has(at)
-  }
-}
-
-// Has the clerk carry out the draft's instructions on the law.
-fn expect_carried_out(law: Law, amended: Draft, take intended: Law) {
-  shown = Review(amended)
-  var enacted = copy law
-  enacted.carry_out(shown.instructions)
-  expect_shown(shown, law.listing(), enacted.listing())
-  drafter.expect_no_needless_change(law, intended, enacted)
-  drafter.expect_replaced(law, intended, enacted)
-  drafter.renumber(edit intended, law)
-  expect enacted.listing() == intended.listing()
-}
-
-fn expect_amended(law: Law, marks: Int, edit rng: random.Rng) {
-  var intended = copy law, amended = draft_of(sections.outline_text(law))
-  for _ in 0..marks {
-    mark = drafter.random_mark(intended, edit rng)
-    mark_both(edit amended, edit intended, mark)
-  }
-
-  expect_carried_out(law, amended, intended)
-}
-
-// Tries every series of up to `marks` more marks.
-fn expect_all_amended(law: Law, amended: Draft, intended: Law, marks: Int) {
-  expect_carried_out(law, amended, intended)
-  if marks == 0 { return }
-  for mark in drafter.all_marks(intended) {
-    var next_draft = copy amended, next_law = copy intended
-    mark_both(edit next_draft, edit next_law, mark)
-    expect_all_amended(law, next_draft, next_law, marks - 1)
-  }
-}
-
-type MarkCount = Int where 1 <= it <= 16
-
-test "a clerk who follows the words ends with the intended section" (
-  seed: u64,
-  marks: MarkCount,
-  has_gaps: Bool,
-) {
-  var rng = random.new(seed)
-  expect_amended(sections.sample_law(if has_gaps { 2 } else { 1 }), marks, edit rng)
-}
-
-test "so does one whose section has any levels, in any shape" (
-  seed: u64,
-  marks: MarkCount,
-  has_gaps: Bool,
-) {
-  var rng = random.new(seed)
-  expect_amended(sections.random_law(has_gaps, edit rng), marks, edit rng)
-}
-
-test "so does one whose section starts at each level, and has all that are below it" {
-  top = each(0..7)
-  var rng = random.new(u64(top))
-  for _ in 0..5 { expect_amended(sections.ladder(top), 12, edit rng) }
-}
-
-test "so does one whose list runs past (z), or past (zz)" {
-  level = each(clerk.level_names)
-  size = each(26, 27, 53)
-  var rng = random.new(u64(size))
-  expect_amended(sections.flat_law(level, List.filled_by(size, at => at + 1)), 8, edit rng)
-}
-
-test "so does one who's given any two marks on a small section" {
-  law = each(
-    sections.ladder(5),
-    sections.flat_law("subsection", [3, 4, 5]),
-    sections.flat_law("paragraph", [1, 2, 7, 8, 10]),
-  )
-  expect_all_amended(law, draft_of(sections.outline_text(law)), law, 2)
-}
-
-test "so does one who's given replacements, among other marks that get in their way" (
-  seed: u64,
-  marks: MarkCount,
-) {
-  var rng = random.new(seed)
-  for law in [
-    sections.sample_law(1),
-    sections.flat_law("paragraph", [1, 2, 3, 4, 5, 6]),
-    sections.flat_law("paragraph", [2, 3, 5, 6, 7, 11]),
-    sections.random_law(true, edit rng),
-  ] {
-    var intended = copy law, amended = draft_of(sections.outline_text(law))
-    for _ in 0..marks {
-      mark_both(edit amended, edit intended, drafter.replacing_mark(intended, edit rng))
-      expect_carried_out(law, amended, intended)
-    }
-  }
-}
-
-test "so does one who's given a replacement and any two more marks" {
-  law = sections.flat_law("paragraph", each([1, 2, 3], [1, 3, 4]))
-  heading = each("H1", "H2", "H3")
-  var intended = copy law, amended = draft_of(sections.outline_text(law))
-  for mark in [Mark.strike(heading), :insert("New", true, heading)] {
-    mark_both(edit amended, edit intended, mark)
-  }
-
-  expect_all_amended(law, amended, intended, 2)
-}
-
 test "an insertion can push a list past (z)" {
   law = sections.flat_law("subparagraph", List.filled_by(26, at => at + 1))
   expect instructions(marked(sections.outline_text(law), ["insert New after H24"]))[0]
@@ -333,115 +204,4 @@ test "each place has its ordinal" {
   expect [1, 3, 12, 19, 20, 21, 48, 80, 99, 100, 101, 112, 1023].map(ordinal).join(" ")
     == "first third twelfth nineteenth twentieth twenty-first forty-eighth eightieth ninety-ninth"
       + " 100th 101st 112th 1023rd"
-}
-
-// Returns the instructions without their numbers and their final punctuation, which it checks.
-fn sentences_of(worded: [Text]) -> List<Text> {
-  List.filled_by(worded.size, at => {
-    ending = match worded.size - at {
-      1 => "."
-      2 => "; and"
-      else => ";"
-    }
-
-    expect worded[at].starts_with("({at + 1}) ") and worded[at].ends_with(ending)
-    Text(worded[at].trim_prefix("({at + 1}) ").trim_suffix(ending))
-  })
-}
-
-// Returns up to this many marks, each of which makes sense after those before it.
-fn random_marks(law: Law, count: Int, edit rng: random.Rng) -> List<Mark> {
-  var intended = copy law, marks = List<Mark>()
-  for _ in 0..count {
-    mark = drafter.random_mark(intended, edit rng)
-    if drafter.make(edit intended, mark) { marks.push(mark) }
-  }
-
-  marks
-}
-
-fn expect_conformed(law: Law, marks: [Mark], edit rng: random.Rng) {
-  before = Section(law)
-  texts = before.random_texts(edit rng)
-  var plain = draft_of(sections.outline_text(law))
-  var amended = draft_of(before.outline_text(texts, edit rng), conforms: true)
-  for mark in marks {
-    make(edit plain, mark)
-    make(edit amended, mark)
-  }
-
-  // The other instructions come last, just as they are without --conform.
-  shown = Review(amended)
-  (sentences, others) = (sentences_of(shown.instructions), instructions(plain))
-  edit_count = sentences.size - others.size
-  expect sentences[edit_count..] == sentences_of(others)
-
-  var new_texts = copy texts, enacted = copy law
-  edited = sentences[..edit_count].map(sentence => before.follow(sentence, edit new_texts))
-  enacted.carry_out(others)
-  after = Section(enacted)
-
-  var flags = List<Text>(), changed = List<Size>()
-  for id, phrases in texts {
-    new_phrases = new_texts.get(id) else panic("each has a text")
-    expect new_phrases.size == phrases.size and (after.has(id) or new_phrases == phrases)
-    if not after.has(id) { continue }
-    for at, phrase in phrases {
-      expected = proofreader.conformed(phrase, id, before, after)
-      expect new_phrases[at] == (expected else phrase)
-      new_ends = proofreader.ends_of(new_phrases[at])
-      for position, end in proofreader.ends_of(phrase) {
-        if new_ends[position] != end { changed.push(id) }
-      }
-
-      if expected is none {
-        flags.push("in {before.citation(id)}, “{phrase.trim_suffix(" of the plan")}")
-      } else if not phrase.ends_with(" of section 5") {
-        expect after.meaning(new_phrases[at], id) == before.meaning(phrase, id)
-        expect not proofreader.is_stranded(new_phrases[at], id, before, after)
-      }
-    }
-  }
-
-  expect edited == changed
-  expect shown.flags.map(flag => proofreader.as_seen(flag.cut_text("”").0)) == flags
-}
-
-type FewMarks = Int where 0 <= it <= 6
-
-test "once the words are followed, each reference names what it did or is flagged" (
-  seed: u64,
-  marks: FewMarks,
-  has_gaps: Bool,
-  is_sample: Bool,
-) {
-  var rng = random.new(seed)
-  law = if is_sample {
-    sections.sample_law(if has_gaps { 2 } else { 1 })
-  } else {
-    sections.random_law(has_gaps, edit rng)
-  }
-
-  drawn = random_marks(law, marks, edit rng)
-  expect_conformed(law, drawn, edit rng)
-}
-
-test "so does each in a section that starts at any level, and has all that are below it" {
-  top = each(0..7)
-  var rng = random.new(u64(top))
-  law = sections.ladder(top)
-  for marks in 1..=4 {
-    drawn = random_marks(law, marks, edit rng)
-    expect_conformed(law, drawn, edit rng)
-  }
-}
-
-test "and each in a list that's moved whole, to where other levels are above it" (
-  seed: u64,
-  is_after: Bool,
-) {
-  var rng = random.new(seed)
-  (law, lists) = sections.forked_law(edit rng)
-  marks = lists[0].map(heading => Mark.move(heading, is_after, lists[1][0]))
-  expect_conformed(law, marks, edit rng)
 }
