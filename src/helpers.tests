@@ -6,10 +6,14 @@ pub fn draft_of(text: Str, conforms: Bool = false) -> Draft {
   Draft.new(outline.parse(text, conforms))
 }
 
-const example: [u8] = embed "../examples/references.txt"
+const grants: [u8] = embed "../examples/grants.txt"
+const references: [u8] = embed "../examples/references.txt"
+
+// Returns the section in README.md's first example.
+pub fn section_204() -> Text { grants.utf8_lossy() }
 
 // Returns the section that README.md conforms.
-pub fn section_9() -> Text { example.utf8_lossy() }
+pub fn section_9() -> Text { references.utf8_lossy() }
 
 // Returns the row that has this heading.
 pub fn row(amended: Draft, heading: Str) -> Size {

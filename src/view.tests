@@ -1,5 +1,5 @@
 // A Session runs the view with no terminal.
-import ./helpers { section_9 }
+import ./helpers { section_204, section_9 }
 import ./outline
 
 const down = "\x1b[B"
@@ -123,10 +123,8 @@ test "a strike shows the changes and the instructions" {
   expect selection(["elig\r", "s"]).contains("- (a)(1) Eligible entity")
 }
 
-const grants: [u8] = embed "../examples/grants.txt"
-
 test "a replacement counts as one instruction and two changes" {
-  shown = after(["rural\rs", "rural\ra", "Qualified area\r"], grants.utf8_lossy(), 160).1.text()
+  shown = after(["rural\rs", "rural\ra", "Qualified area\r"], section_204(), 160).1.text()
   expect shown.contains("Instructions (1)") and shown.contains("Changes (2)")
   expect shown.contains("(a)(3) struck Rural area")
     and shown.contains("new    (a)(3) Qualified area")
