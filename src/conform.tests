@@ -42,7 +42,7 @@ test "a reference that's still right is left alone" {
   expect outcome("B2", "paragraph (1) of subsection (a)", marks) == ""
 }
 
-test "only the paths change, if that's enough" {
+test "only a reference's paths change, if that's enough" {
   expect outcome("B", "Paragraphs (1),(2)  OR (4) of subsection\u{a0}(a)", ["move A1 after A2"])
     == "Paragraphs (2),(1)  OR (4) of subsection\u{a0}(a)"
   expect outcome("B", "paragraph (1)(B) of subsection (a)", ["move A1 after A2", "strike A1A"])
@@ -56,7 +56,7 @@ test "a reference is read from where its provision ends up" {
   expect outcome("A4", "paragraph (1) or (2)", ["move A4 after B2"]) == "no_words_fit"
 }
 
-test "a path after of keeps naming the same provision" {
+test "a path after \"of\" keeps naming the same provision" {
   marks: List<Str> = ["move A1 after B2", "move A2 after A1"]
   expect outcome("B", "paragraph (2) of subsection (a)", marks) == "subsection (b)(4)"
   expect outcome("B", "paragraphs (1) and (2) of subsection (a)", marks) == "no_words_fit"
@@ -71,13 +71,13 @@ test "a full citation keeps the capitals, and replaces the whole phrase" {
   expect outcome("A", words, ["move A2 after B2"]) == new
 }
 
-test "it doesn't fit if the words after it would be read as part of it" {
+test "a full citation doesn't fit if the words after it would be read as part of it" {
   text = "paragraph (2) of this subsection" + each(", and (1) the State", " of the Act")
   expect outcome("A", text, ["move A2 after B2"]) == "no_words_fit"
   expect outcome("A", text, ["strike A1"]) == "paragraph (1) of this subsection"
 }
 
-test "or if they would leave it unclear" {
+test "a full citation doesn't fit if the words after it would leave it unclear" {
   (words, rest) = each(
     ("paragraph (2)", " or subsection (b) of section 6"),
     ("paragraph (2) of subsection (a)", " or subsection (b) of section 6"),
@@ -106,7 +106,7 @@ test "a range has to keep exactly its provisions" {
   expect outcome("A", "paragraphs (1) through (4)", [mark]) == expected
 }
 
-test "even if its ends keep their designations" {
+test "a range that changes inside is flagged, even if its ends keep their designations" {
   words = "paragraphs (1) through (3)"
   expect outcome("A", words, ["move A2 after A4", "move A4 after A1"]) == "no_words_fit"
   expect outcome("A", words, ["strike A2", "insert N after A2"]) == "struck"
@@ -133,7 +133,7 @@ test "a range that repeats the level's name is amended or flagged as one, howeve
   expect outcome("A", words, [mark]) == expected
 }
 
-test "other references aren't a range's ends" {
+test "two references aren't a range if other words part them, or their levels differ" {
   words = each(" and to paragraph (4)", " through such paragraph (4)", " to subsection (a)(4)")
   expect findings_for("A", "paragraph (2){words}", ["insert N after A2"]).flags.is_empty()
 }
@@ -144,7 +144,7 @@ test "a reference is flagged if it names what's gone, or was never there" {
   expect outcome("B", "paragraph (2) or (3)", ["insert N before B1"]) == "not_in_outline"
 }
 
-test "this and a level's name are flagged as they're written, unless they're part of a reference" {
+test "\"this\" and a level's name are flagged as written, unless they're part of a reference" {
   text = "THIS\u{a0}PARAGRAPH's terms; subsection (b) of this subsection; this subsection (b);"
     + " this subsection (as amended); this section; this subparagraph; this clause; these paragraphs;"
     + " this, paragraph; Mathis paragraph; this subsectional plan; the rest of this Subsection"
@@ -154,11 +154,11 @@ test "this and a level's name are flagged as they're written, unless they're par
     == ["THIS\u{a0}PARAGRAPH", "this subsection", "this Subsection"]
 }
 
-test "so are those that go along with a parent" {
+test "\"this subsection\" is flagged if a parent's move takes it to another" {
   expect outcome("A1A", "this subsection, this paragraph", ["move A1 after B1"]) == "displaced"
 }
 
-test "of this paragraph goes once there's no paragraph, even if the paths are still right" {
+test "\"of this paragraph\" goes once there's no paragraph, even if the paths are still right" {
   (words, expected) = each(
     ("subparagraph (B) of this paragraph", "subsection (b)(B)"),
     ("subparagraphs (A) and (B) of this paragraph", "no_words_fit"),

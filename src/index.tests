@@ -36,7 +36,7 @@ test "a path starts in a list that's under the citing provision, an ancestor or 
   expect named_by("clause (i)", each("A", "A1", "B1")) == "nothing"
 }
 
-test "or else directly under its holder" {
+test "a path that has a holder starts directly under it" {
   expect named_by("paragraphs (3) and (2)(i) of subsection (a)", "C1") == "A3 A2i"
   expect named_by("clause (i) of subparagraph (A) of subsection (b)(1)", "A") == "B1Ai"
   expect named_by("clause (i) of paragraph (1)", "B1A") == "nothing"
@@ -55,7 +55,7 @@ test "every path has to lead somewhere" {
   expect named_by(words, "C") == "nothing"
 }
 
-test "through names what's there between its ends" {
+test "\"through\" names what's there between its ends" {
   expect named_by("paragraphs (1) through (8)", "C") == "C1 C8 [C2 C7]"
   expect named_by("paragraphs (1), (2) through (7)", "C") == "C1 C2 C7 []"
   expect named_by("subsections (a)(2)(i) through (c)(2)", "C") == "A2i C2 [A3 B C1]"

@@ -54,7 +54,7 @@ test "a wrong command line exits with 2" {
   expect main() == 2
 }
 
-test "it says so if there's no terminal" {
+test "a run with no terminal says so, and exits with 1" {
   Terminal.attached = false
   expect main() == 1 and has_logged("can't use the terminal")
 }

@@ -3,12 +3,12 @@ import ./main { expect_refused, has_logged, printed_after }
 
 with main
 
-test "it says so if the outline is missing" {
+test "a missing outline is reported" {
   Fs.files.clear()
   expect main.main() == 1 and has_logged("can't read the outline")
 }
 
-test "it says what's wrong with an outline" {
+test "an outline that's empty or out of order is refused, with the reason" {
   (text, message) = each(
     ("(b) Grants\n(a) Reports", "line 2: this designation doesn't come after"),
     ("", "the outline has no provisions"),
@@ -36,7 +36,7 @@ test "a line that stands for several provisions is refused" {
   expect has_logged("repealed ones may be left out")
 }
 
-test "a line for one repealed provision isn't, and nor is a heading that starts with to" {
+test "a line for one repealed provision loads, as does a heading that starts with \"to\"" {
   text = "(a) One\n(b) {each("Repealed", "To be determined")}\n(e) Five"
   expect printed_after("", text, conforms: each(false, true)).is_empty()
 }
@@ -50,12 +50,12 @@ test "a title may cite the designation that the list lacks" {
     """
 }
 
-test "so may a heading" {
+test "a heading may cite the designation that its list lacks" {
   heading = each("Limits under section 5(1)", "Except as paragraph (1) provides")
   expect printed_after("", "(a) {heading}\n    (3) Alpha", conforms: each(false, true)).is_empty()
 }
 
-test "but a provision that's run into the title is refused" {
+test "a provision that's run into the title is refused" {
   expect_refused("SEC. 204. (a) Definitions\n(b) Beta", 2)
   expect has_logged("the first provision of this list needs a line of its own")
 }
@@ -66,7 +66,7 @@ test "a designation that's in no sequence is refused as that" {
   expect has_logged("this designation is in no level's sequence")
 }
 
-test "one of another level is still refused as not of the same level" {
+test "a designation of another level is refused as not of the same level" {
   expect_refused("(1) Alpha\n(b) Beta", 2)
   expect has_logged("this designation isn't of the same level")
 }

@@ -25,7 +25,7 @@ const no_words_fit = "can't be reworded to name the same provisions"
 
 // Marks that change what a reference names
 
-test "without --conform they aren't, and nothing is flagged" {
+test "without --conform, no reference is amended or flagged" {
   text = section_9() + each("", "(d) Other.—See paragraph (9).")
   expect printed_after("filing\raFees\r", text) == """
     (1) in subsection (b), by redesignating paragraphs (2) and (3) as paragraphs (3) and (4), respectively; and
@@ -48,7 +48,7 @@ test "references to a struck provision are flagged on standard error" {
   ]
 }
 
-test "so are references to one that's replaced" {
+test "references to a replaced provision are flagged as naming what is struck" {
   expect printed_after("contents\rscontents\raMaps\r", section_9(), conforms: true) == """
     (1) in subsection (b), by striking paragraph (2) and inserting the following:
         “(2) Maps”.
@@ -103,7 +103,7 @@ test "a place is counted whatever the kind or number of its spaces" {
   expect flags().is_empty()
 }
 
-test "so is one that an earlier edit made, and words are quoted with their own spaces" {
+test "a place that an earlier edit made is counted, and words are quoted with their own spaces" {
   text = "Paragraph (1) yields to paragraph\u{a0}(2) and to paragraph (3)."
   expect edits_after("filing\rbFees\r", with_scope(text)) == """
     (1) in subsection (a)(1), by striking “paragraph\u{a0}(2)” and inserting “paragraph\u{a0}(3)”;
@@ -139,7 +139,7 @@ test "a range that would take in a new provision is flagged" {
 const other_links =
   "Neither paragraph (1) nor (2) limits paragraphs (1) to (3), inclusive, or paragraphs (2)–(3)."
 
-test "paths that are joined by nor, to or a dash are all renumbered" {
+test "paths that are joined by \"nor\", \"to\" or a dash are all renumbered" {
   expect edits_after(new_first, with_delta(other_links)) == """
     (1) in paragraph (4), by striking “paragraph (1) nor (2)” and inserting “paragraph (2) nor (3)”;
     (2) in paragraph (4), by striking “paragraphs (1) to (3)” and inserting “paragraphs (2) to (4)”;
@@ -148,7 +148,7 @@ test "paths that are joined by nor, to or a dash are all renumbered" {
   expect flags().is_empty()
 }
 
-test "a range with to is flagged if it would take in a new provision" {
+test "a range with \"to\" is flagged if it would take in a new provision" {
   expect printed_after("alpha\raNew\r", with_delta(other_links), conforms: true) == """
     (1) in paragraph (4), by striking “paragraph (1) nor (2)” and inserting “paragraph (1) nor (3)”;
     (2) in paragraph (4), by striking “paragraphs (2)–(3)” and inserting “paragraphs (3)–(4)”;
@@ -179,7 +179,7 @@ test "a range that repeats the level's name is flagged whole if it would name ot
 
 const from_and_to = "The rules from paragraph (2) to paragraph (4) of this subsection apply."
 
-test "if it would name the same ones, each end is amended" {
+test "each end of a range is amended if it would name the same provisions" {
   expect edits_after("filing\rbFees\r", with_scope(from_and_to)) == """
     (1) in subsection (a)(1), by striking “paragraph (2)” and inserting “paragraph (3)”;
     (2) in subsection (a)(1), by striking “paragraph (4) of this subsection” and inserting “paragraph (5) of this subsection”;
@@ -187,13 +187,13 @@ test "if it would name the same ones, each end is amended" {
   expect flags().is_empty()
 }
 
-test "its flag quotes the last end's of" {
+test "a range's flag quotes its last end's \"of\"" {
   expect edits_after("maps\raFees\r", with_scope(from_and_to)).is_empty()
   expect flags()
     == ["in subsection (a)(1), “paragraph (2) to paragraph (4) of this subsection” {no_words_fit}"]
 }
 
-test "it has to run forward, and an unclear reference isn't one of its ends" {
+test "a range has to run forward, and an unclear reference isn't one of its ends" {
   text = "See paragraph (4) through paragraph (2)."
     + " See paragraph (2) through paragraph (4) of section 5."
   expect edits_after("", with_scope(text)).is_empty()
@@ -238,7 +238,7 @@ test "a paragraph that may be another section's is flagged and left alone" {
   expect edits_after(new_first, with_delta(text)).is_empty() and flags() == unclear([quoted])
 }
 
-test "thereof flags just its own reference, with or without marks" {
+test "\"thereof\" flags just its own reference, with or without marks" {
   text = "Section 45(b) applies without regard to paragraph (2) thereof, subject to paragraph (3)."
   if each(false, true) {
     expect printed_after("", with_delta(text), conforms: true).is_empty()
@@ -250,13 +250,13 @@ test "thereof flags just its own reference, with or without marks" {
   expect flags() == unclear(["paragraph (2)"])
 }
 
-test "each reference of a series may share the last one's of" {
+test "each reference of a series may share the last one's \"of\"" {
   text = "See paragraph (1), paragraph (2), or paragraph (3) of section 5(b)."
   expect edits_after(new_first, with_delta(text)).is_empty()
   expect flags() == unclear(["paragraph (1)", "paragraph (2)"])
 }
 
-test "but not one that has an of already, or names another level" {
+test "a reference shares no later \"of\" if it has its own, or names another level" {
   text = "See paragraph (1) of this section or paragraph (2) of section 5,"
     + " and paragraph (3) or subsection (b) of section 6."
   expect edits_after(new_first, with_delta(text)) == """
@@ -266,20 +266,20 @@ test "but not one that has an of already, or names another level" {
   expect flags().is_empty()
 }
 
-test "a reference is flagged if an aside parts it from an of" {
+test "a reference is flagged if an aside parts it from an \"of\"" {
   text = "See paragraph (1) or (2), as applicable, of section 5,"
     + " and paragraph (3) (relating to section 7(a)) of such section."
   expect edits_after(new_first, with_delta(text)).is_empty()
   expect flags() == unclear(["paragraph (1) or (2)", "paragraph (3)"])
 }
 
-test "or from a further path" {
+test "a reference is flagged if an aside parts it from a further path" {
   text = "See paragraphs (1) (relating to fees), (2) (relating to maps), and (3)."
   expect edits_after(new_first, with_delta(text)).is_empty()
   expect flags() == unclear(["paragraphs (1)"])
 }
 
-test "an aside that leads to neither is harmless" {
+test "an aside is harmless if no \"of\" or path follows it" {
   text = "Under paragraph (1), the Secretary, after notice, shall apply paragraph (3) (relating to fees)."
   expect edits_after(new_first, with_delta(text)) == """
     (1) in paragraph (4), by striking “paragraph (1)” and inserting “paragraph (2)”;
@@ -294,7 +294,7 @@ const purposes =
   "For purposes of this subsection, this paragraph and paragraph (3) of this subsection"
     + " apply under this section."
 
-test "this subsection is flagged if its paragraph moves to another" {
+test "\"this subsection\" is flagged if its paragraph moves to another" {
   expect edits_after("scope\rmaudits\ra", with_scope(purposes)) == """
     (1) in subsection (a)(1), by striking “paragraph (3) of this subsection” and inserting “subsection (a)(2)”;
     """
@@ -302,7 +302,7 @@ test "this subsection is flagged if its paragraph moves to another" {
     == ["in subsection (a)(1), “this subsection” would no longer name the same provision"]
 }
 
-test "but not if it stays in its subsection, or is struck" {
+test "\"this subsection\" isn't flagged if its paragraph stays in the subsection, or is struck" {
   _ = edits_after(each("scope\rmwaiver\ra", "scope\rs", "grants\rbNew\r"), with_scope(purposes))
   expect flags().is_empty()
 }

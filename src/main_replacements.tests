@@ -20,7 +20,7 @@ test "a subsection can be replaced" {
     """
 }
 
-test "so can several clauses, by several" {
+test "several clauses can be replaced by several" {
   keys = "construction\rsoperating\rsconstruction\raCapital\roperating\raUpkeep\r"
   expect printed_after(keys, section_204()) == """
     (1) in subsection (c)(2)(B), by striking clauses (i) and (ii) and inserting the following:
@@ -56,7 +56,7 @@ test "a strike and an insertion elsewhere in its list stay apart" {
     """
 }
 
-test "so do two that are next to each other in different blocks" {
+test "a strike and an insertion that are neighbors in different blocks stay apart" {
   text = "(1) Alpha\n(2) Beta\n(7) Gamma\n(8) Delta"
   expect printed_after("beta\rsgamma\rbNew\r", text) == """
     (1) by striking paragraph (2);

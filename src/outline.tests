@@ -116,7 +116,7 @@ test "a provision that's run into the line above isn't overlooked" {
   expect parse(text) fails InvalidLine { .. }
 }
 
-test "nor is the first provision of any list, however it's run in" {
+test "any list's first provision is refused if it's run into the line above, in any way" {
   law = sections.ladder(each(0..7))
   lines = ("SEC. 2. GRANTS\n" + sections.outline_text(law)).lines().map(line => Text(line))
   first = each(law.nodes.filter_map(node => node.children.first().map(id => law.nodes[id].heading)))
@@ -199,7 +199,7 @@ fn expect_stray_at(line_number: Int, text: Str) {
   panic("it loads")
 }
 
-test "nor does one before any other designation, whatever is inside that provision" {
+test "a stray indent is refused before any designation, whatever is inside that provision" {
   level = each(clerk.level_names)
   inside = each("", "\n\n    (1) Inner", "\n    (AA) Inner\n    (BB) Last")
   law = sections.flat_law(level, List.filled_by(60, at => at + 1))

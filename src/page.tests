@@ -17,7 +17,7 @@ test "meetings are in the list's order, and give the new provision's final desig
     == ["(2)(3)", "(3)(3)"]
 }
 
-test "there's none with a provision between them, or across lists or blocks" {
+test "a strike meets no insertion past another provision, or across lists or blocks" {
   marks: List<Str> = each(
     ["strike A", "insert N after B"],
     ["strike Last", "insert N before C"],
@@ -28,11 +28,11 @@ test "there's none with a provision between them, or across lists or blocks" {
   expect meetings(marks).is_empty()
 }
 
-test "nor inside a struck provision" {
+test "a strike meets no insertion inside a struck provision" {
   expect meetings(["strike Inner", "insert N after Inner", "strike B"]).is_empty()
 }
 
-test "the new provision may have been moved there, but not the struck one" {
+test "a new provision may have been moved to a meeting, but a struck one may not" {
   expect meetings(["insert N after E", "move N after A", "strike A"]) == ["(1)(1)"]
   expect meetings(["insert N after C", "move A after N", "strike A"]).is_empty()
   expect meetings(["move A before B", "strike A", "insert N after A"]).is_empty()

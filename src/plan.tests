@@ -41,7 +41,7 @@ type Keys = List<u8> where it.size <= 40
 
 test "any reordering is carried out without a clash" (keys: Keys) { expect_reordered(keys) }
 
-test "so is a shuffle of 250 paragraphs" {
+test "a shuffle of 250 paragraphs is carried out without a clash" {
   expect_reordered(List.filled_by(250, at => u8(at * 37 % 251)))
 }
 

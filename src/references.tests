@@ -29,7 +29,7 @@ test "each path has its level and its labels" {
     == [Path { lead: " of subsection ", level: :subsection, labels: ["(b)", "(2)"] }]
 }
 
-test "other words and dashes join paths as or and through do" {
+test "some words and dashes join paths as \"or\" and \"through\" do" {
   (link, ends_range) = each(
     (" nor ", false),
     (", NOR ", false),
@@ -52,7 +52,7 @@ test "an em dash joins nothing, and nor does what only starts like a link" {
   expect only("paragraph (1){between}(3)").words() == "paragraph (1)"
 }
 
-test "other words aren't references" {
+test "words that lack a level's name or a path aren't references" {
   text = each(
     "the preceding paragraph",
     "section 5(b)",
@@ -72,7 +72,7 @@ test "a path that names its level again starts another reference" {
     == ["paragraph (1)", "paragraph (3)", "subparagraph (A)"]
 }
 
-test "the last of settles how a reference ends" {
+test "the last \"of\" settles how a reference ends" {
   start = each("paragraph (1)", "clause (i) of paragraph (1)")
   (rest, ending) = each(
     (" offers", Ending.plain),
@@ -87,7 +87,7 @@ test "the last of settles how a reference ends" {
   expect only(start + rest).ending == ending
 }
 
-test "one that ends with of this knows whether a path there would run on" {
+test "a reference that ends with \"of this\" knows whether a path there would run on" {
   start = each("paragraph (1)", "clause (i) of paragraph (1)")
   (words, rest, sequel) = each(
     (" of this section", ".", Sequel.harmless),
@@ -102,7 +102,7 @@ test "one that ends with of this knows whether a path there would run on" {
   expect reference.ending == :of_this(words, level) and reference.sequel == sequel
 }
 
-test "what follows an unclear of may be a reference of its own" {
+test "what follows an unclear \"of\" may be a reference of its own" {
   (rest, second) = each(
     ("subsections (a) and (b)", "subsections (a) and (b)"),
     ("this subsection (b)", "subsection (b)"),
@@ -125,7 +125,7 @@ test "a reference in an aside is read by itself" {
   expect unclear_in("paragraph (1) (but not clause (i) thereof)") == ["clause (i)"]
 }
 
-test "wordings that aren't on the list leave a reference clear" {
+test "wordings that README.md doesn't call unclear leave a reference clear" {
   text = each(
     "section 5(b) (other than paragraph (2))",
     "paragraph (1) (relating to fees) thereof",
@@ -139,7 +139,7 @@ test "wordings that aren't on the list leave a reference clear" {
   expect not find_all(text)[0].is_unclear()
 }
 
-test "an of may be shared by a series of any length" {
+test "an \"of\" may be shared by a series of any length" {
   expect unclear_in("paragraph (1), ".repeat(2000) + "or paragraph (2) of section 5").size == 2000
 }
 

@@ -25,11 +25,11 @@ test "a replacement comes before the range that closes its gap" {
   expect steps(["strike B", "strike C", "insert N after C"]) == "-2..3 +2, 4..5>3"
 }
 
-test "and after the one that makes room for it" {
+test "a replacement comes after the range that makes room for it" {
   expect steps(["strike B", "insert M before B", "insert N after B"]) == "3..5>4, -2 +2..3"
 }
 
-test "it may come between two ranges, and ahead of an insertion that's earlier in the list" {
+test "a replacement may come between two ranges, and ahead of an insertion earlier in its list" {
   expect steps(["strike C", "insert N after C", "insert M before A"]) == "4..5>5, -3 +4, 1..2>2, +1"
 }
 
@@ -46,35 +46,35 @@ test "an insertion between two strikes goes with the earlier, whichever was mark
   expect steps(marks) == "-1 +1, -3, 4..5>2 2>4"
 }
 
-test "so does a strike between two insertions" {
+test "a strike between two insertions goes with the earlier" {
   marks: List<Str> = [
     "insert N after C", "insert M before B", "move E after B", "strike B", "strike C",
   ]
   expect steps(marks) == "-2..3 +2, 5>3, 4>5, +4"
 }
 
-test "they stay apart if a range has to come between them" {
+test "a strike and an insertion stay apart if a range has to come between them" {
   expect steps(["strike B", "insert N after B", "move C before B"]) == "-2, 3>2, +3"
 }
 
-test "the later choice is then taken" {
+test "an insertion goes with the later of two strikes if it can't go with the earlier" {
   marks: List<Str> = [
     "strike A", "strike C", "insert N after A", "move B before A", "strike D", "strike E",
   ]
   expect steps(marks) == "-1, 2>1, -3..5 +2"
 }
 
-test "they stay apart if the new one would stand out of order, and nothing would arrange the list" {
+test "there's no replacement if it would stand out of order, and nothing would arrange its list" {
   marks: List<Str> = ["strike A", "insert N after A", "move B before A", "insert M before B"]
   expect steps(marks, "(1) A\n(2) B") == "-1, +1, +3"
 }
 
-test "or if the list would be arranged too soon" {
+test "there's no replacement if it would stand out of order, and its list is arranged too soon" {
   marks: List<Str> = ["strike A", "insert N after A", "move B before A", "insert M before B"]
   expect steps(marks, "(1) A\n(2) B\n(3) C") == "-1, 3>4, +1, +3"
 }
 
-test "but not if it's arranged afterward, or the struck one is in the right place by then" {
+test "a replacement is made if its list is arranged afterward, or it's in its place by then" {
   marks: List<Str> = [
     "strike B", "insert N after B", "move C before B", "insert L before A", "insert M before A",
   ]
@@ -90,7 +90,7 @@ test "a replacement goes ahead of a transfer that would otherwise arrange its li
   expect steps(passing, two_lists) == "-1 +3, 1>2, 2..3>1, +1"
 }
 
-test "even if it's a later replacement that waits for the transfer" {
+test "a replacement goes ahead of a transfer, even one that a later replacement waits for" {
   marks = passing + ["move B before A", "strike R", "insert X after R", "insert Y after X"]
   expect steps(marks, two_lists).starts_with("-1 +3, 1>2, 2>1, -3 +2..3, +1, ")
 }

@@ -55,11 +55,11 @@ test "a few letters find a heading" {
   expect screen(["zzz"]).contains("No heading matches.")
 }
 
-test "case doesn't matter" {
+test "a search ignores case" {
   expect selection(["Rural AREA"]).contains("(a)(2) Rural area")
 }
 
-test "accents don't matter, and a heading that has them is shown whole" {
+test "a search ignores accents, and a heading that has them is shown whole" {
   found = after([each("regime", "RÉGIME")], "(a) Other\n(b) Régime générale").1
   expect ui.highlighted_text(found).contains("(b) Régime générale")
 }
@@ -100,7 +100,7 @@ test "no heading and no search make the screen panic" (heading: Text, typed: Tex
   }
 }
 
-test "a typed heading keeps its own quotation marks too" {
+test "a typed heading keeps its own quotation marks" {
   keys: List<Str> = ["fund\ra", "State’s \"share\"\r"]
   expect selection(keys + ["state's “"]).contains("State’s \"share\"")
   expect instructions_after(keys)[0].ends_with("“(d) State’s \"share\"”.")
@@ -211,7 +211,7 @@ test "an insertion is dropped if its parent is then struck" {
   expect instructions_after(keys) == instructions_after(["over\rs"])
 }
 
-test "it can still be taken back, and doesn't return with its parent" {
+test "an insertion inside a struck parent can be taken back, and doesn't return with it" {
   keys: List<Str> = ["audits\ra", "Hearings\r", "over\rs", "hearings\r"]
   expect screen(keys).contains("Don't insert it")
   expect instructions_after(keys + ["s", "over\rs"]).is_empty()

@@ -69,7 +69,7 @@ test "a replacement cites no neighbor, and needs none" {
     """
 }
 
-test "there may be one on each side of a gap" {
+test "there may be a replacement on each side of a gap" {
   marks: List<Str> = ["strike A", "insert M after A", "strike B", "insert N after B"]
   expect text_of(marked("(1) A\n(5) B\n(6) C", marks)) == """
     (1) by striking paragraph (1) and inserting the following:
