@@ -15,6 +15,19 @@ pub fn section_204() -> Text { grants.utf8_lossy() }
 // Returns the section that README.md conforms.
 pub fn section_9() -> Text { references.utf8_lossy() }
 
+// Returns a small section whose first paragraph has this text.
+pub fn with_scope(text: Str) -> Text {
+  """
+    (a) Grants
+        (1) Scope.—{text}
+        (2) Filing
+        (3) Maps
+        (4) Waiver
+    (b) Oversight
+        (1) Audits
+    """
+}
+
 // Returns the row that has this heading.
 pub fn row(amended: Draft, heading: Str) -> Size {
   amended.rows.find_where(each => each.heading == heading) else panic("no such heading")

@@ -41,6 +41,15 @@ test "a line for one repealed provision loads, as does a heading that starts wit
   expect printed_after("", text, conforms: each(false, true)).is_empty()
 }
 
+test "a line that joins designations by an em dash or \"&\" is read as the first alone" {
+  text = "(a) One\n(b){each("—(d)", " & (c)")} Repealed\n(e) Five"
+  expect printed_after("one\raNew\r", text, conforms: each(false, true)) == """
+    (1) by redesignating subsection (b) as subsection (c); and
+    (2) by inserting after subsection (a) the following:
+        “(b) New”.
+    """
+}
+
 test "a title may cite the designation that the list lacks" {
   text = "SEC. 2. AMENDMENTS TO SECTION 501(a).\n(c) Alpha\n(d) Beta"
   expect printed_after("alpha\raNew\r", text, conforms: each(false, true)) == """
@@ -58,6 +67,39 @@ test "a heading may cite the designation that its list lacks" {
 test "a provision that's run into the title is refused" {
   expect_refused("SEC. 204. (a) Definitions\n(b) Beta", 2)
   expect has_logged("the first provision of this list needs a line of its own")
+}
+
+test "a label that's stuck to a word is a citation in text, and is run in if that's a heading" {
+  text = "(a) Limits.—Rules(1) apply\n    (2) Two"
+  expect printed_after("", text, conforms: true).is_empty()
+  Env.arguments = ["section.txt"]
+  expect main.main() == 1
+  expect has_logged("line 2: the first provision of this list needs a line of its own")
+}
+
+test "a label that's stuck to a title's number is a citation" {
+  text = "SEC. 204(a) Definitions\n(b) Grants"
+  expect printed_after("", text, conforms: each(false, true)).is_empty()
+}
+
+test "a line that starts with two labels, or with a note, is refused with its own reason" {
+  (line, reason) = each(
+    (
+      "(b) (2) Grants",
+      "this line has two designations, and each needs a line and a heading of its own",
+    ),
+    (
+      "(b) and (2A) Grants",
+      "each provision needs its own line, though repealed ones may be left out",
+    ),
+    ("(see note) Grants", "this designation is in no level's sequence"),
+  )
+  expect_refused("(a) One\n{line}", 2)
+  expect has_logged(reason)
+}
+
+test "a heading may start with a label that's in no sequence" {
+  expect printed_after("", "(a) One\n(b) (2A) Grants", conforms: each(false, true)).is_empty()
 }
 
 test "a designation that's in no sequence is refused as that" {

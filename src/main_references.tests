@@ -1,5 +1,5 @@
 // What the program prints and flags with --conform.
-import ./helpers { section_9 }
+import ./helpers { section_9, with_scope }
 import ./main { edits_after, flags, printed_after }
 
 with main
@@ -8,18 +8,6 @@ fn with_delta(text: Str) -> Text { "(1) Alpha\n(2) Beta\n(3) Gamma\n(4) Delta.�
 
 // The keys that insert a paragraph before Alpha.
 const new_first = "alpha\rbNew\r"
-
-fn with_scope(text: Str) -> Text {
-  """
-    (a) Grants
-        (1) Scope.—{text}
-        (2) Filing
-        (3) Maps
-        (4) Waiver
-    (b) Oversight
-        (1) Audits
-    """
-}
 
 const no_words_fit = "can't be reworded to name the same provisions"
 
@@ -35,17 +23,19 @@ test "without --conform, no reference is amended or flagged" {
   expect flags().is_empty()
 }
 
+const flags_for_contents: List<Text> = [
+  "in subsection (a), “subsection (b)(2)” names what is struck",
+  "in subsection (b)(3), “Paragraph (2)” names what is struck",
+  "in subsection (c)(1), “paragraph (2) of subsection (b)” names what is struck",
+]
+
 test "references to a struck provision are flagged on standard error" {
   expect printed_after("contents\rs\x1acontents\rs", section_9(), conforms: true) == """
     (1) in subsection (b), in the matter preceding paragraph (1), by striking “paragraph (3)” and inserting “paragraph (2)”;
     (2) in subsection (b), by striking paragraph (2); and
     (3) in subsection (b), by redesignating paragraph (3) as paragraph (2).
     """
-  expect flags() == [
-    "in subsection (a), “subsection (b)(2)” names what is struck",
-    "in subsection (b)(3), “Paragraph (2)” names what is struck",
-    "in subsection (c)(1), “paragraph (2) of subsection (b)” names what is struck",
-  ]
+  expect flags() == flags_for_contents
 }
 
 test "references to a replaced provision are flagged as naming what is struck" {
@@ -53,11 +43,19 @@ test "references to a replaced provision are flagged as naming what is struck" {
     (1) in subsection (b), by striking paragraph (2) and inserting the following:
         “(2) Maps”.
     """
-  expect flags() == [
-    "in subsection (a), “subsection (b)(2)” names what is struck",
-    "in subsection (b)(3), “Paragraph (2)” names what is struck",
-    "in subsection (c)(1), “paragraph (2) of subsection (b)” names what is struck",
-  ]
+  expect flags() == flags_for_contents
+}
+
+test "references are conformed around a provision that's replaced by two" {
+  keys = "contents\rscontents\raMaps\rmaps\raFees\r"
+  expect printed_after(keys, section_9(), conforms: true) == """
+    (1) in subsection (b), in the matter preceding paragraph (1), by striking “paragraph (3)” and inserting “paragraph (4)”;
+    (2) in subsection (b), by redesignating paragraph (3) as paragraph (4); and
+    (3) in subsection (b), by striking paragraph (2) and inserting the following:
+        “(2) Maps
+        “(3) Fees”.
+    """
+  expect flags() == flags_for_contents
 }
 
 test "references to and from a transferred provision become full citations" {
@@ -108,6 +106,16 @@ test "a place that an earlier edit made is counted, and words are quoted with th
   expect edits_after("filing\rbFees\r", with_scope(text)) == """
     (1) in subsection (a)(1), by striking “paragraph\u{a0}(2)” and inserting “paragraph\u{a0}(3)”;
     (2) in subsection (a)(1), by striking “paragraph (3)” the second place it appears and inserting “paragraph (4)”;
+    """
+  expect flags().is_empty()
+}
+
+test "places are counted in the heading and the text together, but not where the space is missing" {
+  text = with_scope("Despite paragraph(2), see paragraph (2).")
+    .replace("Scope", "Exceptions to paragraph (2)")
+  expect edits_after("filing\rbFees\r", text) == """
+    (1) in subsection (a)(1), by striking “paragraph (2)” the first place it appears and inserting “paragraph (3)”;
+    (2) in subsection (a)(1), by striking “paragraph (2)” and inserting “paragraph (3)”;
     """
   expect flags().is_empty()
 }
@@ -175,6 +183,24 @@ test "a range that repeats the level's name is flagged whole if it would name ot
   text = "The rules in paragraph (2) through paragraph (4) apply."
   expect edits_after(keys, with_scope(text)).is_empty()
   expect flags() == ["in subsection (a)(1), “paragraph (2) through paragraph (4)” {reason}"]
+}
+
+test "a range that's backward or not in the outline is flagged as that, even if it names what's struck" {
+  text =
+    "See paragraph (4) through paragraph (2); and paragraph (3) to paragraph (2) to paragraph (9)."
+  expect edits_after("filing\rs", with_scope(text)).is_empty()
+  expect flags() == [
+    "in subsection (a)(1), “paragraph (4) through paragraph (2)” has a \"through\" that doesn't run forward",
+    "in subsection (a)(1), “paragraph (3) to paragraph (2) to paragraph (9)” names what is not in the outline",
+  ]
+}
+
+test "a full citation may give the references on either side of \"to\" the same level" {
+  text = "Amounts move from paragraph (4) to subsection (b)."
+  expect edits_after("waiver\rmaudits\ra", with_scope(text)) == """
+    (1) in subsection (a)(1), by striking “paragraph (4)” and inserting “subsection (b)(2)”; and
+    """
+  expect flags().is_empty()
 }
 
 const from_and_to = "The rules from paragraph (2) to paragraph (4) of this subsection apply."
