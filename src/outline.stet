@@ -1,10 +1,11 @@
 // A section's outline as the law stands, and how it's read from text.
-part proofs/outline
+part labels, proofs/outline
 
 import printf
 import unicode
 import ./levels { Designation, Id, Level, Number }
 import ./references { Phrase }
+import ./scanning { from_word, is_in_word, up_to }
 
 pub data Provision {
   heading: Text,
@@ -151,24 +152,6 @@ pub fn clean_heading(text: Str) -> Text {
   printf.replace_control_chars(unicode.trim(text).replace("\t", " "))
 }
 
-// Whether this line would be alone in a list under `above`, with the designation that comes after
-// that provision's, and which its list lacks. It looks ahead, so that the line is reported before
-// any that seem wrong only because they're inside it.
-fn Outline.is_stray(self, line: Str, above: Open, later: [Str]) -> Bool {
-  indent = indent_of(line)
-  if indent <= above.indent { return false }
-  label = above.level.label(@provisions[above.id].designation.number + 1)
-  if not has_label(line, label) { return false }
-
-  next = later.first_where(each => not unicode.trim(each).is_empty() and indent_of(each) <= indent)
-    else return true
-  is_alone = indent_of(next) <= above.indent
-  is_in_parents_list = indent_of(next) == above.indent and has_label(next, label)
-  is_alone and not is_in_parents_list
-}
-
-fn has_label(line: Str, label: Str) -> Bool { unicode.trim(line).starts_with(label) }
-
 fn Outline.read_line(edit self, content: Str, indent: Int, edit open: List<Open>) {
   proved require is_open(open, @provisions)
   claim if succeeds { is_open(open, @provisions) }
@@ -191,21 +174,13 @@ fn Outline.read_line(edit self, content: Str, indent: Int, edit open: List<Open>
   level = sibling?.level else likeliest
   if parent is some(above) and not level.is_below(above.level) { fail Problem.no_level }
   number = level.number_of(label) else fail Problem.mixed_levels
-  if sibling is none and number > 1 and @mentions(parent?.id, level.label(1)) {
+  if sibling is none and number > 1 and @has_run_in(parent?.id, level.label(1)) {
     fail Problem.run_in_above
   }
 
   prove every each in open { level.is_below(each.level) }
   id = @add(heading, clean_heading(text else ""), Designation { level, parent: parent?.id, number })
   open.push(Open { id, indent, level })
-}
-
-// Whether the line that a list is under has this label in it, and isn't citing it. Statutes often
-// start a list on that line, as in "SEC. 204. (a) Definitions", and its first number then only
-// looks free.
-fn Outline.mentions(self, parent: Id?, label: Str) -> Bool {
-  above = @provisions[parent else return references.has_uncited_label(@title, label)]
-  references.has_uncited_label(above.heading, label) or references.has_bare_label(above.text, label)
 }
 
 fn Outline.add(edit self, take heading: Text, take text: Text, designation: Designation) -> Id {
@@ -226,31 +201,6 @@ fn Outline.add(edit self, take heading: Text, take text: Text, designation: Desi
   @last_ids[designation.parent] = @provisions.size
   @provisions.push(provision)
   @provisions.size - 1
-}
-
-fn split_label(content: Str) -> (Str, Text) {
-  label = leading_label(content) else fail Problem.no_designation
-  heading = clean_heading(content[label.size..])
-  if heading.is_empty() { fail Problem.no_heading }
-  if leading_label(heading) is some(second) and likeliest_level(second) is not none {
-    fail Problem.two_provisions
-  }
-
-  if references.after_joined_path(heading) is not none { fail Problem.shared_line }
-  (label, heading)
-}
-
-// Returns what the text starts with in parentheses, which needn't be a designation.
-fn leading_label(text: Str) -> Str? {
-  if text.starts_with("(") { text[..(try text.find(')')) + 1] } else { none }
-}
-
-// A list's first label settles its level, as the one in whose sequence it comes earliest. So a list
-// that starts at (i) has clauses, and one that starts at (c) has subsections. The parent has no
-// say, or a subsection (c) that's indented by mistake would pass for the hundredth clause.
-fn likeliest_level(label: Str) -> Level? {
-  readings = Level.all.filter_map(level => level.number_of(label).map(number => (level, number)))
-  readings.min_by(((_, number)) => number).map(((level, _)) => level)
 }
 
 fn indent_of(line: Str) -> Int {

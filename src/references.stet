@@ -1,6 +1,7 @@
 // Finds the cross-references in a provision's words.
 import unicode
 import ./levels { Level }
+import ./scanning { after_spaces, after_word, from_word, is_in_word, next_word, up_to }
 
 pub data Path {
   // The words that lead up to it, as they're written, such as "Paragraphs " or ", and ".
@@ -133,35 +134,8 @@ pub fn find_all(text: Str) -> List<Reference> {
   found
 }
 
-// Whether the text has this label by itself, and not in a reference or in the likes of "5(1)".
-pub fn has_bare_label(text: Str, label: Str) -> Bool {
-  outside = without_references(text)
-  pieces = outside.split_text(label)
-  pieces[..pieces.size - 1].any(before => {
-    unicode.split_suffix_where(before, char => is_in_word(char) or char == ')').1.is_empty()
-  })
-}
-
-// Whether the text has this label outside its references and its citations, such as "5(b)(1)" or
-// "IV(1)". Unlike `has_bare_label`, it also finds one that's stuck to a word, as in "Grants(1)".
-pub fn has_uncited_label(text: Str, label: Str) -> Bool {
-  outside = without_references(text)
-  var uncited = "", rest = outside[..]
-  while not rest.is_empty() {
-    (word, after) = unicode.split_prefix_where(from_word(rest), is_in_word)
-    uncited.add(up_to(rest, after))
-    is_number = word.get(0) is some('0'..='9') or levels.is_in_a_sequence("({word})")
-    rest = after
-    if is_number and read_labels(after) is some((_, after_first)) {
-      rest = after_first
-      while after_joined_path(rest) is some(after_next) { rest = after_next }
-    }
-  }
-
-  uncited.contains(label)
-}
-
-fn without_references(text: Str) -> Text {
+// Returns the text with a space in place of each reference.
+pub fn without_references(text: Str) -> Text {
   var outside = "", from: Size = 0
   for reference in find_all(text) {
     outside.add("{text[from..reference.start]} ")
@@ -171,13 +145,20 @@ fn without_references(text: Str) -> Text {
   outside + text[from..]
 }
 
+// Returns what's left, if the text starts with a path and any that are joined to it.
+pub fn after_paths(text: Str) -> Str? {
+  var rest = (try read_labels(text)).1
+  while after_joined_path(rest) is some(after) { rest = after }
+  rest
+}
+
 // Returns what's left, if the text starts by joining a path to one before it, as " to (d)" does.
 pub fn after_joined_path(text: Str) -> Str? { read_labels((try read_link(text)).1)?.1 }
 
 // Reads the reference that the text starts with.
 fn read(text: Str, start: Size) -> Reference? {
-  (paths, after_paths) = try read_paths(text, text)
-  var holders = List<Path>(), rest = after_paths
+  (paths, after_last) = try read_paths(text, text)
+  var holders = List<Path>(), rest = after_last
   while after_word(rest, "of") is some(object) {
     some(([holder], after)) = read_paths(rest, object)
       else return Reference { start, paths, holders, ending: read_ending(rest, object) }
@@ -284,7 +265,7 @@ fn read_link(text: Str) -> (Bool, Str)? {
 
 fn read_labels(text: Str) -> (List<Text>, Str)? {
   var labels = List<Text>(), rest = text
-  while leading_label(rest) is some(label) {
+  while leading_path_label(rest) is some(label) {
     labels.push(label)
     rest = rest[label.size..]
   }
@@ -293,33 +274,10 @@ fn read_labels(text: Str) -> (List<Text>, Str)? {
 }
 
 // The likes of (2A) count, so that they're flagged, but a word such as (optional) doesn't.
-fn leading_label(text: Str) -> Str? {
+fn leading_path_label(text: Str) -> Str? {
   opened = try text.strip_prefix("(")
   (inside, after) = unicode.split_prefix_where(opened, char => is_in_word(char) or char == '-')
   label = up_to(text, try after.strip_prefix(")"))
   is_label = inside.bytes.any(byte => byte.is_digit()) or levels.is_in_a_sequence(label)
   if is_label { label } else { none }
 }
-
-// Returns the word after any spaces, in lower case, and what's left. It's empty if there's none.
-fn next_word(text: Str) -> (Text, Str) {
-  (word, rest) = unicode.split_prefix_where(after_spaces(text), is_in_word)
-  (word.lower_ascii(), rest)
-}
-
-fn after_word(text: Str, expected: Str) -> Str? {
-  (word, rest) = next_word(text)
-  if word == expected { rest } else { none }
-}
-
-fn after_spaces(text: Str) -> Str { unicode.split_prefix_where(text, char => char.is_space()).1 }
-
-// Returns the text from its first word on.
-fn from_word(text: Str) -> Str {
-  unicode.split_prefix_where(text, char => not is_in_word(char)).1
-}
-
-fn is_in_word(char: Char) -> Bool { unicode.is_letter(char) or char.is_digit() }
-
-// Returns all of the text that comes before `rest`, which is its end.
-fn up_to(text: Str, rest: Str) -> Str { text[..text.size - rest.size] }
