@@ -1,6 +1,6 @@
 // Decides which cross-references the marks leave wrong, and what each should say instead.
 import ./draft { Draft }
-import ./index { Index, Meaning }
+import ./index { Index, Meaning, Reading }
 import ./levels { Id, Level }
 import ./references { Path, Reference }
 
@@ -128,20 +128,23 @@ fn decide(reference: Reference, citing: Id, before: Index, after: Index) -> Verd
   // No path is left pointing at a provision that's gone, unless it's flagged or ignored.
   claim result is :flag(_)
     or reference.ending is :of_section
-    or (before.read(reference, citing) is some(meant) and every id in meant.named { after.has(id) })
+    or (before.read(reference, citing) is :names(meant)
+      and every id in meant.named { after.has(id) })
 
   if reference.ending is :of_section { return :keep }
   if reference.ending is :of_other { return :flag(:unclear_of) }
   if reference.is_unclear() { return :flag(:unclear) }
-  meant = before.read(reference, citing) else return :flag(:not_in_outline)
-  if meant.between.has(none) { return :flag(:backward) }
+  reading = before.read(reference, citing)
   can_keep_ending = not is_stranded(reference, citing, before, after)
-  if can_keep_ending and names_same(after.read(reference, citing), meant) { return :keep }
-  if is_struck(meant, after) { return :flag(:struck) }
+  if can_keep_ending and reading is :names(was) and names_same(after.read(reference, citing), was) {
+    return :keep
+  }
 
+  meant = still_nameable(reading, after) catch reason { return :flag(reason) }
   if can_keep_ending
       and with_new_paths(reference, meant, after) is some(new)
-      and after.read(new, citing) == meant {
+      and after.read(new, citing) is :names(now)
+      and now == meant {
     return :reword(new)
   }
 
@@ -170,9 +173,9 @@ fn decide_range(ends: [Reference], citing: Id, before: Index, after: Index) -> R
     }
   }
 
-  meant = before.read_range(ends, citing) else return :flag(:not_in_outline)
-  if meant.between.has(none) { return :flag(:backward) }
-  if is_struck(meant, after) { return :flag(:struck) }
+  meant = still_nameable(before.read_range(ends, citing), after) catch reason {
+    return :flag(reason)
+  }
 
   var new_ends = List<Reference>()
   for end in ends {
@@ -195,18 +198,28 @@ fn is_displaced(level: Level, citing: Id, before: Index, after: Index) -> Bool {
   before.enclosing(citing, level) != after.enclosing(citing, level)
 }
 
-spec fn is_faithful(before: Meaning?, after: Meaning?) -> Bool {
-  (some(was), some(now)) = (before, after) else return false
-  was.named == now.named and was.between == now.between and not was.between.has(none)
+spec fn is_faithful(before: Reading, after: Reading) -> Bool {
+  (:names(was), :names(now)) = (before, after) else return false
+  was.named == now.named and was.between == now.between
 }
 
-fn names_same(read_back: Meaning?, meant: Meaning) -> Bool {
-  read_back is some(now) and now.named == meant.named and now.between == meant.between
+fn names_same(read_back: Reading, meant: Meaning) -> Bool {
+  read_back is :names(now) and now.named == meant.named and now.between == meant.between
+}
+
+// Returns what a reference or a range named before the marks, or fails with the Reason that no
+// words could name that after them.
+fn still_nameable(take reading: Reading, after: Index) -> Meaning {
+  match take reading {
+    :not_in_outline => fail Reason.not_in_outline
+    :backward => fail Reason.backward
+    :names(meant) => if is_struck(meant, after) { fail Reason.struck } else { meant }
+  }
 }
 
 fn is_struck(meant: Meaning, after: Index) -> Bool {
   not meant.named.all(id => after.has(id))
-    or meant.between.any(range => range is some(ids) and not ids.all(id => after.has(id)))
+    or meant.between.any(ids => not ids.all(id => after.has(id)))
 }
 
 // Whether it ends with the likes of "of this paragraph", and the marks leave it in none.

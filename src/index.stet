@@ -12,11 +12,17 @@ pub type Index {
 pub data Meaning {
   // One for each of the reference's paths.
   named: List<Id>,
-  // What's between the ends of each "through", by Id. It's none if they don't run forward.
-  between: List<List<Id>?>,
+  // What's between the ends of each "through", by Id.
+  between: List<List<Id>>,
   // One for each of its holders, which only show the way.
   holders: List<Id>,
 }
+
+// What comes of looking up a reference or a range.
+pub type Reading =
+  | names(Meaning)
+  | not_in_outline  // one of its paths leads nowhere
+  | backward        // they all lead somewhere, but a "through" doesn't run forward
 
 // The provisions of each list have to be in order.
 pub fn Index.new(take places: Map<Id, Designation>) -> Index {
@@ -33,37 +39,48 @@ pub fn Index.of(existing: Outline) -> Index {
 
 pub fn Index.has(self, id: Id) -> Bool { @places.has(id) }
 
-// Reads a reference that's in `citing`. Returns none if one of its paths leads nowhere.
-pub fn Index.read(self, reference: Reference, citing: Id) -> Meaning? {
-  claim if result is some(meaning) {
+// Reads a reference that's in `citing`.
+pub fn Index.read(self, reference: Reference, citing: Id) -> Reading {
+  claim if result is :names(meaning) {
     meaning.named.size == reference.paths.size and every id in meaning.named { @has(id) }
   }
 
-  var holders = List<Id>(), named = List<Id>(), between = List<List<Id>?>()
+  var holders = List<Id>(), named = List<Id>(), between = List<List<Id>>()
   for _, path in reverse reference.holders {
-    holders.insert(0, try @follow(path, holders.first(), citing))
+    holders.insert(0, @follow(path, holders.first(), citing) else return :not_in_outline)
   }
 
   for path in reference.paths {
-    id = try @follow(path, holders.first(), citing)
-    if path.ends_range and named.last() is some(first) { between.push(@between(first, id)) }
-    named.push(id)
+    named.push(@follow(path, holders.first(), citing) else return :not_in_outline)
   }
 
-  Meaning { named, between, holders }
+  for at in 1..named.size {
+    if reference.paths[at].ends_range {
+      between.push(@between(named[at - 1], named[at]) else return :backward)
+    }
+  }
+
+  :names(Meaning { named, between, holders })
 }
 
 // Reads the ends of a range as if they were one reference, with "through" between their paths.
-pub fn Index.read_range(self, ends: [Reference], citing: Id) -> Meaning? {
-  var whole = Meaning { named: [], between: [], holders: [] }
-  for end in ends {
-    part = try @read(end, citing)
-    if whole.named.last() is some(first) { whole.between.push(@between(first, part.named[0])) }
-    whole.named.extend(part.named)
-    whole.between.extend(part.between)
+pub fn Index.read_range(self, ends: [Reference], citing: Id) -> Reading {
+  parts = ends.map(end => @read(end, citing))
+  if parts.has(:not_in_outline) { return :not_in_outline }
+
+  var named = List<Id>(), between = List<List<Id>>()
+  for part in take parts {
+    :names(meaning) = take part else return :backward
+    if named.last() is some(first) {
+      between.push(@between(first, meaning.named[0]) else return :backward)
+    }
+
+    named.extend(meaning.named)
+    between.append(meaning.between)
   }
 
-  whole
+  // Holders are only needed to reword a reference, and each end is reworded by itself.
+  :names(Meaning { named, between, holders: [] })
 }
 
 // A path starts directly under its holder, if it has one.

@@ -19,10 +19,14 @@ const section = """
 fn named_by(words: Str, citing: Str) -> Text {
   existing = outline.parse(section)
   id = existing.provisions.find_where(each => each.heading == citing) else panic("no such heading")
-  meaning = Index.of(existing).read(references.find_all(words)[0], id) else return "nothing"
+  meaning = match Index.of(existing).read(references.find_all(words)[0], id) {
+    :names(found) => found
+    :not_in_outline => return "nothing"
+    :backward => return "no range"
+  }
+
   var headings = meaning.named.map(each => existing.provisions[each].heading)
-  for range in meaning.between {
-    ids = range else return "no range"
+  for ids in meaning.between {
     headings.push("[{ids.map(each => existing.provisions[each].heading).join(" ")}]")
   }
 
@@ -51,6 +55,7 @@ test "every path has to lead somewhere" {
     "paragraph (1)(A)",
     "paragraph (a)",
     "subsection (c)(1) or (2)",
+    "paragraphs (2) through (1), and (9)",
   )
   expect named_by(words, "C") == "nothing"
 }

@@ -109,7 +109,7 @@ fn find_this(text: Str) -> List<Phrase> {
 fn is_range(first: Reference, last: Reference, text: Str) -> Bool {
   first.paths[0].level == last.paths[0].level
     and [first, last].all(end => not end.is_unclear() and end.ending is not :of_section)
-    and read_link(text[first.end()..last.start]) is some((true, ""))
+    and read_link(text[first.end()..last.start]) is some((:through, ""))
 }
 
 // Returns the references in order, including those to other sections. No two overlap.
@@ -235,8 +235,8 @@ fn read_paths(text: Str, named: Str) -> (List<Path>, Str)? {
   (labels, after_first) = try read_labels(first)
 
   var paths: List<Path> = [Path { lead: up_to(text, first), level, labels }], rest = after_first
-  while read_link(rest) is some((ends_range, next)) and read_labels(next) is some((more, after)) {
-    paths.push(Path { lead: up_to(rest, next), level, labels: more, ends_range })
+  while read_link(rest) is some((link, next)) and read_labels(next) is some((more, after)) {
+    paths.push(Path { lead: up_to(rest, next), level, labels: more, ends_range: link is :through })
     rest = after
   }
 
@@ -246,20 +246,23 @@ fn read_paths(text: Str, named: Str) -> (List<Path>, Str)? {
 // An en dash, and the plain, typographic and non-breaking hyphens.
 const range_dashes: List<Text> = ["–", "-", "\u{2010}", "\u{2011}"]
 
-// Reads what may join two paths. Returns whether it makes them a range, and what's left.
-fn read_link(text: Str) -> (Bool, Str)? {
+// What joins two paths: a comma, "and" or the like, or else what's read as "through".
+type Link = series | through
+
+// Returns the link that the text starts with, and what's left.
+fn read_link(text: Str) -> (Link, Str)? {
   after_comma = after_spaces(text).strip_prefix(",")
   link = after_spaces(after_comma else text)
   for dash in range_dashes {
-    if link.strip_prefix(dash) is some(rest) { return (true, after_spaces(rest)) }
+    if link.strip_prefix(dash) is some(rest) { return (:through, after_spaces(rest)) }
   }
 
   (word, rest) = next_word(link)
   match word {
-    "through" | "to" => (true, after_spaces(rest))
-    "and" if rest.starts_with("/") => (false, after_spaces(try after_word(rest[1..], "or")))
-    "and" | "or" | "nor" => (false, after_spaces(rest))
-    else => (false, after_spaces(try after_comma))
+    "through" | "to" => (:through, after_spaces(rest))
+    "and" if rest.starts_with("/") => (:series, after_spaces(try after_word(rest[1..], "or")))
+    "and" | "or" | "nor" => (:series, after_spaces(rest))
+    else => (:series, after_spaces(try after_comma))
   }
 }
 
