@@ -2,7 +2,7 @@
 import ./draft { Draft }
 import ./index { Index, Meaning, Reading }
 import ./levels { Id, Level }
-import ./references { Path, Reference }
+import ./references { Path, Phrase, Reference }
 
 // Why a reference is left to the drafter.
 pub table Reason | message: Str {
@@ -15,10 +15,9 @@ pub table Reason | message: Str {
   displaced      | "would no longer name the same provision"
 }
 
-type Verdict = keep | reword(Reference) | flag(Reason)
-
-// `ends` has each end of a range as it should read, whether or not that's new.
-type RangeVerdict = write(ends: List<Reference>) | flag(Reason)
+// What to do with a phrase. `reword` has each of its references as it should read, which for some
+// of a range's ends may be as they were.
+type Verdict = keep | reword(List<Reference>) | flag(Reason)
 
 // `place` says which of several in the line is struck, counting from 1 after the earlier edits.
 pub data Edit { citing: Id, struck: Text, inserted: Text, place: Size? }
@@ -38,21 +37,12 @@ pub fn check(amended: Draft) -> Findings {
     if not after.has(citing) { continue }
     var changes = List<(Reference, Reference)>()
     for phrase in provision.phrases {
-      match phrase {
-        :single(reference) => match decide(reference, citing, before, after) {
-          :keep => {}
-          :reword(new) => changes.push((reference, new))
-          :flag(reason) => found.flags.push(Flag { citing, words: reference.words(), reason })
+      match take decide(phrase, citing, before, after) {
+        :keep => {}
+        :reword(new) => for at, reference in take phrase.references() {
+          if new[at] != reference { changes.push((reference, new[at])) }
         }
-        :range(words, ends) => match decide_range(ends, citing, before, after) {
-          :write(new) => for at, end in ends {
-            if new[at] != end { changes.push((end, new[at])) }
-          }
-          :flag(reason) => found.flags.push(Flag { citing, words, reason })
-        }
-        :this(words, level) => if is_displaced(level, citing, before, after) {
-          found.flags.push(Flag { citing, words, reason: :displaced })
-        }
+        :flag(reason) => found.flags.push(Flag { citing, words: phrase.words(), reason })
       }
     }
 
@@ -95,14 +85,27 @@ fn as_seen(words: Str) -> Text {
   seen
 }
 
+fn decide(phrase: Phrase, citing: Id, before: Index, after: Index) -> Verdict {
+  match phrase {
+    :single(reference) => decide_reference(reference, citing, before, after)
+    :range(_, ends) => decide_range(ends, citing, before, after)
+    :this(_, level) => if is_displaced(level, citing, before, after) {
+      :flag(:displaced)
+    } else {
+      :keep
+    }
+  }
+}
+
 // New words are only proposed. They're used if they name the same provisions when they're read
 // back.
-fn decide(reference: Reference, citing: Id, before: Index, after: Index) -> Verdict {
+fn decide_reference(reference: Reference, citing: Id, before: Index, after: Index) -> Verdict {
   // Unless it's flagged or ignored, the words that it's left with name what it named before.
   claim match result {
     :keep => reference.ending is :of_section
       or is_faithful(before.read(reference, citing), after.read(reference, citing))
-    :reword(new) => is_faithful(before.read(reference, citing), after.read(new, citing))
+    :reword(reworded) =>
+      reworded is [new] and is_faithful(before.read(reference, citing), after.read(new, citing))
     :flag(_) => true
   }
 
@@ -110,12 +113,12 @@ fn decide(reference: Reference, citing: Id, before: Index, after: Index) -> Verd
   claim reference.is_unclear() == (result is :flag(:unclear_of | :unclear))
 
   // Nor are new words unclear, given what comes after the old ones.
-  claim if result is :reword(new) { new.sequel == reference.sequel and not new.is_unclear() }
+  claim if result is :reword([new]) { new.sequel == reference.sequel and not new.is_unclear() }
 
   // Unless it's flagged, it isn't left with "of this" and a level that the marks took it out of.
   claim match result {
     :keep => not is_stranded(reference, citing, before, after)
-    :reword(new) => not is_stranded(new, citing, before, after)
+    :reword(reworded) => reworded is [new] and not is_stranded(new, citing, before, after)
     :flag(_) => true
   }
 
@@ -145,29 +148,29 @@ fn decide(reference: Reference, citing: Id, before: Index, after: Index) -> Verd
       and with_new_paths(reference, meant, after) is some(new)
       and after.read(new, citing) is :names(now)
       and now == meant {
-    return :reword(new)
+    return :reword([new])
   }
 
   if in_full(reference, meant, after) is some(new) and names_same(after.read(new, citing), meant) {
-    return :reword(new)
+    return :reword([new])
   }
 
   :flag(:no_words_fit)
 }
 
 // Each end is kept or reworded by itself, but only if the range then names the same provisions.
-fn decide_range(ends: [Reference], citing: Id, before: Index, after: Index) -> RangeVerdict {
+fn decide_range(ends: [Reference], citing: Id, before: Index, after: Index) -> Verdict {
   // Unless it's flagged, the range names what it named before.
-  claim if result is :write(new) {
+  claim if left_by(result, ends) is some(new) {
     is_faithful(before.read_range(ends, citing), after.read_range(new, citing))
   }
 
-  // And each end is left as it would be by itself, so the claims on `decide` hold of it too.
-  claim if result is :write(new) {
+  // And each end is left as it would be by itself, so the claims on `decide_reference` hold of it.
+  claim if left_by(result, ends) is some(new) {
     new.size == ends.size and every at, end in ends {
-      match decide(end, citing, before, after) {
+      match decide_reference(end, citing, before, after) {
         :keep => new[at] == end
-        :reword(reworded) => new[at] == reworded
+        :reword(reworded) => reworded is [only] and new[at] == only
         :flag(_) => false
       }
     }
@@ -179,17 +182,23 @@ fn decide_range(ends: [Reference], citing: Id, before: Index, after: Index) -> R
 
   var new_ends = List<Reference>()
   for end in ends {
-    match decide(end, citing, before, after) {
+    match take decide_reference(end, citing, before, after) {
       :keep => new_ends.push(end)
-      :reword(new) => new_ends.push(new)
+      :reword(new) => new_ends.append(new)
       :flag(_) => return :flag(:no_words_fit)
     }
   }
 
-  if names_same(after.read_range(new_ends, citing), meant) {
-    :write(new_ends)
-  } else {
-    :flag(:no_words_fit)
+  if not names_same(after.read_range(new_ends, citing), meant) { return :flag(:no_words_fit) }
+  if new_ends == ends { :keep } else { :reword(new_ends) }
+}
+
+// Returns the references that a verdict leaves in place of these, or none if it flags them.
+spec fn left_by(verdict: Verdict, written: [Reference]) -> List<Reference>? {
+  match verdict {
+    :keep => written
+    :reword(new) => new
+    :flag(_) => none
   }
 }
 

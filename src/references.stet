@@ -67,6 +67,21 @@ pub type Phrase =
   // "This" and a level's name, which aren't part of a reference.
   | this(words: Text, level: Level)
 
+pub fn Phrase.words(self) -> Text {
+  match self {
+    :single(reference) => reference.words()
+    :range(words, _) | :this(words, _) => words
+  }
+}
+
+pub fn Phrase.references(self) -> List<Reference> {
+  match self {
+    :single(reference) => [reference]
+    :range(_, ends) => ends
+    :this(_, _) => []
+  }
+}
+
 // Returns the phrases in order.
 pub fn find_phrases(text: Str) -> List<Phrase> {
   found = find_all(text)
