@@ -6,10 +6,21 @@ import ./ranges { Range }
 // or if it's a replacement. They're then carried out at once.
 pub data Instruction { ranges: List<Range> }
 
-// Returns the strike and the insertion, if this step is made of those two.
-pub fn Instruction.replacement(self) -> (Range, Range)? {
-  [strike, insertion] = @ranges else return none
-  if strike.first.to is none and insertion.first.from is none { (strike, insertion) } else { none }
+// What a step does.
+pub type Action =
+  | strike(Range)
+  | insertion(Range)
+  | replacement(strike: Range, insertion: Range)
+  | redesignation  // of all its ranges at once
+
+pub fn Instruction.action(self) -> Action {
+  match @ranges {
+    [range] if range.kind() is :strike => :strike(range)
+    [range] if range.kind() is :insertion => :insertion(range)
+    [first, second] if first.kind() is :strike and second.kind() is :insertion =>
+      :replacement(first, second)
+    else => :redesignation
+  }
 }
 
 // Whether `range` gives out a designation that `other` has to vacate.
@@ -112,12 +123,10 @@ pub fn arrange(ranges: [Range]) -> List<Instruction> {
   instructions
 }
 
-// Each list has its strikes first, and its insertions last, so that an insertion can cite its
-// neighbor by its new designation.
+// Lower levels go first, and within a level, each list has its kinds of change in turn.
 fn priority(range: Range) -> (Int, Int, Int, Int) {
   place = range.first.place()
-  kind = if range.first.to is none { 0 } else if range.first.from is none { 2 } else { 1 }
-  (-Int(place.level), place.list_rank(), kind, place.number)
+  (-Int(place.level), place.list_rank(), Int(range.kind()), place.number)
 }
 
 // Returns the ranges to carry out next, on the way to carrying out `goal`.

@@ -126,10 +126,10 @@ pub fn Page.arranging_steps(self, steps: [Instruction]) -> Map<Id?, Size> {
   var last_steps = Map<Id?, Size>(), disordered = copy @shuffled
   for at, step in steps {
     for range in step.ranges {
-      if range.first.from is not none and range.first.to is some(to) { last_steps[to.parent] = at }
+      if range.kind() is :redesignation { last_steps[range.first.place().parent] = at }
     }
 
-    if step.replacement() is some((strike, insertion))
+    if step.action() is :replacement(strike, insertion)
         and not @is_in_place(strike, insertion, is_arranged: false) {
       disordered.add(strike.first.place().parent)
     }
@@ -145,7 +145,7 @@ pub fn Page.misplaced(self, steps: [Instruction]) -> List<Size> {
   arranging = @arranging_steps(steps)
   var found = List<Size>()
   for at, step in steps {
-    (strike, insertion) = step.replacement() else continue
+    :replacement(strike, insertion) = step.action() else continue
     arranged = arranging.get(strike.first.place().parent)
     if arranged is some(later) and later > at { continue }
     if not @is_in_place(strike, insertion, is_arranged: arranged is not none) { found.push(at) }

@@ -7,6 +7,10 @@ pub data Change { from: Designation?, to: Designation? } where keeps_level(from,
 // `first` and the changes that follow it, whose old and new numbers are each one higher.
 pub data Range { first: Change, count: Int } where count >= 1
 
+// In the order in which a list's changes are made, unless one has to wait for another. Insertions
+// are last, so that each can cite its neighbor by its new designation.
+pub type Kind = strike | redesignation | insertion
+
 fn keeps_level(from: Designation?, to: Designation?) -> Bool {
   match (from, to) {
     (some(before), some(after)) => before.level == after.level
@@ -17,6 +21,14 @@ fn keeps_level(from: Designation?, to: Designation?) -> Bool {
 
 // Where the provision ends up, or where it was if it's struck.
 pub fn Change.place(self) -> Designation { @to else @from else panic("a change has a designation") }
+
+pub fn Range.kind(self) -> Kind {
+  match (@first.from, @first.to) {
+    (_, none) => :strike
+    (none, _) => :insertion
+    else => :redesignation
+  }
+}
 
 pub fn Range.level(self) -> Level { @first.place().level }
 

@@ -60,17 +60,16 @@ pub spec fn is_at_meeting(step: Instruction, layout: Page) -> Bool {
 }
 
 fn only_strikes(step: Instruction, struck: Designation) -> Bool {
-  step.ranges is [range] and range.first.to is none and reaches(range, struck)
+  step.ranges is [range] and range.kind() is :strike and reaches(range, struck)
 }
 
 fn only_inserts(step: Instruction, inserted: Designation) -> Bool {
-  step.ranges is [range] and range.first.from is none and reaches(range, inserted)
+  step.ranges is [range] and range.kind() is :insertion and reaches(range, inserted)
 }
 
 fn redesignates_beside(step: Instruction, designation: Designation) -> Bool {
   step.ranges.any(
-    range => range.first is Change { from: some(_), to: some(to) }
-      and is_in_list_of(to, designation)
+    range => range.kind() is :redesignation and is_in_list_of(range.first.place(), designation)
   )
 }
 

@@ -23,18 +23,10 @@ const stems_of_tens: List<Text> = [
 pub fn instructions(amended: Draft, edits: [Edit] = []) -> List<Text> {
   claim result.size == edits.size + amendment.steps(amended, Page(amended)).size
 
+  existing = amended.outline.value
   layout = Page(amended)
-  steps = amendment.steps(amended, layout)
-  var rearranged = Map<Size, List<Id?>>()
-  for parent, at in layout.arranging_steps(steps) { rearranged.get_or_insert(at, []).push(parent) }
-
-  // The first new designation of each replacement.
-  replaced = steps.filter_map(step => step.replacement()?.1.first.to)
-  var sentences = edits.map(each => word_edit(each, amended.outline.value)), worded = List<Text>()
-  for at, step in steps {
-    sentences.push(word(step, amended.outline.value, layout, replaced, rearranged.get(at) else []))
-  }
-
+  var sentences = edits.map(each => word_edit(each, existing)), worded = List<Text>()
+  sentences.append(word_steps(amendment.steps(amended, layout), existing, layout))
   for at, sentence in sentences {
     left = sentences.size - at - 1
     worded.push("({at + 1}) {sentence}{match left { 0 => "."; 1 => "; and"; else => ";" }}")
@@ -70,38 +62,53 @@ fn ordinal(number: Int) -> Text {
   "{number}{suffix}"
 }
 
-fn word(
-  step: Instruction,
-  existing: Outline,
-  layout: Page,
-  replaced: [Designation],
-  rearranged: [Id?],
-) -> Text {
-  range = step.ranges[0]
-  place = range.first.place()
-  is_local = step.ranges.all(each => stays_in(each, place.parent))
-  action = if step.replacement() is some((_, inserted)) {
-    "striking {span(place, range.count)} and inserting {following(inserted, layout)}"
-  } else if range.first.to is none {
-    "striking {span(place, range.count)}"
-  } else if range.first.from is none {
-    "{where_to_insert(range, layout, replaced)} {following(range, layout)}"
-  } else {
-    redesignation(step, existing, is_local, rearranged)
+fn word_steps(steps: [Instruction], existing: Outline, layout: Page) -> List<Text> {
+  claim result.size == steps.size
+
+  arranging = layout.arranging_steps(steps)
+  var sentences = List<Text>()
+  for at, step in steps {
+    action = match step.action() {
+      :strike(range) => striking(range)
+      :insertion(range) => "{where_to_insert(range, layout, steps)} {following(range, layout)}"
+      :replacement(strike, insertion) =>
+        "{striking(strike)} and inserting {following(insertion, layout)}"
+      :redesignation => redesignation(step, existing, lists_arranged_by(at, arranging))
+    }
+
+    sentences.push("{opening(step, existing)}by {action}")
   }
 
-  if is_local and place.parent is some(parent) {
-    "in {citation(existing, parent)}, by {action}"
-  } else {
-    "by {action}"
+  sentences
+}
+
+// Returns the likes of "in subsection (b), ", if the step stays in one provision's list.
+fn opening(step: Instruction, existing: Outline) -> Text {
+  parent = step.ranges[0].first.place().parent else return ""
+  if stays_in_one_list(step) { "in {citation(existing, parent)}, " } else { "" }
+}
+
+fn stays_in_one_list(step: Instruction) -> Bool {
+  parent = step.ranges[0].first.place().parent
+  step.ranges.all(range => {
+    [range.first.from, range.first.to].all(end => end is none or end?.parent == parent)
+  })
+}
+
+fn striking(strike: Range) -> Text { "striking {span(strike.first.place(), strike.count)}" }
+
+// Returns the parents of the lists that step `at` also puts in order.
+fn lists_arranged_by(at: Size, arranging: Map<Id?, Size>) -> List<Id?> {
+  var parents = List<Id?>()
+  for parent, step in arranging {
+    if step == at { parents.push(parent) }
   }
+
+  parents
 }
 
-fn stays_in(range: Range, parent: Id?) -> Bool {
-  [range.first.from, range.first.to].all(end => end is none or end?.parent == parent)
-}
-
-fn redesignation(step: Instruction, existing: Outline, is_local: Bool, rearranged: [Id?]) -> Text {
+fn redesignation(step: Instruction, existing: Outline, arranged: [Id?]) -> Text {
+  is_local = stays_in_one_list(step)
   sorted = step.ranges.map(ends_of).sorted_by(((from, _, _)) => (from.list_rank(), from.number))
   pairs = sorted.map(((from, to, count)) => {
     ends = [from, to].map(end => span(end, count) + of_parent(existing, end.parent, is_local))
@@ -115,7 +122,7 @@ fn redesignation(step: Instruction, existing: Outline, is_local: Bool, rearrange
     actions.push("transferring {if is_one { "it" } else { "them" }} accordingly")
   }
 
-  for parent in rearranged {
+  for parent in arranged {
     actions.push(
       "arranging the {step.ranges[0].level().name}s{of_parent(existing, parent, is_local)} in order"
     )
@@ -130,15 +137,22 @@ fn ends_of(range: Range) -> (Designation, Designation, Int) {
   (from, to, range.count)
 }
 
-fn where_to_insert(insertion: Range, layout: Page, replaced: [Designation]) -> Text {
+fn where_to_insert(insertion: Range, layout: Page, steps: [Instruction]) -> Text {
   (before, _, after) = layout.split_at(insertion)
   if before.last() is some(previous) { return "inserting after {neighbor(previous)}" }
 
   // Past a gap there may be other insertions, which haven't been made yet unless they're
   // replacements.
-  next = after.first_where(member => member.from is not none or replaced.has(member.to))
-    else return "adding at the end"
+  next = after.first_where(
+    member => member.from is not none or starts_replacement(member.to, steps)
+  ) else return "adding at the end"
   "inserting before {neighbor(next)}"
+}
+
+fn starts_replacement(designation: Designation, steps: [Instruction]) -> Bool {
+  steps.any(
+    step => step.action() is :replacement(_, insertion) and insertion.first.to == designation
+  )
 }
 
 fn following(insertion: Range, layout: Page) -> Text {
