@@ -19,8 +19,9 @@ pub table Reason | message: Str {
 // of a range's ends may be as they were.
 type Verdict = keep | reword(List<Reference>) | flag(Reason)
 
-// `place` says which of several in the line is struck, counting from 1 after the earlier edits.
-pub data Edit { citing: Id, struck: Text, inserted: Text, place: Size? }
+// `appearance` says which of several in the line is struck, counting from 1 after the earlier
+// edits.
+pub data Edit { citing: Id, struck: Text, inserted: Text, appearance: Size? }
 
 pub data Flag { citing: Id, words: Text, reason: Reason }
 
@@ -62,7 +63,7 @@ fn edits_for(changes: [(Reference, Reference)], citing: Id, words: Str) -> List<
     (struck, inserted) = (reference.words(), new.words())
     (sought, put) = (as_seen(struck), as_seen(inserted))
     at += as_seen(words[done..reference.start]).size
-    edits.push(Edit { citing, struck, inserted, place: place_of(sought, at, line) })
+    edits.push(Edit { citing, struck, inserted, appearance: which_appearance(sought, at, line) })
     line = "{line[..at]}{put}{line[at + sought.size..]}"
     at += put.size
     done = reference.start + struck.size
@@ -281,27 +282,27 @@ fn with_capitals_of(written: Str, name: Str) -> Text {
   if written[0] is 'A'..='Z' { name[..1].upper_ascii() + name[1..] } else { name }
 }
 
-// Returns which of the places where these words appear is the one at `at`, or none if it's the only
-// one.
-fn place_of(words: Str, at: Size, line: Str) -> Size? {
-  claim if result is some(place) { place == places_before(at, words, line) + 1 }
+// Returns which appearance of these words is the one at `at`, counting from 1, or none if it's the
+// only one.
+fn which_appearance(words: Str, at: Size, line: Str) -> Size? {
+  claim if result is some(count) { count == appearances_before(at, words, line) + 1 }
   claim (result is none) == every other in 0..=line.size {
     other == at or not appears_at(line.bytes, words.bytes, other)
   }
 
-  var place: Size = 1, from: Size = 0
+  var count: Size = 1, from: Size = 0
   while line.bytes[from..].find_bytes(words) is some(offset) {
-    invariant from <= at + 1 and place == places_before(min(from, at), words, line) + 1
+    invariant from <= at + 1 and count == appearances_before(min(from, at), words, line) + 1
 
-    if from + offset > at { return place }
-    if from + offset < at { place += 1 }
+    if from + offset > at { return count }
+    if from + offset < at { count += 1 }
     from += offset + 1
   }
 
-  if place > 1 { place } else { none }
+  if count > 1 { count } else { none }
 }
 
-spec fn places_before(end: Int, words: Str, line: Str) -> Int {
+spec fn appearances_before(end: Int, words: Str, line: Str) -> Int {
   if end <= 0 { return 0 }
-  places_before(end - 1, words, line) + Int(appears_at(line.bytes, words.bytes, end - 1))
+  appearances_before(end - 1, words, line) + Int(appears_at(line.bytes, words.bytes, end - 1))
 }

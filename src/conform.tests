@@ -179,7 +179,7 @@ test "the references in a struck provision go with it" {
 test "the places are counted as the earlier edits leave the line, and within longer words" {
   text = "subparagraph (1), paragraph (1)(A), paragraph (1), paragraph (2), Paragraph (1)"
   edits = findings_for("A", text, ["insert N before A1"]).edits
-  expect edits.map(each => "{each.struck} {each.place else 0}")
+  expect edits.map(each => "{each.struck} {each.appearance else 0}")
     == ["paragraph (1)(A) 0", "paragraph (1) 2", "paragraph (2) 3", "Paragraph (1) 0"]
 }
 

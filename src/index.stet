@@ -100,7 +100,7 @@ fn Index.follow(self, path: Path, holder: Id?, citing: Id) -> Id? {
 
 fn Index.find(self, parent: Id?, label: Str) -> Id? {
   number = try (try @level_under(parent)).number_of(label)
-  id = try @list(parent).get(@position(parent, number))
+  id = try @list(parent).get(@count_below(parent, number))
   if @place(id).number == number { id } else { none }
 }
 
@@ -114,9 +114,13 @@ fn Index.between(self, first: Id, last: Id) -> List<Id>? {
   if from[depth].number > to[depth].number { return none }
 
   var ids = List<Id>()
-  for _, place in reverse from[depth + 1..] { ids.extend(@list(place.parent)[@at(place) + 1..]) }
-  ids.extend(@list(from[depth].parent)[@at(from[depth]) + 1..@at(to[depth])])
-  for place in to[depth + 1..] { ids.extend(@list(place.parent)[..@at(place)]) }
+  for _, place in reverse from[depth + 1..] {
+    ids.extend(@list(place.parent)[@position_in_list(place) + 1..])
+  }
+
+  (start, end) = (@position_in_list(from[depth]), @position_in_list(to[depth]))
+  ids.extend(@list(from[depth].parent)[start + 1..end])
+  for place in to[depth + 1..] { ids.extend(@list(place.parent)[..@position_in_list(place)]) }
   ids.sort()
   ids
 }
@@ -142,8 +146,10 @@ fn Index.list(self, parent: Id?) -> [Id] { @lists.get(parent) else panic("it has
 fn Index.level_under(self, parent: Id?) -> Level? { @place((try @lists.get(parent))[0]).level }
 
 // Returns how many provisions of this list have a lower number.
-fn Index.position(self, parent: Id?, number: Int) -> Size {
+fn Index.count_below(self, parent: Id?, number: Int) -> Size {
   @list(parent).partition_point(id => @place(id).number < number)
 }
 
-fn Index.at(self, place: Designation) -> Size { @position(place.parent, place.number) }
+fn Index.position_in_list(self, place: Designation) -> Size {
+  @count_below(place.parent, place.number)
+}

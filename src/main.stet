@@ -43,8 +43,8 @@ fn load(path: Path, conforms: Bool) -> Outline {
 fn run_on_screen(edit app: App) -> ui.Ending {
   (ending, received) = terminal.take_over_output(() => {
     terminal.full_screen(time_to_stop, screen => with ScreenIo = screen.io() {
-      ui.run(edit app, (edit draft, edit provider) => with ui.View = edit provider {
-        view.show(edit draft)
+      ui.run(edit app, (edit running_app, edit provider) => with ui.View = edit provider {
+        view.show(edit running_app)
       })
     })
   }) catch e {

@@ -11,7 +11,8 @@ pub data Provision {
   heading: Text,
   // What follows the heading on its line, if the outline is read for conforming.
   text: Text,
-  // The references in its `words`, if the outline is read for conforming.
+  // The references, the ranges and the likes of "this subsection" in its `words`, if the outline is
+  // read for conforming.
   phrases: List<Phrase> = [],
   designation: Designation,
   // The gaps in a list divide it into blocks, and each goes by its first number.

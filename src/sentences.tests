@@ -71,7 +71,7 @@ pub fn text_of(mentions: [Mention]) -> Text {
     .join("")
 }
 
-// Whether the ticket's list flags the reference that these start with.
+// Whether the reference that these start with is unclear, by the list in README.md.
 fn is_unclear(mentions: [Mention]) -> Bool {
   first = mentions[0]
   if first.owner is not none and first.owner != :holder { return false }

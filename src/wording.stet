@@ -47,7 +47,7 @@ fn word_edit(change: Edit, existing: Outline) -> Text {
   }
 
   sentence.add("by striking “{change.struck}” ")
-  if change.place is some(place) { sentence.add("the {ordinal(place)} place it appears ") }
+  if change.appearance is some(count) { sentence.add("the {ordinal(count)} place it appears ") }
   sentence + "and inserting “{change.inserted}”"
 }
 
