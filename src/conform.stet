@@ -19,6 +19,9 @@ pub table Reason | message: Str {
 // of a range's ends may be as they were.
 type Verdict = keep | reword(List<Reference>) | flag(Reason)
 
+// A reference's old and new words, and where the old ones start in their line.
+type Rewording { start: Size, struck: Text, inserted: Text }
+
 // `appearance` says which of several in the line is struck, counting from 1 after the earlier
 // edits.
 pub data Edit { citing: Id, struck: Text, inserted: Text, appearance: Size? }
@@ -36,12 +39,15 @@ pub fn check(amended: Draft) -> Findings {
   (before, after) = (Index.of(amended.outline.value), Index(amended.numbering()))
   for citing, provision in amended.outline.provisions {
     if not after.has(citing) { continue }
-    var changes = List<(Reference, Reference)>()
+    var changes = List<Rewording>()
     for phrase in provision.phrases {
-      match take decide(phrase, citing, before, after) {
+      match decide(phrase, citing, before, after) {
         :keep => {}
-        :reword(new) => for at, reference in take phrase.references() {
-          if new[at] != reference { changes.push((reference, new[at])) }
+        :reword(reworded) => for at, new in reworded {
+          was = phrase.reference(at)
+          if new != was {
+            changes.push(Rewording { start: was.start, struck: was.words(), inserted: new.words() })
+          }
         }
         :flag(reason) => found.flags.push(Flag { citing, words: phrase.words(), reason })
       }
@@ -55,18 +61,18 @@ pub fn check(amended: Draft) -> Findings {
   found
 }
 
-// `changes` has the old and the new form of some references in `words`, in order.
-fn edits_for(changes: [(Reference, Reference)], citing: Id, words: Str) -> List<Edit> {
+// `changes` are in the order in which they stand in `words`.
+fn edits_for(take changes: List<Rewording>, citing: Id, words: Str) -> List<Edit> {
   // The line as it's seen after the edits so far. They end at `at` in it, and at `done` in `words`.
   var edits = List<Edit>(), line = as_seen(words), at: Size = 0, done: Size = 0
-  for (reference, new) in changes {
-    (struck, inserted) = (reference.words(), new.words())
+  for change in take changes {
+    Rewording { start, struck, inserted } = take change
     (sought, put) = (as_seen(struck), as_seen(inserted))
-    at += as_seen(words[done..reference.start]).size
+    at += as_seen(words[done..start]).size
+    done = start + struck.size
     edits.push(Edit { citing, struck, inserted, appearance: which_appearance(sought, at, line) })
     line = "{line[..at]}{put}{line[at + sought.size..]}"
     at += put.size
-    done = reference.start + struck.size
   }
 
   edits

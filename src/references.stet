@@ -74,11 +74,12 @@ pub fn Phrase.words(self) -> Text {
   }
 }
 
-pub fn Phrase.references(self) -> List<Reference> {
+// Returns a range's end by its position, or else the phrase's only reference.
+pub fn Phrase.reference(self, at: Size) -> read Reference {
   match self {
-    :single(reference) => [reference]
-    :range(_, ends) => ends
-    :this(_, _) => []
+    :single(only) => only
+    :range(_, ends) => ends[at]
+    :this(_, _) => panic("it has no reference")
   }
 }
 
