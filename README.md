@@ -1,21 +1,94 @@
 # Redesignation Instruction Composer
 
-Load a section's outline, find provisions by typing letters from their headings, and insert, strike
-or move them. The screen shows each affected heading beside its old and new designation, and the
-instructions in the order in which they have to be carried out. They're printed when you finish.
+This program is for legislative drafters. An amendment that inserts, strikes or moves a provision of a law
+also has to renumber the provisions after it. It does that with *redesignation instructions*, such as "by
+redesignating paragraphs (3) through (5) as paragraphs (4) through (6)". A *designation* is a provision's
+number or letter, such as (3).
+
+You load the outline of a section as the law stands, and mark your changes on a full-screen terminal. The
+program writes the shortest instructions, in the order in which they have to be carried out. It shows each
+affected heading beside its old and new designation, so that you can check them before you paste them.
+
+## Running it
+Build the program, and open the sample outline:
 
     stet build -o redesignate
     ./redesignate examples/grants.txt > instructions.txt
 
-Type `rural`, Enter, `b`, `Qualified household`, Enter and Ctrl-D. instructions.txt then has:
+Type `rural` to find "Rural area", and press Enter and then `b` to insert a provision before it. Type
+`Qualified household`, press Enter, and finish with Ctrl-D. The file instructions.txt then has:
 
     (1) in subsection (a), by redesignating paragraphs (3) through (5) as paragraphs (4) through (6), respectively; and
     (2) in subsection (a), by inserting after paragraph (2) the following:
         “(3) Qualified household”.
 
-## The outline
-It's a UTF-8 file with a designation and a heading on each line, indented below its parent. The first
-line may be a title. The levels are subsection (a), paragraph (1), subparagraph (A), clause (i),
+| Key | What it does |
+|-|-|
+| Letters, Up, Down | Find a provision by its heading. Esc clears the search. |
+| Enter, then `s` | Strike it, or take back its strike or insertion. |
+| Enter, then `b` or `a` | Insert a new provision before or after it. |
+| Enter, then `m` | Move it. Find its new neighbor, and press Enter and then `b` or `a`. |
+| Ctrl-Z | Undo the last mark. |
+| Tab | Go to the changes, the instructions or the flags, to scroll them. |
+| Ctrl-D | Print the instructions and quit. |
+| Ctrl-C | Quit without printing. |
+
+The outline shows `+` for inserted, `-` for struck, `>` for moved and `~` for redesignated.
+
+With `--conform`, the program also writes *conforming instructions*, which amend the section's references
+to its own provisions, and it flags the references that it leaves to you. It can misread a wording, so
+**read each conforming instruction against the text** before you paste it. See [Limits](#limits).
+
+## What's proved, and what's only tested
+The compiler proves these for any outline that loads and any marks. They cover only the provisions that have
+a line of their own. The detailed rules below explain blocks, replacements and unclear references.
+
+- **A mark** changes just the provision that it's made on, and puts a new or moved one on the chosen side of
+  its neighbor. It's refused, and changes nothing, exactly when its place is inside a struck provision, or
+  it's a move next to itself or to another level. An insertion can always be taken back.
+- **The new numbering** gives each surviving provision its own designation, in the order marked and as "Gaps"
+  says. A provision is redesignated only if a mark changed its block, or earlier provisions have grown into
+  that. No list starts lower than it did.
+- **Carrying out the instructions** in order never gives two provisions the same designation, and ends with
+  exactly that numbering. Each names one level, and lower levels come first, so every parent that's cited
+  still has its old designation. Merging and ordering them always comes to an end.
+- **Two changes share a range** exactly when their old and new designations run consecutively from one to
+  the other, so no two ranges could be merged. None is given twice or names a provision that doesn't change.
+  Ranges share an instruction only if none can go first, as in a swap, or if they're a replacement.
+- **A replacement** is one strike and one insertion that are in the same place. It strikes and inserts just
+  what the two would, and changes no other range.
+- **The list of changes** has a provision, with its heading, exactly when its designation or its path changes.
+- **The choice to keep, reword or flag a reference** is sound, as the program has read it. Unless it's flagged
+  or ignored, a reference or a range names the same provisions as before, and doesn't keep "of this paragraph"
+  if the marks leave it in none. New words are looked up again, so they're checked on every call.
+- **An unclear reference** is flagged and never reworded. One that's clear, runs forward and is still right is
+  left alone, unless it has to lose its "of this paragraph" or is an end of a flagged range. Without
+  `--conform`, no reference is edited or flagged.
+- **The count** behind "the second place it appears" is exact, for the line that it's given.
+
+The proofs start at a loaded outline, and end before the instructions are put into words. They don't rule
+out a crash, since indexes, arithmetic and lookups are checked as the program runs. These are only tested:
+
+- The outline is read as it was written, and a stray indent or a shared line is refused.
+- The English is right, including labels, quoted headings, cited neighbors and when a list is rearranged.
+- A strike and an insertion in the same place do get combined, and the text ends up in order on the page.
+- References and ranges are read correctly, including which are unclear, what they name and which provisions
+  they stand in. New words are found whenever some fit. No range is flagged needlessly, and "this subsection"
+  is flagged just when it should be.
+- Every flag is listed, and each rewording becomes a conforming instruction. Those change just the right words
+  when they're carried out in turn, by someone who can't tell one space from another.
+- The search, the keys, undo, the screen, the printing and the exit codes work as described.
+
+The tests have a "clerk" and a "proofreader", which share no code with the program. They carry out the
+printed words for random sections, marks and references, and check the result against a model. Where a
+provision was moved past a strike and an insertion, only examples check that those are combined.
+
+## The detailed rules
+NOTES.md has the rules that must always hold, and the finer points that aren't here.
+
+### The outline
+An outline is a UTF-8 file with a designation and a heading on each line, indented below its parent. The
+first line may be a title. The levels are subsection (a), paragraph (1), subparagraph (A), clause (i),
 subclause (I), item (aa) and subitem (AA), and an outline may skip some. The file is never changed.
 An excerpt may start partway through a list. Give each list that you'll amend through to its end, since
 a designation that's missing after the start is taken to be free.
@@ -34,12 +107,7 @@ A stray space could turn subsection (i) into a clause of (h). So a provision tha
 is refused, with its line number, if its designation is also the one that would follow its parent's
 and the parent's list lacks it. That goes even for a real lone clause (i) of a last subsection (h).
 
-Otherwise indentation is trusted, and outlines don't name their levels. So a slip can go unnoticed:
-after (g), an indented (i) is a clause, and after (z), an indented (aa) and (bb) are items. A list that
-starts at (i) is read as clauses, so an excerpt can't start at subsection (i). A provision that's run into
-its sibling's line, as in "(1) Alpha; (2) Beta", looks like a gap.
-
-## Gaps
+### Gaps
 A list may have gaps, as after a repeal. Nothing is renumbered just to close one, since every needless
 redesignation breaks citations to the law.
 
@@ -52,11 +120,11 @@ redesignation breaks citations to the law.
   provisions before it now reach that number, it starts just after them instead. A block with nothing
   left in it takes no numbers.
 
-So a list never starts lower than it did. To close a gap, move provisions across it.
+To close a gap, move provisions across it.
 
-## Replacing a provision
-Strike it, and insert the new one beside it. In examples/grants.txt, type `rural`, Enter, `s`, Enter, `a`,
-`Qualified area`, Enter and Ctrl-D:
+### Replacing a provision
+To replace a provision, strike it and insert the new one beside it. In examples/grants.txt, type `rural`,
+Enter, `s`, Enter, `a`, `Qualified area`, Enter and Ctrl-D:
 
     (1) in subsection (a), by striking paragraph (3) and inserting the following:
         “(3) Qualified area”.
@@ -73,7 +141,7 @@ Strike it, and insert the new one beside it. In examples/grants.txt, type `rural
 If a provision has been moved, they may have to stay two instructions. That happens if one instruction
 would give two provisions the same designation at some step, or would leave the list out of order.
 
-## Cross-references
+### Cross-references
 With `--conform`, the section's references to its own provisions are amended too. A line may then go on
 past its heading, with `.—` and the provision's text, which isn't searched or shown.
 
@@ -81,7 +149,7 @@ past its heading, with `.—` and the provision's text, which isn't searched or 
     (b) Applications.—Except as paragraph (3) provides:
         (1) Filing.—An entity shall apply.
 
-That's the start of examples/references.txt.
+That's the start of examples/references.txt, which you open with:
 
     ./redesignate --conform examples/references.txt > instructions.txt
 
@@ -141,8 +209,16 @@ If you strike Contents in the example, the first is:
 change which provision of that level, if any, those words stand in, so renumbering alone brings no flag.
 They're sought where references are, but not where they end a reference or have a path after them.
 
-**Limits.** No rule can settle every wording, so **read each conforming instruction against the text**
-before you paste it. Each of these kinds may get a wrong instruction, or none, with no flag.
+### Limits
+Outlines don't name their levels, and their indentation is trusted, so these slips can go unnoticed:
+- After (g), an indented (i) is read as a clause, and after (z), an indented (aa) and (bb) are read as items.
+- A list that starts at (i) is read as clauses, so an excerpt can't start at subsection (i).
+- A provision that's run into its sibling's line, as in "(1) Alpha; (2) Beta", looks like a gap.
+- A line such as "(b)—(d) Repealed" or "(b) & (c) Repealed" is read as (b) alone, so the other designations
+  look free.
+
+With `--conform`, no rule can settle every wording, so **read each conforming instruction against the
+text**. Each of these kinds may get a wrong instruction, or none, with no flag.
 
 | What goes wrong | Example |
 |-|-|
@@ -159,110 +235,5 @@ before you paste it. Each of these kinds may get a wrong instruction, or none, w
 | A reference in another form is missed | "paragraph(2)", "para. (2)", or "section 9(b)(2)" in section 9 |
 | An invisible character hides a reference | A soft hyphen in "paragraph" |
 
-These are left to the drafter, and aren't flagged:
-- Other phrasings, such as "the preceding paragraph".
-- Text that follows a list, which has no line in the outline.
-- References from other sections.
-
-## Keys
-| Key | What it does |
-|-|-|
-| Letters, Up, Down | Find a provision. Esc clears the search |
-| Enter, then `s` | Strike it, or take back its strike or insertion |
-| Enter, then `b` or `a` | Insert a new provision before or after it |
-| Enter, then `m` | Move it: find its new neighbor, then Enter, and `b` or `a` |
-| Ctrl-Z | Undo the last mark |
-| Tab | Go to the changes, the instructions or the flags, to scroll them |
-| Ctrl-D | Print the instructions and quit. Ctrl-C quits without printing |
-
-The outline shows `+` for inserted, `-` for struck, `>` for moved and `~` for redesignated.
-
-## What's proved
-These hold for any outline that loads, and any marks. They cover only the provisions that have a line of
-their own in the outline.
-
-**The marks** (src/draft.stet)
-- A mark strikes, restores, inserts or moves just the provision that it's made on. An inserted or
-  moved one ends up next to its neighbor, on the chosen side and in its block. All the others keep
-  their headings, their parents, their blocks and their order in their lists.
-- A mark is refused exactly when its place is inside a struck provision, or it's a move next to
-  itself or to another level. It then changes nothing. An insertion can always be taken back.
-
-**The new numbering** (src/numbering.stet)
-- Every provision that isn't struck, or inside one that is, gets a designation, and no other does.
-  No two get the same one, and each list is numbered in the order marked.
-- Blocks keep their order, and each is numbered as "Gaps" says.
-- A provision is redesignated only if a mark changed its own block, or the provisions before its
-  block have grown into it. No list starts lower than it did.
-
-**The instructions** (`steps` in src/amendment.stet, and `compose` in src/plan.stet)
-- Carrying them out in order never gives two provisions the same designation after any instruction.
-  Each provision that survives ends with its new designation. Each of the others is struck, or goes
-  with a parent that is.
-- Each instruction names one level, and lower levels come before higher ones. So every parent that an
-  instruction cites still has its old designation at that step.
-- Two changes share a range exactly when their old and new designations run consecutively from one to
-  the other. No two ranges could be merged, none is given twice, and none names a provision that
-  doesn't change.
-- Ranges share an instruction only if no part of them could go before the rest, as in a swap, or if
-  they're one strike and one insertion that are in the same place.
-- A replacement strikes and inserts just what the two separate instructions would, and changes no other
-  range. If no strike and insertion are in the same place, the instructions keep their order too.
-- Merging, ordering and combining the ranges always comes to an end.
-
-**The list of changes** (src/review.stet) has a provision exactly when its designation or its path
-changes, with its heading and both paths. It's made from the same draft as the instructions.
-
-**The references** (src/conform.stet). What's proved is the choice to keep, reword or flag one reference
-or range, as the program has read it. Reading it correctly, looking up what it names, and turning that
-choice into an instruction or a flag are only tested. So a wording that's misread can still get a wrong
-instruction with no flag, as "Limits" above says.
-- Unless it's flagged or ignored, a reference names the same provisions as before, and none of them is
-  gone. New words are checked for this on every call, by looking them up in the amended section.
-- Unless it's flagged, a range that repeats the level's name runs forward, and names the same provisions as
-  before. That's checked on every call in the same way.
-- Unless it's flagged, a reference isn't left with "of this paragraph" or the like, if the marks take it out
-  of such a provision and put it in none. Finding the provisions that it stands in is only tested.
-- A reference that's read as unclear is flagged as that, and never reworded. New words aren't used if
-  what follows would leave them unclear. That's checked on every call too.
-- A reference that's still right is neither reworded nor flagged, unless it's unclear, its "through"
-  doesn't run forward, it has to lose its "of this paragraph", or it's an end of a range that's flagged.
-- The count behind "the second place it appears" is exact, and there's one just when the same words
-  appear elsewhere in the line. Treating all spaces alike, and keeping track of the line from one edit to
-  the next, are only tested.
-- Without `--conform`, no reference is edited or flagged.
-
-### Where the proofs stop
-They start at a loaded outline, which is proved to be nested by level, to be divided into blocks just
-at its gaps, and to have no designation twice. They end at ranges of numbers, before those are put
-into words. Of the words, it's proved only that there are as many sentences as instructions. The proofs
-follow designations, and not where the text stands on the page. They don't rule out a panic: indexes,
-arithmetic and lookups are checked at run time.
-
-## What's only tested
-- That the outline is read as it was written, that a stray indent or a shared line is refused, and how
-  numbers are spelled as labels and old paths.
-- The English wording, including the headings that are quoted, the neighbor that an insertion cites and
-  when a list is rearranged.
-- That a strike and an insertion in the same place do get combined, that the earlier choice is taken, and
-  that the new provisions end up in order on the page.
-- Finding the references, telling which are unclear, looking up what they name, finding new words
-  whenever some fit, and listing every flag.
-- Which references are a range's ends, that a range isn't flagged needlessly, and when "this subsection"
-  and the like are flagged.
-- That the edits, made one after another, put those words in the right places, where they read as
-  they were meant to, and that no other text or instruction changes.
-- The search, which mark each key makes, undo, the screen, the printing and the exit codes.
-
-A separate "clerk" in the tests reads the printed words and carries them out. It checks each
-citation, each "(as so redesignated)" and that no two printed ranges could be merged. The result has
-to match a model of the marks exactly, gaps included. It's given random marks on sections of all seven
-levels, with skipped levels, gaps and lists that run past (z), and every pair of marks on a few small
-ones. The model also says which strikes and insertions should be combined. In a list where a provision
-was moved past such a pair, it allows them to stay apart, and only examples check that they don't.
-
-A "proofreader" writes random references, ranges and the likes of "this subsection" into such sections, with
-spaces of every kind. It carries out the conforming instructions as they're worded, seeing all spaces alike.
-It reads each phrase before and after, and works out for itself which should be kept, reworded or flagged.
-Another test builds random sentences from references, asides and joining words, and knows from those parts
-which references are unclear, and which are a range's ends.
+The program neither amends nor flags other phrasings, such as "the preceding paragraph", references from
+other sections, or text that follows a list, which has no line in the outline.
